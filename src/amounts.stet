@@ -1,0 +1,32 @@
+// Money and percentages, and the one way that money is divided.
+
+import decimal
+
+pub type Money = Decimal(2) where it >= 0
+pub type Percent = Decimal(4) where 0 <= it <= 100
+
+pub const whole: Percent = 100
+
+// Whether `cents` is less than a cent away from `weight / total_weight` of `total_cents`.
+pub spec fn is_in_proportion(cents: Int, total_cents: Int, weight: Int, total_weight: Int) -> Bool {
+  -total_weight < cents * total_weight - total_cents * weight < total_weight
+}
+
+// Divides an amount in proportion to the weights. Each part is rounded down, and the spare cents go
+// to the parts that lost the most, or to the earlier of two that lost the same.
+pub fn divide(amount: Money, weights: [Int]) -> List<Money> {
+  proved require weights.all(weight => weight >= 0) and weights.sum() > 0
+
+  claim result.size == weights.size
+  claim result.sum(part => part.units) == amount.units
+  claim every i, part in result {
+    is_in_proportion(part.units, amount.units, weights[i], weights.sum())
+  }
+
+  parts = decimal.split_by_weights(amount.units, weights) else panic("some weight is positive")
+  parts.map(cents => Money.units(cents))
+}
+
+expect divide(1.00, [1, 1, 1]) == [0.34, 0.33, 0.33]
+expect divide(0.01, [0, 1, 2]) == [0.00, 0.00, 0.01]
+expect divide(1.00, [Int.max_value(), Int.max_value()]) == [0.50, 0.50]
