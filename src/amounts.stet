@@ -7,6 +7,11 @@ pub type Percent = Decimal(4) where 0 <= it <= 100
 
 pub const whole: Percent = 100
 
+// What became of some money.
+pub data Totals { paid: Money = 0, frozen: Money = 0, unclaimed: Money = 0 }
+
+pub spec fn Totals.cents(self) -> Int { @paid.units + @frozen.units + @unclaimed.units }
+
 // Whether `cents` is less than a cent away from `weight / total_weight` of `total_cents`.
 pub spec fn is_in_proportion(cents: Int, total_cents: Int, weight: Int, total_weight: Int) -> Bool {
   -total_weight < cents * total_weight - total_cents * weight < total_weight
