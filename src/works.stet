@@ -1,0 +1,71 @@
+// What a work is made from, who has a part in it, and when its rights expire.
+
+import time
+import ./claims { Role }
+import ./places { Occasion, Region }
+
+pub type Right = music | lyrics | arrangement
+pub type Seconds = Int where it >= 1
+
+// A stretch of playing time, in a set list or in a medley.
+pub data Segment { work: Text, seconds: Seconds, is_instrumental: Bool = false }
+
+pub type Segments = List<Segment> where it.size > 0, "must name at least one work"
+
+pub type Kind = song | wordless | arrangement(source: Text) | medley(Segments)
+
+pub data Expiry { right: Right, region: Region, protected_until: time.Date }
+
+// A right is protected wherever no expiry says otherwise.
+pub data Work { id: Text, kind: Kind, expiries: List<Expiry> = [] }
+
+// The work's own rights, without those of its sources.
+pub fn Work.has_right(self, right: Right) -> Bool {
+  match @kind {
+    :song => right is :music | :lyrics
+    :wordless => right is :music
+    :arrangement(_) | :medley(_) => right is :arrangement
+  }
+}
+
+// A publisher writes nothing, and earns from the rights of those who do.
+table right_written_by(role: Role) -> Right? {
+  :composer  => :music
+  :lyricist  => :lyrics
+  :arranger  => :arrangement
+  :publisher => none
+}
+
+pub fn Work.has_role(self, role: Role) -> Bool {
+  @has_right(right_written_by(role) else return true)
+}
+
+// The works that this one is made from. An arrangement's only source has all of its time.
+pub fn Work.sources(self) -> List<Segment> {
+  match @kind {
+    :song | :wordless => []
+    :arrangement(source) => [Segment { work: source, seconds: 1 }]
+    :medley(segments) => segments
+  }
+}
+
+pub fn Work.has_expired(self, right: Right, occasion: Occasion) -> Bool {
+  @expiries.any(expiry => {
+    expiry.right == right
+      and expiry.region.covers(occasion.territory)
+      and expiry.protected_until < occasion.date
+  })
+}
+
+pub fn Work.expired_rights(self, occasion: Occasion) -> Set<Right> {
+  Set.of(Right.all.filter(right => @has_expired(right, occasion)))
+}
+
+pub fn Work.has_wholly_expired(self, occasion: Occasion) -> Bool {
+  Right.all.all(right => not @has_right(right) or @has_expired(right, occasion))
+}
+
+pub fn Work.has_expired_for(self, role: Role, occasion: Occasion) -> Bool {
+  right = right_written_by(role) else return @has_wholly_expired(occasion)
+  @has_expired(right, occasion)
+}

@@ -1,0 +1,36 @@
+import ./samples { day, expired, occasion }
+
+fn song(expiries: [Expiry]) -> Work { Work { id: "Farol", kind: :song, expiries } }
+
+fn roles_of(kind: Kind) -> List<Role> {
+  Role.all.filter(role => Work { id: "Farol", kind }.has_role(role))
+}
+
+fn Work.expired_roles(self) -> List<Role> {
+  Role.all.filter(role => @has_expired_for(role, occasion()))
+}
+
+test "each kind of work has its own roles" {
+  expect roles_of(:song) == [:composer, :lyricist, :publisher]
+  expect roles_of(:wordless) == [:composer, :publisher]
+  expect roles_of(:arrangement("Niebla")) == [:arranger, :publisher]
+  expect roles_of(:medley([Segment { work: "Niebla", seconds: 60 }])) == [:arranger, :publisher]
+}
+
+test "a right expires after its last protected day, and only in that region" {
+  work = song([Expiry { right: :music, region: :only(["UY"]), protected_until: day("2025-12-31") }])
+  expect not work.has_expired(:music, occasion("2025-12-31", "UY"))
+  expect work.has_expired(:music, occasion("2026-01-01", "UY"))
+  expect not work.has_expired(:music, occasion("2026-01-01", "AR"))
+  expect not work.has_expired(:lyrics, occasion("2026-01-01", "UY"))
+}
+
+test "a publisher earns until the last of the work's rights expires" {
+  expect song([]).expired_roles().is_empty()
+  expect song([expired(:music)]).expired_roles() == [:composer]
+  expect song([expired(:lyrics)]).expired_roles() == [:lyricist]
+  expect song([expired(:lyrics), expired(:music)]).expired_roles()
+    == [:composer, :lyricist, :publisher]
+  expect Work { ..song([expired(:music)]), kind: :wordless }.expired_roles()
+    == [:composer, :publisher]
+}
