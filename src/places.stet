@@ -21,6 +21,29 @@ pub fn Region.covers(self, territory: Territory) -> Bool {
   }
 }
 
+// Two regions that each cover the rest of the world are taken to overlap.
+pub fn Region.overlaps(self, other: Region) -> Bool {
+  if self is :only(listed) { return listed.any(territory => other.covers(territory)) }
+  if other is :only(listed) { return listed.any(territory => @covers(territory)) }
+  true
+}
+
+test "regions overlap if some territory is in both" {
+  regions: List<Region> = [
+    :world,
+    :only([]),
+    :only(["AR"]),
+    :only(["AR", "UY"]),
+    :only(["UY"]),
+    :except(["AR"]),
+  ]
+  first = each(regions)
+  second = each(regions)
+  territories: List<Territory> = ["AR", "UY", "JP"]
+  expect first.overlaps(second)
+    == territories.any(place => first.covers(place) and second.covers(place))
+}
+
 test "a territory has one spelling" {
   expect is_country_code("AR")
   expect not is_country_code(each("", "A", "ar", "Ar", "ARG", "A ", "Ñ"))

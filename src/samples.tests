@@ -4,7 +4,7 @@ import time
 import ./amounts { Percent }
 import ./claims { Claim, Role }
 import ./places { Occasion, Territory }
-import ./works { Expiry, Right }
+import ./works { Expiry, Right, Segment, Work }
 
 pub fn day(text: Str) -> time.Date { time.Date.read(text) else panic("a test's dates are valid") }
 
@@ -20,4 +20,15 @@ pub fn claim_by(claimant: Str, role: Role, percent: Percent, work: Str = "Farol"
 // A right that ran out everywhere, long before any test's performance.
 pub fn expired(right: Right) -> Expiry {
   Expiry { right, region: :world, protected_until: day("1990-12-31") }
+}
+
+pub fn song(id: Str, expiries: [Expiry] = []) -> Work { Work { id, kind: :song, expiries } }
+
+pub fn arrangement(id: Str, source: Str, expiries: [Expiry] = []) -> Work {
+  Work { id, kind: :arrangement(source), expiries }
+}
+
+// A medley with a minute of each source.
+pub fn medley(id: Str, sources: [Str]) -> Work {
+  Work { id, kind: :medley(sources.map(work => Segment { work, seconds: 60 })) }
 }

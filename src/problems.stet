@@ -1,0 +1,23 @@
+// Why an input is refused. Each of these would otherwise take a guess about someone's money.
+
+import ./works { Right }
+
+pub type Problem =
+  | repeated_work(work: Text)
+  | unknown_source(work: Text, source: Text)
+  | circular_sources(works: List<Text>)
+  | no_such_right(work: Text, right: Right)
+  | overlapping_expiries(work: Text, right: Right)
+
+pub Problem is Shown {
+  fn text(self) -> Text {
+    match self {
+      :repeated_work(work) => "two works have the id '{work}'"
+      :unknown_source(work, source) => "work '{work}' is made from '{source}', which isn't listed"
+      :circular_sources(works) => "a work is made from itself: {works.join(" > ")}"
+      :no_such_right(work, right) => "work '{work}' has no {right.name} of its own to expire"
+      :overlapping_expiries(work, right) =>
+        "work '{work}' has two expiries for its {right.name} in one territory"
+    }
+  }
+}
