@@ -1,5 +1,6 @@
 // Why an input is refused. Each of these would otherwise take a guess about someone's money.
 
+import ./sharing { Situation }
 import ./works { Right }
 
 pub type Problem =
@@ -8,6 +9,8 @@ pub type Problem =
   | circular_sources(works: List<Text>)
   | no_such_right(work: Text, right: Right)
   | overlapping_expiries(work: Text, right: Right)
+  | repeated_row(Situation)
+  | unfit_row(Situation)
 
 pub Problem is Shown {
   fn text(self) -> Text {
@@ -18,6 +21,9 @@ pub Problem is Shown {
       :no_such_right(work, right) => "work '{work}' has no {right.name} of its own to expire"
       :overlapping_expiries(work, right) =>
         "work '{work}' has two expiries for its {right.name} in one territory"
+      :repeated_row(situation) => "the table has two rows for '{situation}'"
+      :unfit_row(situation) =>
+        "the table's row for '{situation}' pays a role or a source that such a work doesn't have"
     }
   }
 }
