@@ -11,6 +11,8 @@ pub type Problem =
   | overlapping_expiries(work: Text, right: Right)
   | repeated_row(Situation)
   | unfit_row(Situation)
+  | missing_row(situation: Situation, performance: Text, work: Text)
+  | unknown_played(performance: Text, work: Text)
 
 pub Problem is Shown {
   fn text(self) -> Text {
@@ -24,6 +26,10 @@ pub Problem is Shown {
       :repeated_row(situation) => "the table has two rows for '{situation}'"
       :unfit_row(situation) =>
         "the table's row for '{situation}' pays a role or a source that such a work doesn't have"
+      :missing_row(situation, performance, work) =>
+        "the table has no row for '{situation}', which work '{work}' needs at '{performance}'"
+      :unknown_played(performance, work) =>
+        "performance '{performance}' plays '{work}', which isn't listed"
     }
   }
 }

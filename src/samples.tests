@@ -1,9 +1,11 @@
 // Values that several modules' tests build on.
 
 import time
-import ./amounts { Percent }
+import ./allocation { Performance }
+import ./amounts { Money, Percent }
 import ./claims { Claim, Role }
 import ./places { Occasion, Territory }
+import ./sharing { Form, Row, Situation }
 import ./works { Expiry, Right, Segment, Work }
 
 pub fn day(text: Str) -> time.Date { time.Date.read(text) else panic("a test's dates are valid") }
@@ -31,4 +33,31 @@ pub fn arrangement(id: Str, source: Str, expiries: [Expiry] = []) -> Work {
 // A medley with a minute of each source.
 pub fn medley(id: Str, sources: [Str]) -> Work {
   Work { id, kind: :medley(sources.map(work => Segment { work, seconds: 60 })) }
+}
+
+pub fn played(work: Str, seconds: Int = 180, is_instrumental: Bool = false) -> Segment {
+  Segment { work, seconds, is_instrumental }
+}
+
+pub fn milonga(fee: Money, set_list: [Segment]) -> Performance {
+  Performance { id: "milonga", date: occasion().date, territory: "AR", fee, set_list }
+}
+
+fn when(form: Form, rights: [Right] = [], sources_expired: Bool = false) -> Situation {
+  Situation { form, expired: Set.of(rights), sources_expired }
+}
+
+// A table in round numbers, which leaves many situations out.
+pub fn table_rows() -> List<Row> {
+  [
+    Row { when: when(:sung), composer: 50, lyricist: 30, publisher: 20 },
+    Row { when: when(:sung, [:music]), lyricist: 80, publisher: 20 },
+    Row { when: when(:sung, [:music, :lyrics]), composer: 40, lyricist: 40, publisher: 20 },
+    Row { when: when(:instrumental), composer: 70, lyricist: 10, publisher: 20 },
+    Row { when: when(:wordless), composer: 100 },
+    Row { when: when(:wordless, [:music]), composer: 100 },
+    Row { when: when(:arrangement), arranger: 20, sources: 80 },
+    Row { when: when(:arrangement, sources_expired: true), arranger: 60, sources: 40 },
+    Row { when: when(:medley), arranger: 10, sources: 90 },
+  ]
 }

@@ -1,0 +1,114 @@
+// Turns a performance's fee into shares, by playing time and the table. No claim is read here, so
+// a dispute can't change what any share is worth.
+
+import sorted { SortedMap }
+import time
+import ./amounts { Money, divide }
+import ./catalog { Catalog }
+import ./claims { Role }
+import ./places { Occasion, Territory }
+import ./problems { Problem }
+import ./settlement { Share }
+import ./sharing { Row, Situation, Table, form_of }
+import ./works { Segment, Segments, Work }
+
+pub data Performance {
+  id: Text,
+  date: time.Date,
+  territory: Territory,
+  fee: Money,
+  set_list: Segments,
+}
+
+// What works have earned and not yet shared out, by their rank and whether they were played without
+// their lyrics.
+type Earnings { by_version: SortedMap<(Int, Bool), Money> }
+  claim @by_version.is_valid()
+
+pub fn Performance.occasion(self) -> Occasion { Occasion { date: @date, territory: @territory } }
+
+pub spec fn cents_in(shares: [Share]) -> Int { shares.sum(share => share.amount.units) }
+
+spec fn Earnings.cents(self) -> Int { @by_version.entries().sum(entry => entry.value.units) }
+
+pub fn allocate(performance: Performance, catalog: Catalog, society: Table) -> List<Share> {
+  claim if succeeds { cents_in(result) == performance.fee.units }
+
+  played = performance.set_list.map(segment => segment.work)
+  for id in played {
+    if catalog.find(id) is none { fail Problem.unknown_played(performance.id, id) }
+  }
+
+  occasion = performance.occasion()
+  public_domain = catalog.public_domain(played, occasion)
+  var earnings = Earnings { by_version: SortedMap.new() }, shares = List<Share>()
+  earnings.divide_by_time(performance.fee, performance.set_list, false, catalog)
+
+  // Taking the highest rank first means that a work has all of its earnings before they're shared.
+  // So they're rounded once, and the work is visited once, however many routes lead to it.
+  while earnings.by_version.pop_last() is some(earned) {
+    invariant cents_in(shares) + earnings.cents() == performance.fee.units
+
+    (rank, is_instrumental) = earned.key
+    work = catalog.works[rank]
+    sources = work.sources()
+    situation = Situation {
+      form: form_of(work.kind, is_instrumental),
+      expired: work.expired_rights(occasion),
+      sources_expired: sources.size > 0 and sources.all(source => public_domain.has(source.work)),
+    }
+
+    row = society.row_for(situation)
+      else fail Problem.missing_row(situation, performance.id, work.id)
+    passed_on = add_shares(edit shares, earned.value, work, row, occasion)
+    if row.sources > 0 {
+      earnings.divide_by_time(passed_on, sources, is_instrumental, catalog)
+    }
+  }
+
+  shares
+}
+
+// If the whole is played without lyrics, so is each segment.
+fn Earnings.divide_by_time(
+  edit self,
+  amount: Money,
+  segments: [Segment],
+  is_instrumental: Bool,
+  catalog: Catalog,
+) {
+  proved require segments.size > 0
+
+  claim @cents() == (old self).cents() + amount.units
+
+  parts = divide(amount, segments.map(segment => Int(segment.seconds)))
+  for at, segment in segments {
+    invariant @cents() == (old self).cents() + parts[..at].sum(part => part.units)
+
+    version = (catalog.rank(segment.work), is_instrumental or segment.is_instrumental)
+    _ = @by_version.put(version, (@by_version.get(version) else 0) + parts[at])
+  }
+}
+
+// Adds a share for each role that the row pays, and returns what's left for the work's sources.
+fn add_shares(
+  edit shares: List<Share>,
+  earned: Money,
+  work: Work,
+  row: Row,
+  occasion: Occasion,
+) -> Money {
+  claim cents_in(shares) + result.units == cents_in(old shares) + earned.units
+  claim if row.sources == 0 { result == 0 }
+
+  parts = divide(earned, Role.all.map(role => row.percent_for(role).units) + [row.sources.units])
+  for at, role in Role.all {
+    invariant cents_in(shares) == cents_in(old shares) + parts[..at].sum(part => part.units)
+
+    if row.percent_for(role) == 0 { continue }
+    is_expired = work.has_expired_for(role, occasion)
+    shares.push(Share { work: work.id, role, amount: parts[at], is_expired })
+  }
+
+  parts[Role.all.size]
+}
