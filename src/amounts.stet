@@ -12,6 +12,12 @@ pub data Totals { paid: Money = 0, frozen: Money = 0, unclaimed: Money = 0 }
 
 pub spec fn Totals.cents(self) -> Int { @paid.units + @frozen.units + @unclaimed.units }
 
+pub fn Totals.add(edit self, other: Totals) {
+  @paid += other.paid
+  @frozen += other.frozen
+  @unclaimed += other.unclaimed
+}
+
 // Whether `cents` is less than a cent away from `weight / total_weight` of `total_cents`.
 pub spec fn is_in_proportion(cents: Int, total_cents: Int, weight: Int, total_weight: Int) -> Bool {
   -total_weight < cents * total_weight - total_cents * weight < total_weight

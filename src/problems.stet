@@ -1,5 +1,6 @@
 // Why an input is refused. Each of these would otherwise take a guess about someone's money.
 
+import ./claims { Role }
 import ./sharing { Situation }
 import ./works { Right }
 
@@ -13,6 +14,11 @@ pub type Problem =
   | unfit_row(Situation)
   | missing_row(situation: Situation, performance: Text, work: Text)
   | unknown_played(performance: Text, work: Text)
+  | repeated_performance(performance: Text)
+  | fees_too_large
+  | repeated_claim(claim_id: Text)
+  | unknown_claimed(claim_id: Text, work: Text)
+  | no_such_role(claim_id: Text, work: Text, role: Role)
 
 pub Problem is Shown {
   fn text(self) -> Text {
@@ -30,6 +36,12 @@ pub Problem is Shown {
         "the table has no row for '{situation}', which work '{work}' needs at '{performance}'"
       :unknown_played(performance, work) =>
         "performance '{performance}' plays '{work}', which isn't listed"
+      :repeated_performance(performance) => "two performances have the id '{performance}'"
+      :fees_too_large => "the fees add up to more cents than 64 bits can hold"
+      :repeated_claim(id) => "two claims have the id '{id}'"
+      :unknown_claimed(id, work) => "claim '{id}' is on '{work}', which isn't listed"
+      :no_such_role(id, work, role) =>
+        "claim '{id}' is on '{work}', which has no {role.name} of its own"
     }
   }
 }

@@ -5,7 +5,8 @@ import ./allocation { Performance }
 import ./amounts { Money, Percent }
 import ./claims { Claim, Role }
 import ./places { Occasion, Territory }
-import ./sharing { Form, Row, Situation }
+import ./royalties { Dossier, Statement, distribute }
+import ./sharing { Form, Row, Situation, Table }
 import ./works { Expiry, Right, Segment, Work }
 
 pub fn day(text: Str) -> time.Date { time.Date.read(text) else panic("a test's dates are valid") }
@@ -60,4 +61,9 @@ pub fn table_rows() -> List<Row> {
     Row { when: when(:arrangement, sources_expired: true), arranger: 60, sources: 40 },
     Row { when: when(:medley), arranger: 10, sources: 90 },
   ]
+}
+
+// The statement for a dossier whose only work is the song Farol.
+pub fn statement_for(claims: [Claim], performances: [Performance]) -> Statement {
+  distribute(Dossier { works: [song("Farol")], claims, performances }, Table.new(table_rows()))
 }

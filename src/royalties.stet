@@ -1,0 +1,167 @@
+// The library's entry point, which turns set lists, works, claims and a table into a statement.
+
+import ./allocation { Performance, allocate }
+import ./amounts { Money, Totals }
+import ./catalog { Catalog }
+import ./claims { Claim, Register, is_within_terms, standing }
+import ./problems { Problem }
+import ./settlement { Settlement, is_overclaimed, settle }
+import ./sharing { Table }
+import ./works { Work }
+
+pub data Dossier { works: List<Work>, claims: List<Claim>, performances: List<Performance> }
+
+// What became of one performance's fee, share by share.
+pub data Distribution { performance: Text, totals: Totals, settlements: List<Settlement> }
+
+// There's a distribution for each performance, in the dossier's order.
+pub data Statement { royalties: Money, totals: Totals, distributions: List<Distribution> }
+
+// Each share is fully accounted for, and the totals are those of the shares.
+pub spec fn Distribution.is_balanced(self) -> Bool {
+  @settlements.all(settled => settled.is_balanced())
+    and @totals.paid.units == @settlements.sum(settled => settled.totals.paid.units)
+    and @totals.frozen.units == @settlements.sum(settled => settled.totals.frozen.units)
+    and @totals.unclaimed.units == @settlements.sum(settled => settled.totals.unclaimed.units)
+}
+
+pub spec fn Statement.is_balanced(self) -> Bool {
+  @distributions.all(part => part.is_balanced())
+    and @totals.paid.units == @distributions.sum(part => part.totals.paid.units)
+    and @totals.frozen.units == @distributions.sum(part => part.totals.frozen.units)
+    and @totals.unclaimed.units == @distributions.sum(part => part.totals.unclaimed.units)
+}
+
+// Each share is settled by the claims on its own work and role, at that date and place.
+pub spec fn Distribution.honors(self, claims: [Claim], performance: Performance) -> Bool {
+  every settled in @settlements {
+    settled.honors(standing(claims, settled.share.work, settled.share.role, performance.occasion()))
+  }
+}
+
+pub fn distribute(dossier: Dossier, society: Table) -> Statement fails Problem {
+  // Paid, frozen and unclaimed amounts equal the royalties, for each performance and over all.
+  claim if succeeds {
+    result.is_balanced()
+      and result.totals.cents() == result.royalties.units
+      and result.royalties.units == dossier.performances.sum(performance => performance.fee.units)
+  }
+
+  claim if succeeds {
+    result.distributions.size == dossier.performances.size
+      and every i, performance in dossier.performances {
+        result.distributions[i].performance == performance.id
+          and result.distributions[i].totals.cents() == performance.fee.units
+          and result.distributions[i].honors(dossier.claims, performance)
+      }
+  }
+
+  catalog = Catalog.new(dossier.works)
+  check_claims(dossier.claims, catalog)
+  check_performance_ids(dossier.performances)
+  royalties = total_fees(dossier.performances)
+  register = Register.new(dossier.claims)
+
+  var totals = Totals {}, distributions = List<Distribution>()
+  for performance in dossier.performances {
+    distribution = distribute_fee(performance, catalog, society, register)
+    totals.add(distribution.totals)
+    distributions.push(distribution)
+  }
+
+  Statement { royalties, totals, distributions }
+}
+
+fn distribute_fee(
+  performance: Performance,
+  catalog: Catalog,
+  society: Table,
+  register: Register,
+) -> Distribution {
+  claim if succeeds { result.performance == performance.id }
+  claim if succeeds {
+    result.is_balanced() and result.totals.cents() == performance.fee.units
+  }
+
+  claim if succeeds { result.honors(register.claims, performance) }
+
+  shares = allocate(performance, catalog, society)
+  var totals = Totals {}, settlements = List<Settlement>()
+  for share in shares {
+    settled = settle(share, register.in_force(share.work, share.role, performance.occasion()))
+    totals.add(settled.totals)
+    settlements.push(settled)
+  }
+
+  Distribution { performance: performance.id, totals, settlements }
+}
+
+// A claim that could never earn is most likely a slip, which would leave its owner unpaid.
+fn check_claims(claims: [Claim], catalog: Catalog) {
+  var ids = Set<Text>()
+  for filed in claims {
+    if not ids.add(filed.id) { fail Problem.repeated_claim(filed.id) }
+    work = catalog.find(filed.work) else fail Problem.unknown_claimed(filed.id, filed.work)
+    if not work.has_role(filed.role) { fail Problem.no_such_role(filed.id, work.id, filed.role) }
+  }
+}
+
+fn check_performance_ids(performances: [Performance]) {
+  var ids = Set<Text>()
+  for performance in performances {
+    if not ids.add(performance.id) { fail Problem.repeated_performance(performance.id) }
+  }
+}
+
+// Every other amount is a part of this one, so once it fits, no later sum can overflow.
+fn total_fees(performances: [Performance]) -> Money {
+  claim if succeeds {
+    result.units == performances.sum(performance => performance.fee.units)
+  }
+
+  var total: Money = 0
+  for performance in performances {
+    total = total.checked_add(performance.fee) else fail Problem.fees_too_large
+  }
+
+  total
+}
+
+// These are the harms that must never happen. `distribute` claims their conditions of every
+// distribution that it returns.
+
+pub proof fn no_claim_earns_outside_its_terms(
+  distribution: Distribution,
+  claims: [Claim],
+  performance: Performance,
+) {
+  require distribution.honors(claims, performance)
+
+  claim every settled in distribution.settlements {
+    every payment in settled.payments {
+      any filed in claims {
+        filed.id == payment.claim_id
+          and filed.claimant == payment.claimant
+          and filed.work == settled.share.work
+          and filed.role == settled.share.role
+          and is_within_terms(filed, performance.occasion())
+      }
+    }
+  }
+}
+
+// Music is frozen only if it would still be overclaimed with every claim on lyrics withdrawn.
+pub proof fn lyrics_never_freeze_music(
+  distribution: Distribution,
+  claims: [Claim],
+  performance: Performance,
+) {
+  require distribution.honors(claims, performance)
+
+  spec others = claims.filter(filed => filed.role != :lyricist)
+  claim every settled in distribution.settlements {
+    if settled.share.role == :composer and settled.totals.frozen > 0 {
+      is_overclaimed(standing(others, settled.share.work, :composer, performance.occasion()))
+    }
+  }
+}

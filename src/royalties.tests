@@ -1,0 +1,75 @@
+import ./samples { claim_by, day, milonga, played, statement_for }
+
+fn night(fee: Money = 100) -> Performance { milonga(fee, [played("Farol")]) }
+
+test "a dispute over the lyrics freezes only the lyrics" {
+  rivals = [claim_by("Ana", :lyricist, 100), claim_by("Bea", :lyricist, 50)]
+  statement = statement_for([claim_by("Carlos", :composer, 100)] + rivals, [night()])
+  expect statement.totals == Totals { paid: 50, frozen: 30, unclaimed: 20 }
+  expect statement.distributions[0].settlements.flat_map(settled => settled.colliding) == rivals
+}
+
+test "a dispute over the lyrics doesn't move a cent of any other share" (fee: Money) {
+  agreed = [
+    claim_by("Ana", :lyricist, 100),
+    claim_by("Carlos", :composer, 33.3333),
+    claim_by("Dora", :composer, 66.6667),
+    claim_by("Sur", :publisher, 70),
+  ]
+
+  calm = statement_for(agreed, [night(fee)]).distributions[0]
+  stormy = statement_for([claim_by("Bea", :lyricist, 1)] + agreed, [night(fee)]).distributions[0]
+  expect calm.settlements.filter(settled => settled.share.role != :lyricist)
+    == stormy.settlements.filter(settled => settled.share.role != :lyricist)
+}
+
+test "two publishers collide only on the days and in the places that both claim" {
+  claims = [
+    Claim { ..claim_by("Sur", :publisher, 100), until: day("2026-06-15") },
+    Claim { ..claim_by("Plata", :publisher, 100), from: day("2026-06-15"), region: :only(["AR"]) },
+  ]
+
+  (date, territory, paid_to, frozen) = each(
+    ("2026-06-14", "AR", "Sur", 0),
+    ("2026-06-15", "AR", "", 20),
+    ("2026-06-15", "UY", "Sur", 0),
+    ("2026-06-16", "AR", "Plata", 0),
+    ("2026-06-16", "UY", "", 0),
+  )
+
+  statement = statement_for(claims, [Performance { ..night(), date: day(date), territory }])
+  payments = statement.distributions[0].settlements.flat_map(settled => settled.payments)
+  expect payments.map(payment => payment.claimant).join(" ") == paid_to
+  expect statement.totals.frozen == Money(frozen)
+}
+
+test "with no performances, there's nothing to distribute" {
+  expect statement_for([], []) == Statement { royalties: 0, totals: Totals {}, distributions: [] }
+}
+
+test "a repeated id is refused" {
+  lyrics = claim_by("Ana", :lyricist, 50)
+  expect statement_for([lyrics, lyrics], []) fails :repeated_claim("Ana")
+  expect statement_for([], [night(), night()]) fails :repeated_performance("milonga")
+}
+
+test "a claim on a work or a role that doesn't exist is refused" {
+  expect statement_for([claim_by("Ana", :lyricist, 50, work: "farol")], []) fails :unknown_claimed(
+    "Ana",
+    "farol",
+  )
+  expect statement_for([claim_by("Ana", :arranger, 50)], []) fails :no_such_role(
+    "Ana",
+    "Farol",
+    :arranger,
+  )
+}
+
+test "the largest total is distributed, and one cent more is refused" {
+  largest = Money.units(Int.max_value())
+  expect statement_for([], [night(largest)]).totals == Totals { unclaimed: largest }
+  expect statement_for(
+    [],
+    [night(largest), Performance { ..night(0.01), id: "encore" }],
+  ) fails :fees_too_large
+}
