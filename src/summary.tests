@@ -1,0 +1,59 @@
+import ./allocation { Performance }
+import ./samples { claim_by, day, milonga, played, statement_for }
+
+fn night(date: Str) -> Performance {
+  Performance { ..milonga(100, [played("Farol")]), id: date, date: day(date) }
+}
+
+test "a claimant's earnings are added up across claims and performances" {
+  claims = [
+    claim_by("Carlos", :composer, 50),
+    claim_by("Ana", :composer, 20),
+    Claim { ..claim_by("Ana", :lyricist, 100), id: "words" },
+  ]
+
+  summary = summarize(statement_for(claims, [night("2026-06-01"), night("2026-06-02")]))
+  expect summary.payouts.map(payout => "{payout.claimant} {payout.amount}")
+    == ["Ana 80.00", "Carlos 50.00"]
+  expect summary.payouts[0].earnings == [
+    Earning { claim_id: "words", work: "Farol", role: :lyricist, percent: 100, amount: 60 },
+    Earning { claim_id: "Ana", work: "Farol", role: :composer, percent: 20, amount: 20 },
+  ]
+  expect summary.disputes.is_empty()
+  expect summary.unclaimed == [
+    Unclaimed { work: "Farol", role: :publisher, is_expired: false, amount: 40 },
+    Unclaimed { work: "Farol", role: :composer, is_expired: false, amount: 30 },
+  ]
+}
+
+test "a claim that joins later makes a separate dispute" {
+  ana = claim_by("Ana", :lyricist, 100)
+  bea = claim_by("Bea", :lyricist, 100)
+  cora = Claim { ..claim_by("Cora", :lyricist, 10), from: day("2026-06-03") }
+  nights = ["2026-06-01", "2026-06-03", "2026-06-02"].map(date => night(date))
+  disputes = summarize(statement_for([ana, bea, cora], nights)).disputes
+  expect disputes.size == 2
+  expect disputes[0] == Dispute {
+    work: "Farol",
+    role: :lyricist,
+    claims: [ana, bea],
+    frozen: 60,
+    performances: ["2026-06-01", "2026-06-02"],
+  }
+
+  expect disputes[1].claims == [ana, bea, cora] and disputes[1].performances == ["2026-06-03"]
+}
+
+test "a dispute names a performance once, though both versions of the song were played" {
+  rivals = [claim_by("Ana", :lyricist, 100), claim_by("Bea", :lyricist, 100)]
+  both = milonga(200, [played("Farol"), played("Farol", is_instrumental: true)])
+  expect summarize(statement_for(rivals, [both])).disputes == [
+    Dispute {
+      work: "Farol",
+      role: :lyricist,
+      claims: rivals,
+      frozen: 40,
+      performances: ["milonga"],
+    },
+  ]
+}
