@@ -1,5 +1,6 @@
 // The library's entry point, which turns set lists, works, claims and a table into a statement.
 
+import json { Json }
 import ./allocation { Performance, allocate }
 import ./amounts { Money, Totals }
 import ./catalog { Catalog }
@@ -9,7 +10,7 @@ import ./settlement { Settlement, is_overclaimed, settle }
 import ./sharing { Table }
 import ./works { Work }
 
-pub data Dossier { works: List<Work>, claims: List<Claim>, performances: List<Performance> }
+pub data Dossier is Json { works: List<Work>, claims: List<Claim>, performances: List<Performance> }
 
 // What became of one performance's fee, share by share.
 pub data Distribution { performance: Text, totals: Totals, settlements: List<Settlement> }

@@ -1,5 +1,6 @@
 // The collecting society's table, which says how a work's earnings are shared in each situation.
 
+import json { Json }
 import ./amounts { Percent, whole }
 import ./claims { Role }
 import ./problems { Problem }
@@ -8,14 +9,14 @@ import ./works { Kind, Right }
 // `sung` and `instrumental` are the two ways to play a song. A `wordless` work never had lyrics.
 pub type Form = sung | instrumental | wordless | arrangement | medley
 
-pub data Situation {
+pub data Situation is Json {
   form: Form,
   expired: Set<Right> = Set(),    // exactly those of the work's own rights that have expired
   sources_expired: Bool = false,  // all that it's made from is in the public domain
 }
 
 // `sources` is the part that an arrangement or a medley passes on to the works it's made from.
-pub data Row {
+pub data Row is Json {
   when: Situation,
   composer: Percent = 0,
   lyricist: Percent = 0,

@@ -1,0 +1,98 @@
+// These tests run the real main on a simulated machine, with the files in example/.
+
+import server/scenarios { CommandResult, run_command, write_file }
+
+const example_table: Str = embed "../example/table.json"
+const example_dossier: Str = embed "../example/orchestra.json"
+
+fn with_example(scene: fn()) {
+  scenarios.run(
+    main,
+    autostart: false,
+    files: [("table", example_table), ("dossier", example_dossier)],
+    scene,
+  )
+}
+
+fn refusal(message: Str) -> CommandResult {
+  CommandResult { exit_code: 1, stderr: "tango: {message}\n" }
+}
+
+// The amounts were worked out by hand.
+test "the example's statement, in JSON" with scenarios {
+  with_example(() => {
+    output = run_command("table dossier")
+    expect output.exit_code == 0 and output.stderr == ""
+    document = json.parse(output.stdout)
+    totals = document.at("statement").at("totals")
+    expect ["paid", "frozen", "unclaimed"].map(name => Text(totals.at(name).json()))
+      == ["1026.34", "177.00", "296.66"]
+    colliding = document.at("summary").at("disputes").item(0).at("claims")
+    expect colliding.items().map(filed => Text(filed.at("id").text())) == ["c2", "c3"]
+  })
+}
+
+test "a slip in the dossier is refused, and named" with scenarios {
+  (right, wrong, message) = each(
+    (
+      `"until"`,
+      `"untill"`,
+      `dossier: "claims[3]": line 22: untill isn't allowed here. Did you mean until?`,
+    ),
+    ("1000.00", "-1", `dossier: "performances[0].fee": must be at least 0`),
+    (
+      "1000.00",
+      "1.005",
+      `dossier: "performances[0].fee": must have at most 2 digits after the point`,
+    ),
+    (`"percent": 50`, `"percent": 150`, `dossier: "claims[2].percent": must be 0 to 100`),
+    (`"percent": 50`, `"percent": 0`, `dossier: "claims[2]": must claim more than 0 percent`),
+    ("UY", "uy", `dossier: "claims[2].region.only[1]": must be two capital letters, such as AR`),
+    ("2026-06-30", "1996-06-30", `dossier: "claims[3]": must not end before it begins`),
+    ("160", "0", `dossier: "performances[1].set_list[1].seconds": must be at least 1`),
+    (`"c2"`, `"c1"`, "two claims have the id 'c1'"),
+    (
+      `"song"`,
+      `"wordless"`,
+      "claim 'c2' is on 'Farol de Barracas', which has no lyricist of its own",
+    ),
+    (
+      `"arrangement": "El Tranvía"`,
+      `"arrangement": "Popurrí del Sur"`,
+      "a work is made from itself: El Tranvía (arr.) > Popurrí del Sur > El Tranvía (arr.)",
+    ),
+  )
+
+  with_example(() => {
+    write_file("dossier", example_dossier.replace(right, wrong))
+    expect run_command("table dossier") == refusal(message)
+  })
+}
+
+test "a fee with no set list is refused" with scenarios {
+  silence = `{"id": "p", "date": "2026-01-01", "territory": "AR", "fee": 1, "set_list": []}`
+  with_example(() => {
+    write_file("dossier", `{"works": [], "claims": [], "performances": [` + silence + "]}")
+    expect run_command("table dossier")
+      == refusal(`dossier: "performances[0].set_list": must name at least one work`)
+  })
+}
+
+test "a table that doesn't add up, or lacks a row that's needed, is refused" with scenarios {
+  with_example(() => {
+    write_file("table", `[{"when": {"form": "sung"}, "composer": 99.9999}]`)
+    expect run_command("table dossier") == refusal(`table: "[0]": must add up to 100`)
+    write_file("table", "[]")
+    expect run_command("table dossier") == refusal(
+      "the table has no row for 'medley', which work 'Popurrí del Sur' needs at 'San Telmo'"
+    )
+  })
+}
+
+test "a missing file or operand exits with 2" with scenarios {
+  with_example(() => {
+    expect run_command("table x")
+      == CommandResult { exit_code: 2, stderr: "tango: \"x\": no such file or folder\n" }
+    expect run_command("table").exit_code == 2
+  })
+}
