@@ -13,9 +13,12 @@ import ./sharing { Row, Table }
 data Options {
   sharing_table: cli.File,  // the society's sharing table, in JSON
   dossier: cli.File,        // the works, claims and performances, in JSON
+  wants_json: Bool,         // print JSON, with every share of every performance
 }
 
-Options is cli.Cli { sharing_table as "TABLE", dossier as "DOSSIER" }
+Options is cli.Cli {
+  sharing_table as "TABLE", dossier as "DOSSIER", wants_json as "--json"
+}
 
 const exit_refused: u8 = 1
 const exit_io_failed: u8 = 2
@@ -31,7 +34,8 @@ fn read_json<T: Json + Owned>(file: cli.File) -> T {
 fn run(options: Options) {
   society = Table.new(read_json<List<Row>>(options.sharing_table))
   statement = distribute(read_json<Dossier>(options.dossier), society)
-  io.write_stdout(report.as_json(statement))
+  output = if options.wants_json { report.as_json(statement) } else { report.as_text(statement) }
+  io.write_stdout(output)
 }
 
 fn complain(exit_code: u8, message: Str) -> u8 {

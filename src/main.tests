@@ -4,6 +4,7 @@ import server/scenarios { CommandResult, run_command, write_file }
 
 const example_table: Str = embed "../example/table.json"
 const example_dossier: Str = embed "../example/orchestra.json"
+const example_statement: Str = embed "../example/statement.txt"
 
 fn with_example(scene: fn()) {
   scenarios.run(
@@ -19,9 +20,15 @@ fn refusal(message: Str) -> CommandResult {
 }
 
 // The amounts were worked out by hand.
+test "the example's statement" with scenarios {
+  with_example(() => {
+    expect run_command("table dossier") == CommandResult { stdout: example_statement }
+  })
+}
+
 test "the example's statement, in JSON" with scenarios {
   with_example(() => {
-    output = run_command("table dossier")
+    output = run_command("table dossier --json")
     expect output.exit_code == 0 and output.stderr == ""
     document = json.parse(output.stdout)
     totals = document.at("statement").at("totals")
