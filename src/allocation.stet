@@ -25,7 +25,12 @@ pub data Performance {
 type Earnings { by_version: SortedMap<(Int, Bool), Money> }
   claim @by_version.is_valid()
 
-pub fn Performance.occasion(self) -> Occasion { Occasion { date: @date, territory: @territory } }
+pub fn Performance.occasion(self) -> Occasion {
+  // The rules about dates and territories call this too, so they can't catch a slip in it.
+  claim result.date == @date and result.territory == @territory
+
+  Occasion { date: @date, territory: @territory }
+}
 
 pub spec fn cents_in(shares: [Share]) -> Int { shares.sum(share => share.amount.units) }
 

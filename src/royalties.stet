@@ -97,7 +97,7 @@ fn distribute_fee(
   Distribution { performance: performance.id, totals, settlements }
 }
 
-// A claim that could never earn is most likely a slip, which would leave its owner unpaid.
+// A claim on a missing work or role is a slip, which would leave its owner unpaid.
 fn check_claims(claims: [Claim], catalog: Catalog) {
   var ids = Set<Text>()
   for filed in claims {
