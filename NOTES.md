@@ -19,3 +19,29 @@
 6. Nobody is paid for a right that has expired.
 7. A fee follows the playing time and the society's table, through medleys and arrangements, back to
    their sources.
+
+## Other rules
+- Money is rounded to cents at each division: by time, by the table and among claims. Spare cents go
+  to the largest remainders. A tie goes to the segment or claim listed first, to a claim before the
+  unclaimed part, and in a row to the composer, lyricist, arranger, publisher and sources in turn.
+- Within a performance, a work's sung earnings are added up before the table divides them, and so
+  are its instrumental ones.
+- What nobody claims stays unclaimed, and doesn't go to the other claimants. That includes the
+  publisher's share of an unpublished work, which its writers may claim as their own publishers.
+- Two claims by the same claimant add up, and can collide, like any others.
+- If an arrangement or a medley is played as an instrumental, so is everything that it's made from.
+- A right with no expiry for a territory is protected there. A publisher's share expires with the
+  last of the work's own rights.
+- `sources_expired` is decided for a whole medley, and not for each segment. Protected lyrics in a
+  source keep it false, even when they aren't sung.
+- An arrangement or a medley has only an arranger and a publisher of its own. Composers and
+  lyricists claim on its sources, and an arranger can't claim on an original.
+- Collisions are reported only for shares of works that were played, even if they're worth 0.00.
+  There are none on an expired right, or on a role that the table gives 0%.
+- Ids and claimants are compared exactly as they're spelled.
+- The whole input is refused, naming the first fault, for a repeated id, an unknown work, a work
+  made from itself, a claim on a role or an expiry of a right that the work lacks, two expiries of
+  one right in one territory, an empty set list, a segment of 0 seconds, a negative fee, a claim of
+  0% or over 100%, a claim that ends before it begins, or fees that overflow 64 bits of cents.
+- A table is refused if it has two rows for one situation, pays a role or a source that the form
+  lacks, or has no row for a situation that comes up. No other row is used in its place.

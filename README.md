@@ -1,4 +1,93 @@
 # Conflicting Claims on a Tango
 
-A library and a small command that divide performance royalties. SPEC.md has the brief, and NOTES.md
-has the rules.
+A library, and a small command, that divide performance royalties among composers, lyricists,
+arrangers and publishers. Each fee is divided by playing time, followed through medleys and
+arrangements to their sources, and split by the society's table into *shares*: what one role earns
+from one work. A share is paid to the claims in force on it, unless they add up to more than 100%.
+Then that share alone is frozen, and the colliding claims are named.
+
+## Running it
+
+    stet build
+    tmp/main example/table.json example/orchestra.json
+
+The example's people, works and table are invented. Its [statement](example/statement.txt) begins:
+
+    Royalties    1,500.00
+      paid       1,026.34
+      frozen       177.00
+      unclaimed    296.66
+
+    Frozen: 177.00 of the lyricist's share of Farol de Barracas
+      These claims add up to 150% at San Telmo:
+      c2  Ana Quiroga         100%  worldwide  from 1988-04-01
+      c3  Herederos de Muñoz   50%  in AR, UY  from 2026-01-01
+
+Add `--json` for JSON, which also has every share of every performance. The exit code is 0 for a
+statement, with or without disputes, 1 for input that's refused, and 2 for a wrong command line, a
+file that can't be read or output that can't be written.
+
+## The input
+Both files are JSON, and a field that isn't listed here is refused.
+
+**The dossier** ([example](example/orchestra.json)) has three lists, each with ids that are unique.
+
+| List | Fields |
+|-|-|
+| `works` | `id`, `kind`, and optional `expiries` |
+| `claims` | `id`, `claimant`, `work`, `role`, `percent`, `region`, `from`, and optional `until` |
+| `performances` | `id`, `date`, `territory`, `fee`, and a `set_list` of segments |
+
+- A `kind` is `"song"`, `"wordless"`, `{"arrangement": WORK}` or `{"medley": [SEGMENT, …]}`.
+- A segment has a `work`, its `seconds`, and `"is_instrumental": true` if it isn't sung.
+- An expiry has a `right` (`music`, `lyrics` or `arrangement`), a `region` and `protected_until`.
+- A `region` is `"world"`, `{"only": ["AR", "UY"]}` or `{"except": ["ES"]}`.
+- A `role` is `composer`, `lyricist`, `arranger` or `publisher`. A claim's `percent` is of that
+  role's share, so two equal co-writers claim 50 each.
+- `from`, `until` and `protected_until` include their own day. A fee has up to two decimal places,
+  and a percentage up to four.
+
+**The table** ([example](example/table.json), which is complete) is a list of rows. A row gives
+percentages that add up to 100 to the roles, and to the `sources` of an arrangement or a medley. Its
+`when` says which situation it's for:
+- `form` is `sung` or `instrumental` for a song, or else `wordless`, `arrangement` or `medley`.
+- `expired` lists exactly those of the work's own rights that have expired, if any.
+- `sources_expired` is true if every right in everything that it's made from has expired.
+
+## Using the library
+`distribute` in src/royalties.stet returns a `Statement`, or fails with a `Problem`. `summarize`
+adds it up into payouts, disputes and unclaimed shares. Neither reads or prints anything. From a
+module in src/:
+
+```stet
+import ./royalties { Dossier, distribute }
+import ./sharing { Row, Table }
+import ./summary { summarize }
+
+pub fn colliding_ids(dossier: Dossier, rows: [Row]) -> List<List<Text>> {
+  statement = distribute(dossier, Table.new(rows))
+  summarize(statement).disputes.map(dispute => dispute.claims.map(filed => filed.id))
+}
+```
+
+## What's proved, and what's tested
+These are **proved** of every statement that `distribute` returns:
+- Paid, frozen and unclaimed amounts equal the fees to the cent, for each performance and over all,
+  and the payments add up to what's called paid.
+- A share is frozen only if the claims in force on that same work and role exceed 100%. So a dispute
+  over the lyrics never freezes an uncontested music share.
+- No claim earns anything outside its dates or territory.
+- An overclaimed share that hasn't expired is frozen whole, pays nobody, and lists exactly the
+  claims in force on it.
+- On any other share that hasn't expired, each claim in force gets its percentage, to within a cent.
+- A share that was found to have expired pays nobody.
+
+These are **only tested**:
+- How large each share is (playing time, sources and the table's row), which rights have expired,
+  the summary, and that sound input is accepted. Beside worked examples, these are compared to the
+  cent with a separate plain model, on random dossiers and tables.
+- Reading the files, refusing bad input, and printing the text and the JSON.
+- Large input: test/large.py runs the built program on 20,000 works (across 2,000 set lists, as
+  one chain of arrangements and as one medley), and on a dispute among 20,000 claims.
+
+Indexes and arithmetic that the compiler couldn't prove safe are checked at run time.
