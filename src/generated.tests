@@ -15,6 +15,17 @@ const territories: List<Territory> = ["AR", "UY", "JP"]
 const regions: List<Region> = [:world, :only(["AR"]), :only(["AR", "UY"]), :except(["AR"])]
 const percents: List<Percent> = [100, 50, 50, 33.3333, 66.6667, 0.0001]
 
+// A right often expires on different days in different territories, which mustn't overlap.
+const expiry_regions: List<List<Region>> = [
+  [:world],
+  [:only(["AR"])],
+  [:only(["AR", "UY"])],
+  [:except(["AR"])],
+  [:only(["AR"]), :except(["AR"])],
+  [:only(["AR"]), :only(["UY"])],
+  [:only(["AR"]), :only(["UY"]), :except(["AR", "UY"])],
+]
+
 fn pick<T: Copy + Owned>(edit rng: Rng, choices: [T]) -> T { choices[rng.below(choices.size)] }
 
 fn some_day(edit rng: Rng) -> time.Date {
@@ -42,11 +53,13 @@ fn some_work(edit rng: Rng, earlier: [Work]) -> Work {
   var work = Work { id: "work {earlier.size}", kind }
   for right in Right.all {
     if not work.has_right(right) or rng.below(4) == 0 { continue }
-    region = pick(edit rng, regions)
-    protected_until = day(pick<Text>(edit rng, ["2025-12-31", "2026-01-01"]))
-    work.expiries.push(Expiry { right, region, protected_until })
+    for region in pick(edit rng, expiry_regions) {
+      protected_until = day(pick<Text>(edit rng, ["2025-12-31", "2026-01-01", "2026-01-31"]))
+      work.expiries.push(Expiry { right, region, protected_until })
+    }
   }
 
+  rng.shuffle(edit work.expiries)
   work
 }
 

@@ -25,6 +25,16 @@ test "a right expires after its last protected day, and only in that region" {
   expect not work.has_expired(:lyrics, occasion("2026-01-01", "UY"))
 }
 
+test "a right with two expiries has each territory's own, whichever is listed first" {
+  in_spain = Expiry { right: :music, region: :only(["ES"]), protected_until: day("2029-12-31") }
+  elsewhere = Expiry { right: :music, region: :except(["ES"]), protected_until: day("2019-12-31") }
+  work = each(song([in_spain, elsewhere]), song([elsewhere, in_spain]))
+  expect not work.has_expired(:music, occasion("2019-12-31", "AR"))
+  expect work.has_expired(:music, occasion("2020-01-01", "AR"))
+  expect not work.has_expired(:music, occasion("2029-12-31", "ES"))
+  expect work.has_expired(:music, occasion(each("2030-01-01", "9999-12-31"), "ES"))
+}
+
 test "a publisher earns until the last of the work's rights expires" {
   expect song([]).expired_roles().is_empty()
   expect song([expired(:music)]).expired_roles() == [:composer]
