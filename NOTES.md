@@ -37,7 +37,11 @@
 - An arrangement or a medley has only an arranger and a publisher of its own. Composers and
   lyricists claim on its sources, and an arranger can't claim on an original.
 - Collisions are reported only for shares of works that were played, even if they're worth 0.00.
-  There are none on an expired right, or on a role that the table gives 0%.
+  There are none on an expired right, or on a role or sources that the table gives 0%.
+- Each list in the summary has its largest amounts first, and equal ones in the statement's order.
+  A claim that earns 0.00 is listed, but an unclaimed amount of 0.00 isn't. A dispute has its claims
+  and its performances in the dossier's order.
+- A performance lists a work's shares before those of its sources, and instrumental before sung.
 - Ids and claimants are compared exactly as they're spelled.
 - The whole input is refused, naming the first fault, for a repeated id, an unknown work, a work
   made from itself, a claim on a role or an expiry of a right that the work lacks, two expiries of

@@ -3,18 +3,17 @@
 
 import random
 import ./allocation { Performance }
+import ./amounts { Money, Totals }
 import ./claims { Claim, Role }
 import ./generated { some_dossier, some_rows }
 import ./places { Region }
-import ./royalties { Dossier, distribute }
+import ./royalties { Distribution, Dossier, Statement, distribute }
+import ./settlement { Payment, Settlement, Share }
 import ./sharing { Form, Row, Situation, Table }
-import ./summary { Summary, summarize }
+import ./summary { Dispute, Earning, Payout, Summary, Unclaimed, summarize }
 import ./works { Right, Segment, Work }
 
 const hundred_percent = 1_000_000
-
-// Cents, by a description of where they went.
-type Ledger = Map<Text, Int>
 
 data Night { dossier: Dossier, rows: List<Row>, performance: Performance }
 
@@ -73,28 +72,31 @@ fn Night.weights(self, work: Work, is_instrumental: Bool) -> List<Int> {
   )
 }
 
-fn Night.income(self, work: Work, is_instrumental: Bool) -> Int {
+// This is none if nothing leads to that version of the work, and 0 if less than a cent does.
+fn Night.income(self, work: Work, is_instrumental: Bool) -> Int? {
   var streams: List<(Int, List<Segment>, Bool)> = [
     (@performance.fee.units, @performance.set_list, false),
   ]
   for user in @dossier.works {
     if not segments_of(user).any(part => part.work == work.id) { continue }
     for is_silent in [false, true] {
-      cents = apportion(@income(user, is_silent), @weights(user, is_silent))[4]
-      streams.push((cents, segments_of(user), is_silent))
+      earned = @income(user, is_silent) else continue
+      weights = @weights(user, is_silent)
+      if weights[4] == 0 { continue }
+      streams.push((apportion(earned, weights)[4], segments_of(user), is_silent))
     }
   }
 
-  var total = 0
+  var receipts = List<Int>()
   for (cents, segments, is_silent) in streams {
     for at, part in segments {
       if part.work == work.id and (is_silent or part.is_instrumental) == is_instrumental {
-        total += apportion(cents, segments.map(segment => Int(segment.seconds)))[at]
+        receipts.push(apportion(cents, segments.map(segment => Int(segment.seconds)))[at])
       }
     }
   }
 
-  total
+  if receipts.is_empty() { none } else { receipts.sum() }
 }
 
 fn Night.counts(self, filed: Claim) -> Bool {
@@ -102,11 +104,7 @@ fn Night.counts(self, filed: Claim) -> Bool {
   @is_in(filed.region) and @performance.date >= filed.from and not has_lapsed
 }
 
-fn post(edit ledger: Ledger, entry: Text, cents: Int) {
-  if cents != 0 { ledger.get_or_insert(entry, 0) += cents }
-}
-
-fn Night.post_share(self, edit ledger: Ledger, work: Work, role: Role, cents: Int) {
+fn Night.settlement(self, work: Work, role: Role, cents: Int) -> Settlement {
   is_expired = match role {
     :composer => @expired(work).has(:music)
     :lyricist => @expired(work).has(:lyrics)
@@ -114,68 +112,184 @@ fn Night.post_share(self, edit ledger: Ledger, work: Work, role: Role, cents: In
     :publisher => @has_no_rights(work)
   }
 
-  share = "{work.id} {role.name}"
-  if is_expired { return post(edit ledger, "{share} expired", cents) }
+  share = Share { work: work.id, role, amount: Money.units(cents), is_expired }
+  if is_expired {
+    return Settlement { share, totals: Totals { unclaimed: share.amount } }
+  }
+
   claims =
     @dossier.claims.filter(filed => filed.work == work.id and filed.role == role and @counts(filed))
   weights = claims.map(filed => filed.percent.units)
   if weights.sum() > hundred_percent {
-    return post(edit ledger, "{share} frozen by {claims.map(filed => filed.id)}", cents)
+    return Settlement { share, totals: Totals { frozen: share.amount }, colliding: claims }
   }
 
   parts = apportion(cents, weights + [hundred_percent - weights.sum()])
+  var settled = Settlement { share, totals: Totals { unclaimed: Money.units(parts[claims.size]) } }
   for at, filed in claims {
-    post(edit ledger, "{share} to {filed.claimant} on {filed.id}", parts[at])
+    amount = Money.units(parts[at])
+    settled.totals.paid += amount
+    settled.payments.push(Payment {
+      claim_id: filed.id,
+      claimant: filed.claimant,
+      percent: filed.percent,
+      amount,
+    })
   }
 
-  post(edit ledger, "{share} unclaimed", parts[claims.size])
+  settled
 }
 
-fn expected_ledger(dossier: Dossier, rows: [Row]) -> Ledger {
-  var ledger = Ledger()
-  for performance in dossier.performances {
-    night = Night { dossier, rows, performance }
-    for work in dossier.works {
-      for is_instrumental in [false, true] {
-        parts = apportion(night.income(work, is_instrumental), night.weights(work, is_instrumental))
-        for at, role in Role.all { night.post_share(edit ledger, work, role, parts[at]) }
+fn sum_of(parts: [Totals]) -> Totals {
+  Totals {
+    paid: parts.sum(part => part.paid),
+    frozen: parts.sum(part => part.frozen),
+    unclaimed: parts.sum(part => part.unclaimed),
+  }
+}
+
+// `works` are the dossier's, in the order to list them.
+fn Night.distribution(self, works: [Work]) -> Distribution {
+  var settlements = List<Settlement>()
+  for work in works {
+    for is_instrumental in [true, false] {
+      earned = @income(work, is_instrumental) else continue
+      weights = @weights(work, is_instrumental)
+      parts = apportion(earned, weights)
+      for at, role in Role.all {
+        if weights[at] > 0 { settlements.push(@settlement(work, role, parts[at])) }
       }
     }
   }
 
-  ledger
+  totals = sum_of(settlements.map(settled => settled.totals))
+  Distribution { performance: @performance.id, totals, settlements }
 }
 
-fn ledger_of(summary: Summary) -> Ledger {
-  var ledger = Ledger()
-  for payout in summary.payouts {
-    for earning in payout.earnings {
-      entry = "{earning.work} {earning.role.name} to {payout.claimant} on {earning.claim_id}"
-      post(edit ledger, entry, earning.amount.units)
-    }
-  }
-
-  for dispute in summary.disputes {
-    ids = dispute.claims.map(filed => filed.id)
-    post(edit ledger, "{dispute.work} {dispute.role.name} frozen by {ids}", dispute.frozen.units)
-  }
-
-  for left in summary.unclaimed {
-    reason = if left.is_expired { "expired" } else { "unclaimed" }
-    post(edit ledger, "{left.work} {left.role.name} {reason}", left.amount.units)
-  }
-
-  ledger
+fn position_in(distribution: Distribution, id: Text) -> Int? {
+  distribution.settlements.find_where(settled => settled.share.work == id)
 }
 
-test "every cent goes where the model sends it" (seed: u64) {
+// No rule says which of two unrelated works is listed first, so that alone is taken from `actual`.
+fn expected_statement(dossier: Dossier, rows: [Row], actual: Statement) -> Statement {
+  var distributions = List<Distribution>()
+  for at, performance in dossier.performances {
+    works = dossier.works.sorted_by(work => position_in(actual.distributions[at], work.id) else 0)
+    distributions.push(Night { dossier, rows, performance }.distribution(works))
+  }
+
+  Statement {
+    royalties: dossier.performances.sum(performance => performance.fee),
+    totals: sum_of(distributions.map(distribution => distribution.totals)),
+    distributions,
+  }
+}
+
+// Equal amounts keep their order.
+fn largest_first<T: Copy + Owned>(take items: List<T>, amount: fn(T) -> Money) -> List<T> {
+  var ordered = List<T>()
+  for item in take items {
+    ordered.insert(ordered.count(earlier => amount(earlier) >= amount(item)), item)
+  }
+
+  ordered
+}
+
+fn expected_payouts(claims: [Claim], payments: [Payment]) -> List<Payout> {
+  payouts = Set.of(payments.map(payment => payment.claimant)).map(claimant => {
+    own = payments.filter(payment => payment.claimant == claimant)
+    earnings = Set.of(own.map(payment => payment.claim_id)).map(claim_id => {
+      filed = claims.first_where(filed => filed.id == claim_id) else panic("a claim was paid")
+      amount = own.filter(payment => payment.claim_id == claim_id).sum(payment => payment.amount)
+      Earning { claim_id, work: filed.work, role: filed.role, percent: filed.percent, amount }
+    })
+
+    amount = own.sum(payment => payment.amount)
+    Payout { claimant, amount, earnings: largest_first(earnings, earning => earning.amount) }
+  })
+
+  largest_first(payouts, payout => payout.amount)
+}
+
+fn expected_disputes(statement: Statement, settlements: [Settlement]) -> List<Dispute> {
+  var collisions = List<List<Claim>>()
+  for settled in settlements {
+    if not settled.colliding.is_empty() { _ = collisions.push_unique(settled.colliding) }
+  }
+
+  disputes = collisions.map(claims => Dispute {
+    work: claims[0].work,
+    role: claims[0].role,
+    claims,
+    frozen: settlements
+      .filter(settled => settled.colliding == claims)
+      .sum(settled => settled.share.amount),
+    performances: statement.distributions
+      .filter(part => part.settlements.any(settled => settled.colliding == claims))
+      .map(part => part.performance),
+  })
+
+  largest_first(disputes, dispute => dispute.frozen)
+}
+
+fn expected_unclaimed(settlements: [Settlement]) -> List<Unclaimed> {
+  entries = settlements
+    .filter(settled => settled.totals.unclaimed > 0)
+    .group_by(settled => (settled.share.work, settled.share.role, settled.share.is_expired))
+    .map(((work, role, is_expired), group) => {
+      Unclaimed { work, role, is_expired, amount: group.sum(settled => settled.totals.unclaimed) }
+    })
+
+  largest_first(entries, entry => entry.amount)
+}
+
+fn expected_summary(claims: [Claim], statement: Statement) -> Summary {
+  settlements = statement.distributions.flat_map(part => part.settlements)
+  Summary {
+    payouts: expected_payouts(claims, settlements.flat_map(settled => settled.payments)),
+    disputes: expected_disputes(statement, settlements),
+    unclaimed: expected_unclaimed(settlements),
+  }
+}
+
+test "the statement and the summary are the model's, entry for entry" (seed: u64) {
   var rng = random.new(seed)
   dossier = some_dossier(edit rng)
   rows = some_rows(edit rng)
   statement = distribute(dossier, Table.new(rows))
+  expect statement == expected_statement(dossier, rows, statement)
+
   summary = summarize(statement)
-  expect ledger_of(summary) == expected_ledger(dossier, rows)
+  expect summary == expected_summary(dossier.claims, statement)
   expect summary.payouts.sum(payout => payout.amount) == statement.totals.paid
   expect summary.disputes.sum(dispute => dispute.frozen) == statement.totals.frozen
   expect summary.unclaimed.sum(left => left.amount) == statement.totals.unclaimed
+}
+
+test "a work's shares are listed before those of its sources" (seed: u64) {
+  var rng = random.new(seed)
+  dossier = some_dossier(edit rng)
+  for distribution in distribute(dossier, Table.new(some_rows(edit rng))).distributions {
+    for work in dossier.works {
+      first = position_in(distribution, work.id) else continue
+      for source in segments_of(work) {
+        if position_in(distribution, source.work) is some(later) { expect first < later }
+      }
+    }
+  }
+}
+
+// The comparison with the model would still pass if these never came up.
+test "random dossiers have entries of 0.00, ties, and disputes at several performances" {
+  var rng = random.new(1), summaries = List<Summary>()
+  for _ in 0..100 {
+    dossier = some_dossier(edit rng)
+    summaries.push(summarize(distribute(dossier, Table.new(some_rows(edit rng)))))
+  }
+
+  disputes = summaries.flat_map(summary => summary.disputes)
+  expect disputes.any(dispute => dispute.frozen == 0)
+  expect disputes.any(dispute => dispute.performances.size > 1)
+  expect summaries.any(summary => summary.disputes.size > 1)
+  expect summaries.any(summary => summary.payouts.count(payout => payout.amount == 0) > 1)
 }
