@@ -3,26 +3,51 @@
 import graph
 import ./places { Occasion }
 import ./problems { Problem }
-import ./works { Work }
+import ./works { Segment, Work }
 
 // Each work comes after all of its sources, and its position in `works` is its rank.
 pub type Catalog { pub readonly works: List<Work>, ranks: Map<Text, Int> }
+  claim is_index_of(@ranks, @works)
+  claim has_sources_first(@works)
+
+spec fn is_index_of(positions: Map<Text, Int>, works: [Work]) -> Bool {
+  (every at, work in works { positions.get(work.id) == at })
+    and every id, at in positions { 0 <= at < works.size and works[at].id == id }
+}
+
+spec fn has_sources_first(works: [Work]) -> Bool {
+  every rank, work in works {
+    every source in work.made_from() {
+      any lower in 0..rank { works[lower].id == source.work }
+    }
+  }
+}
+
+pub spec fn are_same_works(first: [Work], second: [Work]) -> Bool {
+  (every work in first { second.has(work) }) and every work in second { first.has(work) }
+}
 
 pub fn Catalog.new(works: [Work]) -> Catalog {
-  var by_id = Map<Text, Work>()
-  for work in works {
-    if by_id.has(work.id) { fail Problem.repeated_work(work.id) }
+  claim if succeeds { are_same_works(result.works, works) }
+
+  var positions = Map<Text, Int>()
+  for at, work in works {
+    invariant is_index_of(positions, works[..at])
+
+    if positions.has(work.id) { fail Problem.repeated_work(work.id) }
     check_expiries(work)
-    by_id[work.id] = work
+    positions[work.id] = at
   }
 
-  var catalog = Catalog { works: [], ranks: Map() }
-  for rank, id in sources_first(by_id) {
-    catalog.works.push(by_id[id])
-    catalog.ranks[id] = rank
+  ranked = sources_first(works, positions)
+  var ranks = Map<Text, Int>()
+  for rank, work in ranked {
+    invariant is_index_of(ranks, ranked[..rank])
+
+    ranks[work.id] = rank
   }
 
-  catalog
+  Catalog { works: ranked, ranks }
 }
 
 fn check_expiries(work: Work) {
@@ -36,18 +61,65 @@ fn check_expiries(work: Work) {
   }
 }
 
-fn sources_first(works: Map<Text, Work>) -> List<Text> {
-  var edges = List<(Text, Text)>()
-  for id, work in works {
-    for source in work.sources() {
-      if not works.has(source.work) { fail Problem.unknown_source(id, source.work) }
-      edges.push((id, source.work))
+fn sources_first(works: [Work], positions: Map<Text, Int>) -> List<Work> {
+  proved require is_index_of(positions, works)
+
+  claim if succeeds { are_same_works(result, works) }
+  claim if succeeds { result.all_distinct(work => work.id) }
+  claim if succeeds { has_sources_first(result) }
+
+  edges = source_edges(works, positions)
+  network =
+    graph.Graph.from_edges(works.size, edges) else panic("there are at most 2^30 works and sources")
+  order = network.reverse_toposort() catch cycle {
+    ring = cycle.nodes.map(at => works[at].id)
+    fail Problem.circular_sources(ring + [ring[0]])
+  }
+
+  prove every at in 0..works.size { order.has(u32.wrap(at)) }
+  proof pigeonhole(range_list(0, works.size), at => u32.wrap(at), order)
+  prove every rank, at in order {
+    every edge in edges {
+      if edge.0 == Int(at) {
+        any lower in 0..rank { Int(order[lower]) == edge.1 }
+      }
     }
   }
 
-  match graph.dependency_order(works.keys(), edges) {
-    :sorted(ids) => ids
-    :cycle(ring) => fail Problem.circular_sources(ring + [ring[0]])
+  order.map(at => works[at])
+}
+
+// Pairs the position of each work with that of each of its sources.
+fn source_edges(works: [Work], positions: Map<Text, Int>) -> List<(Int, Int)> {
+  claim if succeeds {
+    every at, work in works { has_edges(result, at, work.made_from(), positions) }
+  }
+
+  var edges = List<(Int, Int)>()
+  for at, work in works {
+    invariant every done in 0..at { has_edges(edges, done, works[done].made_from(), positions) }
+
+    sources = work.sources()
+    for i, source in sources {
+      invariant every done in 0..at { has_edges(edges, done, works[done].made_from(), positions) }
+      invariant has_edges(edges, at, sources[..i], positions)
+
+      target = positions.get(source.work) else fail Problem.unknown_source(work.id, source.work)
+      edges.push((at, target))
+    }
+  }
+
+  edges
+}
+
+spec fn has_edges(
+  edges: [(Int, Int)],
+  at: Int,
+  sources: [Segment],
+  positions: Map<Text, Int>,
+) -> Bool {
+  every source in sources {
+    any edge in edges { edge.0 == at and positions.get(source.work) == edge.1 }
   }
 }
 

@@ -41,7 +41,14 @@ pub fn Work.has_role(self, role: Role) -> Bool {
 }
 
 // The works that this one is made from. An arrangement's only source has all of its time.
+pub spec fn Work.made_from(self) -> [Segment] {
+  if @kind is :arrangement(source) { return [Segment { work: source, seconds: 1 }] }
+  if @kind is :medley(segments) { segments } else { [] }
+}
+
 pub fn Work.sources(self) -> List<Segment> {
+  claim result == @made_from()
+
   match @kind {
     :song | :wordless => []
     :arrangement(source) => [Segment { work: source, seconds: 1 }]
