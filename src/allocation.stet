@@ -34,10 +34,22 @@ pub fn Performance.occasion(self) -> Occasion {
 
 pub spec fn cents_in(shares: [Share]) -> Int { shares.sum(share => share.amount.units) }
 
+// The share is of one of the works, and is called expired exactly if that work's expiries say so.
+pub spec fn follows_expiries(share: Share, works: [Work], occasion: Occasion) -> Bool {
+  any work in works {
+    work.id == share.work and share.is_expired == not work.protects_role(share.role, occasion)
+  }
+}
+
 spec fn Earnings.cents(self) -> Int { @by_version.entries().sum(entry => entry.value.units) }
 
 pub fn allocate(performance: Performance, catalog: Catalog, society: Table) -> List<Share> {
   claim if succeeds { cents_in(result) == performance.fee.units }
+  claim if succeeds {
+    every share in result {
+      follows_expiries(share, catalog.works, performance.occasion())
+    }
+  }
 
   played = performance.set_list.map(segment => segment.work)
   for id in played {
@@ -53,6 +65,7 @@ pub fn allocate(performance: Performance, catalog: Catalog, society: Table) -> L
   // So they're rounded once, and the work is visited once, however many routes lead to it.
   while earnings.by_version.pop_last() is some(earned) {
     invariant cents_in(shares) + earnings.cents() == performance.fee.units
+    invariant every share in shares { follows_expiries(share, catalog.works, occasion) }
 
     (rank, is_instrumental) = earned.key
     work = catalog.works[rank]
@@ -105,6 +118,9 @@ fn add_shares(
 ) -> Money {
   claim cents_in(shares) + result.units == cents_in(old shares) + earned.units
   claim if row.sources == 0 { result == 0 }
+  claim every share in shares {
+    (old shares).has(share) or follows_expiries(share, [work], occasion)
+  }
 
   parts = divide(earned, Role.all.map(role => row.percent_for(role).units) + [row.sources.units])
   for at, role in Role.all {

@@ -29,6 +29,7 @@ pub spec fn are_same_works(first: [Work], second: [Work]) -> Bool {
 
 pub fn Catalog.new(works: [Work]) -> Catalog {
   claim if succeeds { are_same_works(result.works, works) }
+  claim if succeeds { works.all_distinct(work => work.id) }
 
   var positions = Map<Text, Int>()
   for at, work in works {

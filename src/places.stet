@@ -14,6 +14,16 @@ fn is_country_code(text: Str) -> Bool {
 }
 
 pub fn Region.covers(self, territory: Territory) -> Bool {
+  // The rule about expired rights calls this too, so it can't catch a slip in it.
+  claim if self is :world { result }
+  claim if self is :only(listed) {
+    result == any place in listed { place == territory }
+  }
+
+  claim if self is :except(listed) {
+    result == every place in listed { place != territory }
+  }
+
   match self {
     :world => true
     :only(listed) => listed.has(territory)

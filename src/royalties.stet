@@ -1,7 +1,7 @@
 // The library's entry point, which turns set lists, works, claims and a table into a statement.
 
 import json { Json }
-import ./allocation { Performance, allocate }
+import ./allocation { Performance, allocate, follows_expiries }
 import ./amounts { Money, Totals }
 import ./catalog { Catalog }
 import ./claims { Claim, Register, is_within_terms, standing }
@@ -40,6 +40,12 @@ pub spec fn Distribution.honors(self, claims: [Claim], performance: Performance)
   }
 }
 
+pub spec fn Distribution.heeds_expiries(self, works: [Work], performance: Performance) -> Bool {
+  every settled in @settlements {
+    follows_expiries(settled.share, works, performance.occasion())
+  }
+}
+
 pub fn distribute(dossier: Dossier, society: Table) -> Statement fails Problem {
   // Paid, frozen and unclaimed amounts equal the royalties, for each performance and over all.
   claim if succeeds {
@@ -55,6 +61,13 @@ pub fn distribute(dossier: Dossier, society: Table) -> Statement fails Problem {
           and result.distributions[i].totals.cents() == performance.fee.units
           and result.distributions[i].honors(dossier.claims, performance)
       }
+  }
+
+  // A share is called expired exactly if its right has, by the one work that has that id.
+  claim if succeeds {
+    dossier.works.all_distinct(work => work.id) and every i, performance in dossier.performances {
+      result.distributions[i].heeds_expiries(dossier.works, performance)
+    }
   }
 
   catalog = Catalog.new(dossier.works)
@@ -85,6 +98,7 @@ fn distribute_fee(
   }
 
   claim if succeeds { result.honors(register.claims, performance) }
+  claim if succeeds { result.heeds_expiries(catalog.works, performance) }
 
   shares = allocate(performance, catalog, society)
   var totals = Totals {}, settlements = List<Settlement>()
@@ -163,6 +177,45 @@ pub proof fn lyrics_never_freeze_music(
   claim every settled in distribution.settlements {
     if settled.share.role == :composer and settled.totals.frozen > 0 {
       is_overclaimed(standing(others, settled.share.work, :composer, performance.occasion()))
+    }
+  }
+}
+
+pub proof fn nobody_is_paid_for_an_expired_right(
+  distribution: Distribution,
+  dossier: Dossier,
+  performance: Performance,
+) {
+  require dossier.works.all_distinct(work => work.id)
+  require distribution.honors(dossier.claims, performance)
+  require distribution.heeds_expiries(dossier.works, performance)
+
+  claim every settled in distribution.settlements {
+    every work in dossier.works {
+      if work.id == settled.share.work and not settled.payments.is_empty() {
+        work.protects_role(settled.share.role, performance.occasion())
+      }
+    }
+  }
+}
+
+// A claim in force on a share of a protected right is either paid, or named as colliding.
+pub proof fn no_protected_claim_is_ignored(
+  distribution: Distribution,
+  dossier: Dossier,
+  performance: Performance,
+  filed: Claim,
+) {
+  require distribution.honors(dossier.claims, performance)
+  require distribution.heeds_expiries(dossier.works, performance)
+  require dossier.claims.has(filed) and is_within_terms(filed, performance.occasion())
+  require every work in dossier.works {
+    if work.id == filed.work { work.protects_role(filed.role, performance.occasion()) }
+  }
+
+  claim every settled in distribution.settlements {
+    if settled.share.work == filed.work and settled.share.role == filed.role {
+      settled.colliding.has(filed) or settled.payments.any(payment => payment.claim_id == filed.id)
     }
   }
 }

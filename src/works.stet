@@ -56,7 +56,36 @@ pub fn Work.sources(self) -> List<Segment> {
   }
 }
 
+// Whether the occasion falls within each of the right's terms in that territory, if it has any.
+pub spec fn Work.protects(self, right: Right, occasion: Occasion) -> Bool {
+  every expiry in @expiries {
+    if expiry.right == right and expiry.region.covers(occasion.territory) {
+      occasion.date <= expiry.protected_until
+    }
+  }
+}
+
+pub spec fn Work.protects_any_right(self, occasion: Occasion) -> Bool {
+  match @kind {
+    :song => @protects(:music, occasion) or @protects(:lyrics, occasion)
+    :wordless => @protects(:music, occasion)
+    :arrangement(_) | :medley(_) => @protects(:arrangement, occasion)
+  }
+}
+
+// Whether the role still has a right to earn from.
+pub spec fn Work.protects_role(self, role: Role, occasion: Occasion) -> Bool {
+  match role {
+    :composer => @protects(:music, occasion)
+    :lyricist => @protects(:lyrics, occasion)
+    :arranger => @protects(:arrangement, occasion)
+    :publisher => @protects_any_right(occasion)
+  }
+}
+
 pub fn Work.has_expired(self, right: Right, occasion: Occasion) -> Bool {
+  claim result == not @protects(right, occasion)
+
   @expiries.any(expiry => {
     expiry.right == right
       and expiry.region.covers(occasion.territory)
@@ -65,14 +94,20 @@ pub fn Work.has_expired(self, right: Right, occasion: Occasion) -> Bool {
 }
 
 pub fn Work.expired_rights(self, occasion: Occasion) -> Set<Right> {
+  claim every right: Right { result.has(right) == not @protects(right, occasion) }
+
   Set.of(Right.all.filter(right => @has_expired(right, occasion)))
 }
 
 pub fn Work.has_wholly_expired(self, occasion: Occasion) -> Bool {
+  claim result == not @protects_any_right(occasion)
+
   Right.all.all(right => not @has_right(right) or @has_expired(right, occasion))
 }
 
 pub fn Work.has_expired_for(self, role: Role, occasion: Occasion) -> Bool {
+  claim result == not @protects_role(role, occasion)
+
   right = right_written_by(role) else return @has_wholly_expired(occasion)
   @has_expired(right, occasion)
 }
