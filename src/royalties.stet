@@ -6,9 +6,10 @@ import ./amounts { Money, Totals }
 import ./catalog { Catalog }
 import ./claims { Claim, Register, is_within_terms, standing }
 import ./problems { Problem }
-import ./settlement { Settlement, is_overclaimed, settle }
+import ./settlement { Settlement, Share, is_overclaimed, settle }
 import ./sharing { Table }
 import ./works { Work }
+import ./places { Occasion }
 
 pub data Dossier is Json { works: List<Work>, claims: List<Claim>, performances: List<Performance> }
 
@@ -17,6 +18,8 @@ pub data Distribution { performance: Text, totals: Totals, settlements: List<Set
 
 // There's a distribution for each performance, in the dossier's order.
 pub data Statement { royalties: Money, totals: Totals, distributions: List<Distribution> }
+
+pub spec fn Distribution.shares(self) -> [Share] { @settlements.map(settled => settled.share) }
 
 // Each share is fully accounted for, and the totals are those of the shares.
 pub spec fn Distribution.is_balanced(self) -> Bool {
@@ -37,6 +40,14 @@ pub spec fn Statement.is_balanced(self) -> Bool {
 pub spec fn Distribution.honors(self, claims: [Claim], performance: Performance) -> Bool {
   every settled in @settlements {
     settled.honors(standing(claims, settled.share.work, settled.share.role, performance.occasion()))
+  }
+}
+
+// Even a share's spare cents are decided by nothing but that share and the claims in force on it.
+pub spec fn Distribution.is_settled_by(self, claims: [Claim], performance: Performance) -> Bool {
+  every settled in @settlements {
+    own = standing(claims, settled.share.work, settled.share.role, performance.occasion())
+    settle(settled.share, own) returns _ and settled == settle(settled.share, own)
   }
 }
 
@@ -70,6 +81,15 @@ pub fn distribute(dossier: Dossier, society: Table) -> Statement fails Problem {
     }
   }
 
+  // The shares are worked out without the claims, and each is settled with only its own.
+  claim if succeeds {
+    Catalog.new(dossier.works) returns catalog and every i, performance in dossier.performances {
+      allocate(performance, catalog, society) returns shares
+        and result.distributions[i].shares() == shares
+        and result.distributions[i].is_settled_by(dossier.claims, performance)
+    }
+  }
+
   catalog = Catalog.new(dossier.works)
   check_claims(dossier.claims, catalog)
   check_performance_ids(dossier.performances)
@@ -99,6 +119,11 @@ fn distribute_fee(
 
   claim if succeeds { result.honors(register.claims, performance) }
   claim if succeeds { result.heeds_expiries(catalog.works, performance) }
+  claim if succeeds {
+    allocate(performance, catalog, society) returns shares and result.shares() == shares
+  }
+
+  claim if succeeds { result.is_settled_by(register.claims, performance) }
 
   shares = allocate(performance, catalog, society)
   var totals = Totals {}, settlements = List<Settlement>()
@@ -218,4 +243,83 @@ pub proof fn no_protected_claim_is_ignored(
       settled.colliding.has(filed) or settled.payments.any(payment => payment.claim_id == filed.id)
     }
   }
+}
+
+// Each share is the same size whatever is claimed, so no money can be moved into a dispute.
+pub proof fn claims_never_change_a_share(dossier: Dossier, other: Dossier, society: Table) {
+  require dossier.works == other.works and dossier.performances == other.performances
+
+  claim if distribute(dossier, society) returns first
+      and distribute(other, society) returns second {
+    every i in 0..dossier.performances.size {
+      first.distributions[i].shares() == second.distributions[i].shares()
+    }
+  }
+}
+
+// Filing, changing or withdrawing claims on lyrics doesn't move a cent of any other role's money.
+pub proof fn lyrics_never_touch_another_share(dossier: Dossier, other: Dossier, society: Table) {
+  require dossier.works == other.works and dossier.performances == other.performances
+  require dossier.claims.filter(filed => filed.role != :lyricist)
+    == other.claims.filter(filed => filed.role != :lyricist)
+
+  claim if distribute(dossier, society) returns first
+      and distribute(other, society) returns second {
+    every i in 0..dossier.performances.size {
+      every at, settled in first.distributions[i].settlements {
+        if settled.share.role != :lyricist {
+          second.distributions[i].settlements.get(at) == settled
+        }
+      }
+    }
+  }
+
+  claims_never_change_a_share(dossier, other, society)
+  if distribute(dossier, society) returns first and distribute(other, society) returns second {
+    prove every i, performance in dossier.performances {
+      every at, settled in first.distributions[i].settlements {
+        if settled.share.role != :lyricist {
+          second.distributions[i].settlements.get(at) == settled
+        }
+      }
+    } by {
+      prove identical(performance, other.performances[i])
+      settled_alike(
+        first.distributions[i],
+        second.distributions[i],
+        dossier.claims,
+        other.claims,
+        performance,
+      )
+    }
+  }
+}
+
+proof fn settled_alike(
+  first: Distribution,
+  second: Distribution,
+  claims: [Claim],
+  others: [Claim],
+  performance: Performance,
+) {
+  require first.shares() == second.shares()
+  require claims.filter(filed => filed.role != :lyricist)
+    == others.filter(filed => filed.role != :lyricist)
+  require first.is_settled_by(claims, performance) and second.is_settled_by(others, performance)
+
+  claim every at, settled in first.settlements {
+    if settled.share.role != :lyricist { second.settlements.get(at) == settled }
+  } by {
+    prove first.shares()[at] == second.shares()[at]
+    standing_without_lyrics(claims, settled.share, performance.occasion())
+    standing_without_lyrics(others, settled.share, performance.occasion())
+  }
+}
+
+proof fn standing_without_lyrics(claims: [Claim], share: Share, occasion: Occasion) {
+  require share.role != :lyricist
+
+  spec others = claims.filter(filed => filed.role != :lyricist)
+  claim standing(claims, share.work, share.role, occasion)
+    == standing(others, share.work, share.role, occasion)
 }
