@@ -129,21 +129,133 @@ pub fn Catalog.find(self, id: Str) -> read Work? { @works[try @ranks.get(id)] }
 // The work has to be in the catalog.
 pub fn Catalog.rank(self, id: Str) -> Int { @ranks[id] }
 
-// Of these works and all that they're made from, returns those with no right left in force, either
-// of their own or in any source.
-pub fn Catalog.public_domain(self, ids: [Text], occasion: Occasion) -> Set<Text> {
-  reached = graph.reachable(
-    ids.map(id => @rank(id)),
-    rank => @works[rank].sources().map(source => @rank(source.work)),
-  )
+// Whether the work has no right left in force, either of its own or in any source.
+pub spec fn Catalog.is_public_domain(self, id: Text, occasion: Occasion) -> Bool {
+  decreases @ranks.get(id) else 0
 
+  rank = @ranks.get(id) else return false
+  work = @works[rank]
+  not work.protects_any_right(occasion)
+    and every source in work.made_from() { @is_public_domain(source.work, occasion) }
+}
+
+// Whether `free` has the work just if it's in the public domain, and so for all that it's made
+// from.
+pub spec fn Catalog.is_judged_by(self, free: Set<Text>, id: Text, occasion: Occasion) -> Bool {
+  decreases @ranks.get(id) else 0
+
+  rank = @ranks.get(id) else return false
+  work = @works[rank]
+  free.has(id) == @is_public_domain(id, occasion)
+    and every source in work.made_from() { @is_judged_by(free, source.work, occasion) }
+}
+
+// Of these works and all that they're made from, returns those that are in the public domain.
+pub fn Catalog.public_domain(self, ids: [Text], occasion: Occasion) -> Set<Text> {
+  claim every id in ids { @is_judged_by(result, id, occasion) }
+
+  reached = @with_sources(ids)
   var free = Set<Text>()
-  for rank in reached.keys().sorted() {
+  for at, rank in reached {
+    invariant every other, work in @works {
+      free.has(work.id) == (reached[..at].has(other) and @is_public_domain(work.id, occasion))
+    }
+
     work = @works[rank]
+    prove every source in work.made_from() {
+      free.has(source.work) == @is_public_domain(source.work, occasion)
+    } by {
+      prove @ranks.get(source.work) is some(lower) and lower < rank and reached.has(lower)
+      prove reached[..at].has(@ranks[source.work])
+      prove @works[@ranks[source.work]].id == source.work
+    }
+
     if work.has_wholly_expired(occasion) and work.sources().all(source => free.has(source.work)) {
       free.add(work.id)
     }
   }
 
+  prove every id in ids { @is_judged_by(free, id, occasion) } by {
+    judged_if_reached(self, reached, free, id, occasion)
+  }
+
   free
+}
+
+spec fn Catalog.is_among(self, id: Text, ranks: [Int]) -> Bool {
+  @ranks.get(id) is some(rank) and ranks.has(rank)
+}
+
+spec fn Catalog.includes_sources(self, ranks: [Int]) -> Bool {
+  every rank in ranks {
+    0 <= rank < @works.size
+      and every source in @works[rank].made_from() { @is_among(source.work, ranks) }
+  }
+}
+
+// The ranks of these works and of all that they're made from, lowest first.
+fn Catalog.with_sources(self, ids: [Text]) -> List<Int> {
+  claim every id in ids { @is_among(id, result) }
+  claim @includes_sources(result)
+  claim every j in 0..result.size {
+    every i in 0..j { result[i] <= result[j] }
+  }
+
+  reached = graph.reachable(ids.map(id => @rank(id)), rank => @source_ranks(rank))
+  prove every at in 0..reached.size { 0 <= reached.keys()[at] < @works.size }
+  prove every rank in reached.keys() { @source_ranks(rank) returns _ }
+  prove every rank in reached.keys() {
+    every lower in @source_ranks(rank) { reached.has(lower) }
+  }
+
+  prove every rank in reached.keys() {
+    every source in @works[rank].made_from() { @is_among(source.work, reached.keys()) }
+  } by {
+    prove @is_among(source.work, @source_ranks(rank))
+    prove reached.has(@ranks[source.work])
+  }
+
+  proof sorting_keeps_sources(self, reached.keys())
+  reached.keys().sorted()
+}
+
+fn Catalog.source_ranks(self, rank: Int) -> List<Int> {
+  claim 0 <= rank < @works.size
+    and every source in @works[rank].made_from() { @is_among(source.work, result) }
+
+  @works[rank].sources().map(source => @rank(source.work))
+}
+
+proof fn sorting_keeps_sources(catalog: Catalog, ranks: [Int]) {
+  require catalog.includes_sources(ranks)
+
+  claim catalog.includes_sources(ranks.sorted())
+
+  prove every rank in ranks { ranks.sorted().has(rank) }
+  prove every rank in ranks.sorted() { ranks.has(rank) }
+}
+
+proof fn judged_if_reached(
+  catalog: Catalog,
+  reached: [Int],
+  free: Set<Text>,
+  id: Text,
+  occasion: Occasion,
+) {
+  require catalog.includes_sources(reached) and catalog.is_among(id, reached)
+  require every rank, work in catalog.works {
+    if reached.has(rank) {
+      free.has(work.id) == catalog.is_public_domain(work.id, occasion)
+    }
+  }
+
+  decreases catalog.ranks[id]
+
+  claim catalog.is_judged_by(free, id, occasion)
+
+  prove every source in catalog.works[catalog.ranks[id]].made_from() {
+    catalog.is_judged_by(free, source.work, occasion)
+  } by {
+    judged_if_reached(catalog, reached, free, source.work, occasion)
+  }
 }
