@@ -1,11 +1,11 @@
 // Turns a performance's fee into shares, by playing time and the table. No claim is read here, so
 // a dispute can't change what any share is worth.
 
-import sorted { SortedMap }
 import time
 import ./amounts { Money, divide }
 import ./catalog { Catalog }
 import ./claims { Role }
+import ./earnings { Credit, Earnings }
 import ./places { Occasion, Territory }
 import ./problems { Problem }
 import ./settlement { Share }
@@ -19,11 +19,6 @@ pub data Performance {
   fee: Money,
   set_list: Segments,
 }
-
-// What works have earned and not yet shared out, by their rank and whether they were played without
-// their lyrics.
-type Earnings { by_version: SortedMap<(Int, Bool), Money> }
-  claim @by_version.is_valid()
 
 pub fn Performance.occasion(self) -> Occasion {
   // The rules about dates and territories call this too, so they can't catch a slip in it.
@@ -41,8 +36,6 @@ pub spec fn follows_expiries(share: Share, works: [Work], occasion: Occasion) ->
   }
 }
 
-spec fn Earnings.cents(self) -> Int { @by_version.entries().sum(entry => entry.value.units) }
-
 pub fn allocate(performance: Performance, catalog: Catalog, society: Table) -> List<Share> {
   claim if succeeds { cents_in(result) == performance.fee.units }
   claim if succeeds {
@@ -58,16 +51,16 @@ pub fn allocate(performance: Performance, catalog: Catalog, society: Table) -> L
 
   occasion = performance.occasion()
   public_domain = catalog.public_domain(played, occasion)
-  var earnings = Earnings { by_version: SortedMap.new() }, shares = List<Share>()
-  earnings.divide_by_time(performance.fee, performance.set_list, false, catalog)
+  var earnings = Earnings.new(), shares = List<Share>()
+  divide_by_time(edit earnings, performance.fee, performance.set_list, false, catalog)
 
   // Taking the highest rank first means that a work has all of its earnings before they're shared.
   // So they're rounded once, and the work is visited once, however many routes lead to it.
-  while earnings.by_version.pop_last() is some(earned) {
+  while earnings.take_highest() is some(earned) {
     invariant cents_in(shares) + earnings.cents() == performance.fee.units
     invariant every share in shares { follows_expiries(share, catalog.works, occasion) }
 
-    (rank, is_instrumental) = earned.key
+    (rank, is_instrumental) = earned.version
     work = catalog.works[rank]
     sources = work.sources()
     situation = Situation {
@@ -78,9 +71,9 @@ pub fn allocate(performance: Performance, catalog: Catalog, society: Table) -> L
 
     row = society.row_for(situation)
       else fail Problem.missing_row(situation, performance.id, work.id)
-    passed_on = add_shares(edit shares, earned.value, work, row, occasion)
+    passed_on = add_shares(edit shares, earned.amount, work, row, occasion)
     if row.sources > 0 {
-      earnings.divide_by_time(passed_on, sources, is_instrumental, catalog)
+      divide_by_time(edit earnings, passed_on, sources, is_instrumental, catalog)
     }
   }
 
@@ -88,23 +81,30 @@ pub fn allocate(performance: Performance, catalog: Catalog, society: Table) -> L
 }
 
 // If the whole is played without lyrics, so is each segment.
-fn Earnings.divide_by_time(
-  edit self,
+fn divide_by_time(
+  edit earnings: Earnings,
   amount: Money,
   segments: [Segment],
   is_instrumental: Bool,
   catalog: Catalog,
 ) {
   proved require segments.size > 0
+  proved require every total in earnings.taken {
+    every segment in segments {
+      any rank, work in catalog.works { work.id == segment.work and rank < total.version.0 }
+    }
+  }
 
-  claim @cents() == (old self).cents() + amount.units
+  claim earnings.cents() == (old earnings).cents() + amount.units
+  claim earnings.taken == old earnings.taken
 
   parts = divide(amount, segments.map(segment => Int(segment.seconds)))
   for at, segment in segments {
-    invariant @cents() == (old self).cents() + parts[..at].sum(part => part.units)
+    invariant earnings.cents() == (old earnings).cents() + parts[..at].sum(part => part.units)
+    invariant earnings.taken == old earnings.taken
 
     version = (catalog.rank(segment.work), is_instrumental or segment.is_instrumental)
-    _ = @by_version.put(version, (@by_version.get(version) else 0) + parts[at])
+    earnings.add(Credit { version, amount: parts[at] })
   }
 }
 

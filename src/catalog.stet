@@ -127,7 +127,12 @@ spec fn has_edges(
 pub fn Catalog.find(self, id: Str) -> read Work? { @works[try @ranks.get(id)] }
 
 // The work has to be in the catalog.
-pub fn Catalog.rank(self, id: Str) -> Int { @ranks[id] }
+pub fn Catalog.rank(self, id: Str) -> Int {
+  claim 0 <= result < @works.size
+  claim every rank, work in @works { (work.id == id) == (rank == result) }
+
+  @ranks[id]
+}
 
 // Whether the work has no right left in force, either of its own or in any source.
 pub spec fn Catalog.is_public_domain(self, id: Text, occasion: Occasion) -> Bool {
