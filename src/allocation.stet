@@ -1,16 +1,18 @@
 // Turns a performance's fee into shares, by playing time and the table. No claim is read here, so
 // a dispute can't change what any share is worth.
 
+part trail
+
 import time
-import ./amounts { Money, divide }
+import ./amounts { Money, divide, is_in_proportion, whole }
 import ./catalog { Catalog }
 import ./claims { Role }
-import ./earnings { Credit, Earnings }
+import ./earnings { Credit, Earnings, has_version, is_total_of }
 import ./places { Occasion, Territory }
 import ./problems { Problem }
 import ./settlement { Share }
 import ./sharing { Row, Situation, Table, form_of }
-import ./works { Segment, Segments, Work }
+import ./works { Right, Segment, Segments, Work }
 
 pub data Performance {
   id: Text,
@@ -19,6 +21,9 @@ pub data Performance {
   fee: Money,
   set_list: Segments,
 }
+
+// What one version of a work earned, and where the table sent it.
+data Account { earned: Credit, shares: List<Share>, passed_on: List<Credit> }
 
 pub fn Performance.occasion(self) -> Occasion {
   // The rules about dates and territories call this too, so they can't catch a slip in it.
@@ -44,6 +49,10 @@ pub fn allocate(performance: Performance, catalog: Catalog, society: Table) -> L
     }
   }
 
+  claim if succeeds {
+    follows_time_and_table(result, performance, catalog, society.rows)
+  }
+
   played = performance.set_list.map(segment => segment.work)
   for id in played {
     if catalog.find(id) is none { fail Problem.unknown_played(performance.id, id) }
@@ -52,84 +61,169 @@ pub fn allocate(performance: Performance, catalog: Catalog, society: Table) -> L
   occasion = performance.occasion()
   public_domain = catalog.public_domain(played, occasion)
   var earnings = Earnings.new(), shares = List<Share>()
-  divide_by_time(edit earnings, performance.fee, performance.set_list, false, catalog)
+  from_fee = divide_by_time(performance.fee, performance.set_list, false, catalog)
+  earnings.add_all(from_fee)
+  spec var trail = Trail { from_fee, accounts: [] }
+  prove every at, segment in performance.set_list {
+    catalog.is_judged_by(public_domain, segment.work, occasion)
+  } by {
+    prove played[at] == segment.work
+  }
+
+  proof judged_credits(
+    from_fee, performance.fee.units, performance.set_list, false, catalog, public_domain, occasion,
+  )
 
   // Taking the highest rank first means that a work has all of its earnings before they're shared.
   // So they're rounded once, and the work is visited once, however many routes lead to it.
   while earnings.take_highest() is some(earned) {
     invariant cents_in(shares) + earnings.cents() == performance.fee.units
     invariant every share in shares { follows_expiries(share, catalog.works, occasion) }
-
-    (rank, is_instrumental) = earned.version
-    work = catalog.works[rank]
-    sources = work.sources()
-    situation = Situation {
-      form: form_of(work.kind, is_instrumental),
-      expired: work.expired_rights(occasion),
-      sources_expired: sources.size > 0 and sources.all(source => public_domain.has(source.work)),
+    invariant trail.from_fee == from_fee
+    invariant trail.credits() == earnings.added and trail.totals() == earnings.taken
+    invariant shares == trail.shares()
+    invariant every done in trail.accounts { done.follows_table(catalog, society.rows, occasion) }
+    invariant every credit in earnings.added {
+      is_judged(credit.version.0, catalog, public_domain, occasion)
     }
 
-    row = society.row_for(situation)
-      else fail Problem.missing_row(situation, performance.id, work.id)
-    passed_on = add_shares(edit shares, earned.amount, work, row, occasion)
-    if row.sources > 0 {
-      divide_by_time(edit earnings, passed_on, sources, is_instrumental, catalog)
+    prove has_version(earnings.added, earned.version)
+    account = share_out(earned, performance, catalog, society, public_domain)
+    spec trail = Trail { from_fee, accounts: trail.accounts + [account] }
+    shares.append(account.shares)
+    earnings.add_all(account.passed_on)
+  }
+
+  prove trail.explains(shares, performance, catalog, society.rows)
+  shares
+}
+
+spec fn is_judged(
+  rank: Int,
+  catalog: Catalog,
+  public_domain: Set<Text>,
+  occasion: Occasion,
+) -> Bool {
+  catalog.works.get(rank) is some(work) and catalog.is_judged_by(public_domain, work.id, occasion)
+}
+
+proof fn judged_credits(
+  credits: [Credit],
+  cents: Int,
+  segments: [Segment],
+  is_instrumental: Bool,
+  catalog: Catalog,
+  public_domain: Set<Text>,
+  occasion: Occasion,
+) {
+  require is_divided_by_time(credits, cents, segments, is_instrumental, catalog)
+  require every segment in segments { catalog.is_judged_by(public_domain, segment.work, occasion) }
+
+  claim every credit in credits {
+    is_judged(credit.version.0, catalog, public_domain, occasion)
+  }
+}
+
+// Divides a version's earnings by the table, into its own shares and its sources' credits.
+fn share_out(
+  earned: Credit,
+  performance: Performance,
+  catalog: Catalog,
+  society: Table,
+  public_domain: Set<Text>,
+) -> Account {
+  spec when = performance.occasion()
+  proved require is_judged(earned.version.0, catalog, public_domain, when)
+
+  claim if succeeds {
+    result.earned == earned and result.follows_table(catalog, society.rows, when)
+  }
+
+  claim if succeeds {
+    cents_in(result.shares) + result.passed_on.sum(credit => credit.amount.units)
+      == earned.amount.units
+  }
+
+  claim if succeeds {
+    every share in result.shares { follows_expiries(share, catalog.works, when) }
+  }
+
+  claim if succeeds {
+    every credit in result.passed_on {
+      credit.version.0 < earned.version.0
+        and is_judged(credit.version.0, catalog, public_domain, when)
     }
   }
 
-  shares
+  (rank, is_instrumental) = earned.version
+  work = catalog.works[rank]
+  occasion = performance.occasion()
+  prove every source in work.made_from() {
+    catalog.is_judged_by(public_domain, source.work, occasion)
+  }
+
+  sources = work.sources()
+  situation = Situation {
+    form: form_of(work.kind, is_instrumental),
+    expired: work.expired_rights(occasion),
+    sources_expired: sources.size > 0 and sources.all(source => public_domain.has(source.work)),
+  }
+
+  row = society.row_for(situation) else fail Problem.missing_row(situation, performance.id, work.id)
+  prove describes(situation, work, is_instrumental, catalog, occasion)
+  prove describes(row.when, work, is_instrumental, catalog, occasion)
+  (shares, rest) = divide_by_row(earned.amount, work, row, occasion)
+  if row.sources == 0 { return Account { earned, shares, passed_on: [] } }
+  Account { earned, shares, passed_on: divide_by_time(rest, sources, is_instrumental, catalog) }
 }
 
 // If the whole is played without lyrics, so is each segment.
 fn divide_by_time(
-  edit earnings: Earnings,
   amount: Money,
   segments: [Segment],
   is_instrumental: Bool,
   catalog: Catalog,
-) {
+) -> List<Credit> {
   proved require segments.size > 0
-  proved require every total in earnings.taken {
-    every segment in segments {
-      any rank, work in catalog.works { work.id == segment.work and rank < total.version.0 }
-    }
-  }
 
-  claim earnings.cents() == (old earnings).cents() + amount.units
-  claim earnings.taken == old earnings.taken
+  claim is_divided_by_time(result, amount.units, segments, is_instrumental, catalog)
 
   parts = divide(amount, segments.map(segment => Int(segment.seconds)))
-  for at, segment in segments {
-    invariant earnings.cents() == (old earnings).cents() + parts[..at].sum(part => part.units)
-    invariant earnings.taken == old earnings.taken
-
+  List.filled_by(segments.size, at => {
+    segment = segments[at]
     version = (catalog.rank(segment.work), is_instrumental or segment.is_instrumental)
-    earnings.add(Credit { version, amount: parts[at] })
-  }
+    Credit { version, amount: parts[at] }
+  })
 }
 
-// Adds a share for each role that the row pays, and returns what's left for the work's sources.
-fn add_shares(
-  edit shares: List<Share>,
-  earned: Money,
-  work: Work,
-  row: Row,
-  occasion: Occasion,
-) -> Money {
-  claim cents_in(shares) + result.units == cents_in(old shares) + earned.units
-  claim if row.sources == 0 { result == 0 }
-  claim every share in shares {
-    (old shares).has(share) or follows_expiries(share, [work], occasion)
+// Returns a share for each role that the row pays, and what's left for the work's sources.
+fn divide_by_row(earned: Money, work: Work, row: Row, occasion: Occasion) -> (List<Share>, Money) {
+  claim cents_in(result.0) + result.1.units == earned.units
+  claim if row.sources == 0 { result.1 == 0 }
+  claim is_divided_by_row(result.0, earned.units, work, row)
+  claim every share in result.0 {
+    share.is_expired == not work.protects_role(share.role, occasion)
   }
 
-  parts = divide(earned, Role.all.map(role => row.percent_for(role).units) + [row.sources.units])
+  weights = Role.all.map(role => row.percent_for(role).units) + [row.sources.units]
+  prove weights.sum() == whole.units
+  parts = divide(earned, weights)
+  prove is_in_proportion(parts[4].units, earned.units, row.sources.units, whole.units)
+  var shares = List<Share>()
   for at, role in Role.all {
-    invariant cents_in(shares) == cents_in(old shares) + parts[..at].sum(part => part.units)
+    invariant cents_in(shares) == parts[..at].sum(part => part.units)
+    invariant shares.map(share => share.role)
+      == Role.all[..at].filter(done => weight_of(done, row) > 0)
+    invariant every share in shares { is_part_of(share, earned.units, work, row) }
+
+    prove is_in_proportion(parts[at].units, earned.units, weight_of(role, row), whole.units) by {
+      cases at
+    }
 
     if row.percent_for(role) == 0 { continue }
     is_expired = work.has_expired_for(role, occasion)
     shares.push(Share { work: work.id, role, amount: parts[at], is_expired })
   }
 
-  parts[Role.all.size]
+  (shares, parts[Role.all.size])
 }

@@ -45,7 +45,23 @@ pub fn Earnings.new() -> Earnings {
   Earnings { waiting: SortedMap.new(), added: proof_only([]), taken: proof_only([]) }
 }
 
-pub fn Earnings.add(edit self, credit: Credit) {
+pub fn Earnings.add_all(edit self, credits: [Credit]) {
+  proved require every credit in credits {
+    every total in @taken { credit.version.0 < total.version.0 }
+  }
+
+  claim @cents() == (old self).cents() + credits.sum(credit => credit.amount.units)
+  claim @added == old @added + credits and @taken == old @taken
+
+  for at, credit in credits {
+    invariant @cents() == (old self).cents() + credits[..at].sum(done => done.amount.units)
+    invariant @added == old @added + credits[..at] and @taken == old @taken
+
+    @add(credit)
+  }
+}
+
+fn Earnings.add(edit self, credit: Credit) {
   proved require every total in @taken { credit.version.0 < total.version.0 }
 
   claim @cents() == (old self).cents() + credit.amount.units

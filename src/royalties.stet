@@ -3,7 +3,7 @@
 part harms
 
 import json { Json }
-import ./allocation { Performance, allocate, follows_expiries }
+import ./allocation { Performance, allocate, follows_expiries, follows_time_and_table }
 import ./amounts { Money, Totals }
 import ./catalog { Catalog }
 import ./claims { Claim, Register, is_within_terms, standing }
@@ -83,6 +83,13 @@ pub fn distribute(dossier: Dossier, society: Table) -> Statement fails Problem {
     }
   }
 
+  // Each fee follows the playing time and the table back to its sources.
+  claim if succeeds {
+    Catalog.new(dossier.works) returns catalog and every i, performance in dossier.performances {
+      follows_time_and_table(result.distributions[i].shares(), performance, catalog, society.rows)
+    }
+  }
+
   // The shares are worked out without the claims, and each is settled with only its own.
   claim if succeeds {
     Catalog.new(dossier.works) returns catalog and every i, performance in dossier.performances {
@@ -121,6 +128,10 @@ fn distribute_fee(
 
   claim if succeeds { result.honors(register.claims, performance) }
   claim if succeeds { result.heeds_expiries(catalog.works, performance) }
+  claim if succeeds {
+    follows_time_and_table(result.shares(), performance, catalog, society.rows)
+  }
+
   claim if succeeds {
     allocate(performance, catalog, society) returns shares and result.shares() == shares
   }

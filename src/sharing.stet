@@ -25,7 +25,10 @@ pub data Row is Json {
   sources: Percent = 0,
 } where composer + lyricist + arranger + publisher + sources == whole, "must add up to 100"
 
-pub type Table { rows: List<Row> }
+pub type Table { pub readonly rows: List<Row> }
+  claim every at, row in @rows {
+    every earlier in @rows[..at] { earlier.when != row.when }
+  }
   claim every row in @rows { row.fits_its_form() }
 
 pub table form_of(kind: Kind, is_instrumental: Bool) -> Form {
@@ -68,6 +71,8 @@ pub fn Row.fits_its_form(self) -> Bool {
 
 // A table only needs rows for the situations that come up.
 pub fn Table.new(rows: [Row]) -> Table {
+  claim if succeeds { identical(result.rows, rows) }
+
   for at, row in rows {
     if not row.fits_its_form() { fail Problem.unfit_row(row.when) }
     if rows[..at].any(earlier => earlier.when == row.when) { fail Problem.repeated_row(row.when) }

@@ -1,0 +1,123 @@
+// What it means for a fee to follow the playing time and the table back to its sources. This is
+// only for claims. It calls none of the code that divides a fee, so the two can't share a slip.
+
+part of allocation
+
+// A fee's whole route, as an auditor would write it down.
+spec data Trail { from_fee: List<Credit>, accounts: List<Account> }
+
+pub spec fn follows_time_and_table(
+  shares: [Share],
+  performance: Performance,
+  catalog: Catalog,
+  rows: [Row],
+) -> Bool {
+  opaque
+  any trail: Trail { trail.explains(shares, performance, catalog, rows) }
+}
+
+spec fn Trail.explains(
+  self,
+  shares: [Share],
+  performance: Performance,
+  catalog: Catalog,
+  rows: [Row],
+) -> Bool {
+  is_divided_by_time(@from_fee, performance.fee.units, performance.set_list, false, catalog)
+    and @is_complete()
+    and shares == @shares()
+    and every account in @accounts { account.follows_table(catalog, rows, performance.occasion()) }
+}
+
+spec fn Trail.credits(self) -> [Credit] {
+  @from_fee + @accounts.flat_map(account => account.passed_on)
+}
+
+spec fn Trail.shares(self) -> [Share] { @accounts.flat_map(account => account.shares) }
+
+spec fn Trail.totals(self) -> [Credit] { @accounts.map(account => account.earned) }
+
+// Each version that's credited has exactly one account, for all of its credits. No other has any.
+spec fn Trail.is_complete(self) -> Bool {
+  @totals().all_distinct(total => total.version)
+    and (every credit in @credits() { has_version(@totals(), credit.version) })
+    and every total in @totals() { is_total_of(@credits(), total.version, total.amount) }
+}
+
+// There's a credit for each segment. If the whole is played without lyrics, so is each of them.
+spec fn is_divided_by_time(
+  credits: [Credit],
+  cents: Int,
+  segments: [Segment],
+  is_instrumental: Bool,
+  catalog: Catalog,
+) -> Bool {
+  seconds = segments.sum(segment => segment.seconds)
+  credits.size == segments.size
+    and credits.sum(credit => credit.amount.units) == cents
+    and every at, segment in segments {
+      catalog.works.get(credits[at].version.0) is some(work)
+        and work.id == segment.work
+        and credits[at].version.1 == (is_instrumental or segment.is_instrumental)
+        and is_in_proportion(credits[at].amount.units, cents, segment.seconds, seconds)
+    }
+}
+
+spec fn Account.follows_table(self, catalog: Catalog, rows: [Row], occasion: Occasion) -> Bool {
+  opaque
+  (rank, is_instrumental) = @earned.version
+  work = catalog.works.get(rank) else return false
+  rest = @earned.amount.units - cents_in(@shares)
+  any row in rows {
+    describes(row.when, work, is_instrumental, catalog, occasion)
+      and is_divided_by_row(@shares, @earned.amount.units, work, row)
+      and if row.sources == 0 {
+        @passed_on.is_empty()
+      } else {
+        is_divided_by_time(@passed_on, rest, work.made_from(), is_instrumental, catalog)
+      }
+  }
+}
+
+spec fn describes(
+  situation: Situation,
+  work: Work,
+  is_instrumental: Bool,
+  catalog: Catalog,
+  occasion: Occasion,
+) -> Bool {
+  has_form = match situation.form {
+    :sung => work.kind is :song and not is_instrumental
+    :instrumental => work.kind is :song and is_instrumental
+    :wordless => work.kind is :wordless
+    :arrangement => work.kind is :arrangement(_)
+    :medley => work.kind is :medley(_)
+  }
+
+  has_free_sources = work.kind is :arrangement(_) | :medley(_)
+    and every source in work.made_from() { catalog.is_public_domain(source.work, occasion) }
+  has_form and situation.sources_expired == has_free_sources and every right: Right {
+    situation.expired.has(right) == not work.protects(right, occasion)
+  }
+}
+
+// Each role that the row pays has one share, and the rest is the sources' part.
+spec fn is_divided_by_row(shares: [Share], cents: Int, work: Work, row: Row) -> Bool {
+  shares.map(share => share.role) == Role.all.filter(role => weight_of(role, row) > 0)
+    and is_in_proportion(cents - cents_in(shares), cents, row.sources.units, whole.units)
+    and every share in shares { is_part_of(share, cents, work, row) }
+}
+
+spec fn is_part_of(share: Share, cents: Int, work: Work, row: Row) -> Bool {
+  share.work == work.id
+    and is_in_proportion(share.amount.units, cents, weight_of(share.role, row), whole.units)
+}
+
+spec fn weight_of(role: Role, row: Row) -> Int {
+  match role {
+    :composer => row.composer.units
+    :lyricist => row.lyricist.units
+    :arranger => row.arranger.units
+    :publisher => row.publisher.units
+  }
+}
