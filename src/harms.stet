@@ -78,6 +78,25 @@ pub proof fn no_protected_claim_is_ignored(
   }
 }
 
+// `ids` may be just the works that were played and their sources, so no other work has a share.
+pub proof fn no_unplayed_work_earns(
+  distribution: Distribution,
+  dossier: Dossier,
+  society: Table,
+  performance: Performance,
+  ids: [Text],
+) {
+  require Catalog.new(dossier.works) returns catalog
+    and follows_time_and_table(distribution.shares(), performance, catalog, society.rows)
+  require covers_set_list(ids, performance, dossier.works)
+
+  claim every share in distribution.shares() { ids.has(share.work) }
+
+  if Catalog.new(dossier.works) returns catalog {
+    trail_stays_within(ids, distribution.shares(), performance, catalog, society.rows)
+  }
+}
+
 // Each share is the same size whatever is claimed, so no money can be moved into a dispute.
 pub proof fn claims_never_change_a_share(dossier: Dossier, other: Dossier, society: Table) {
   require dossier.works == other.works and dossier.performances == other.performances

@@ -3,7 +3,10 @@
 part harms
 
 import json { Json }
-import ./allocation { Performance, allocate, follows_expiries, follows_time_and_table }
+import ./allocation {
+  Performance, allocate, covers_set_list, follows_expiries, follows_time_and_table,
+  trail_stays_within,
+}
 import ./amounts { Money, Totals }
 import ./catalog { Catalog }
 import ./claims { Claim, Register, is_within_terms, standing }
