@@ -1,14 +1,11 @@
 // Adds a statement up across its performances: who is paid, what's in dispute and what's left over.
 
+part payouts
+
 import ./amounts { Money, Percent }
 import ./claims { Claim, Role }
-import ./royalties { Statement }
-import ./settlement { Settlement }
-
-// What one claim earned.
-pub data Earning { claim_id: Text, work: Text, role: Role, percent: Percent, amount: Money = 0 }
-
-pub data Payout { claimant: Text, amount: Money, earnings: List<Earning> }
+import ./royalties { Distribution, Statement }
+import ./settlement { Payment, Settlement, Share }
 
 // A set of claims that collide, and the performances at which exactly that set did.
 pub data Dispute {
@@ -23,8 +20,22 @@ pub data Unclaimed { work: Text, role: Role, is_expired: Bool, amount: Money }
 
 pub data Summary { payouts: List<Payout>, disputes: List<Dispute>, unclaimed: List<Unclaimed> }
 
+// One of a statement's settlements, with its performance's id.
+pub spec data Line { performance: Text, settled: Settlement }
+
+spec fn lines_for(distribution: Distribution) -> [Line] {
+  distribution.settlements.map(settled => Line { performance: distribution.performance, settled })
+}
+
+pub spec fn lines_in(distributions: [Distribution]) -> [Line] {
+  distributions.flat_map(distribution => lines_for(distribution))
+}
+
 // Each list has its largest amounts first.
 pub fn summarize(statement: Statement) -> Summary {
+  spec lines = lines_in(statement.distributions)
+  claim payouts_add_up(result.payouts, receipts_in(lines))
+
   Summary {
     payouts: payouts_in(statement),
     disputes: disputes_in(statement),
@@ -37,31 +48,6 @@ fn each_settlement(statement: Statement, visit: fn(Text, Settlement)) {
   for distribution in statement.distributions {
     for settled in distribution.settlements { visit(distribution.performance, settled) }
   }
-}
-
-fn payouts_in(statement: Statement) -> List<Payout> {
-  var by_claimant = Map<Text, Map<Text, Earning>>()
-  each_settlement(statement, (_, settled) => {
-    share = settled.share
-    for payment in settled.payments {
-      edit by_claim = by_claimant.get_or_insert(payment.claimant, Map())
-      edit earning = by_claim.get_or_insert_by(payment.claim_id, () => Earning {
-        claim_id: payment.claim_id,
-        work: share.work,
-        role: share.role,
-        percent: payment.percent,
-      })
-
-      earning.amount += payment.amount
-    }
-  })
-
-  payouts = by_claimant.map((claimant, by_claim) => {
-    earnings = by_claim.values().sorted_by(earning => -earning.amount.units)
-    Payout { claimant, amount: earnings.sum(earning => earning.amount), earnings }
-  })
-
-  payouts.sorted_by(payout => -payout.amount.units)
 }
 
 fn disputes_in(statement: Statement) -> List<Dispute> {
