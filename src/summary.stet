@@ -1,20 +1,11 @@
 // Adds a statement up across its performances: who is paid, what's in dispute and what's left over.
 
-part payouts
+part disputes, payouts
 
 import ./amounts { Money, Percent }
 import ./claims { Claim, Role }
 import ./royalties { Distribution, Statement }
 import ./settlement { Payment, Settlement, Share }
-
-// A set of claims that collide, and the performances at which exactly that set did.
-pub data Dispute {
-  work: Text,
-  role: Role,
-  claims: List<Claim>,
-  frozen: Money = 0,
-  performances: List<Text> = [],
-}
 
 pub data Unclaimed { work: Text, role: Role, is_expired: Bool, amount: Money }
 
@@ -35,6 +26,7 @@ pub spec fn lines_in(distributions: [Distribution]) -> [Line] {
 pub fn summarize(statement: Statement) -> Summary {
   spec lines = lines_in(statement.distributions)
   claim payouts_add_up(result.payouts, receipts_in(lines))
+  claim disputes_add_up(result.disputes, lines)
 
   Summary {
     payouts: payouts_in(statement),
@@ -48,28 +40,6 @@ fn each_settlement(statement: Statement, visit: fn(Text, Settlement)) {
   for distribution in statement.distributions {
     for settled in distribution.settlements { visit(distribution.performance, settled) }
   }
-}
-
-fn disputes_in(statement: Statement) -> List<Dispute> {
-  var by_claim_ids = Map<List<Text>, Dispute>()
-  each_settlement(statement, (performance, settled) => {
-    if settled.colliding.is_empty() { return }
-    edit dispute = by_claim_ids.get_or_insert_by(
-      settled.colliding.map(filed => filed.id),
-      () => Dispute {
-        work: settled.share.work,
-        role: settled.share.role,
-        claims: settled.colliding,
-      },
-    )
-
-    dispute.frozen += settled.totals.frozen
-
-    // A song that's played both with and without its lyrics is settled twice in one performance.
-    if dispute.performances.last() != performance { dispute.performances.push(performance) }
-  })
-
-  by_claim_ids.values().sorted_by(dispute => -dispute.frozen.units)
 }
 
 fn unclaimed_in(statement: Statement) -> List<Unclaimed> {
