@@ -1,13 +1,11 @@
 // Adds a statement up across its performances: who is paid, what's in dispute and what's left over.
 
-part disputes, payouts
+part disputes, payouts, unclaimed
 
 import ./amounts { Money, Percent }
 import ./claims { Claim, Role }
 import ./royalties { Distribution, Statement }
 import ./settlement { Payment, Settlement, Share }
-
-pub data Unclaimed { work: Text, role: Role, is_expired: Bool, amount: Money }
 
 pub data Summary { payouts: List<Payout>, disputes: List<Dispute>, unclaimed: List<Unclaimed> }
 
@@ -27,6 +25,7 @@ pub fn summarize(statement: Statement) -> Summary {
   spec lines = lines_in(statement.distributions)
   claim payouts_add_up(result.payouts, receipts_in(lines))
   claim disputes_add_up(result.disputes, lines)
+  claim unclaimed_adds_up(result.unclaimed, lines)
 
   Summary {
     payouts: payouts_in(statement),
@@ -40,20 +39,4 @@ fn each_settlement(statement: Statement, visit: fn(Text, Settlement)) {
   for distribution in statement.distributions {
     for settled in distribution.settlements { visit(distribution.performance, settled) }
   }
-}
-
-fn unclaimed_in(statement: Statement) -> List<Unclaimed> {
-  var by_share = Map<(Text, Role, Bool), Money>()
-  each_settlement(statement, (_, settled) => {
-    if settled.totals.unclaimed == 0 { return }
-    share = settled.share
-    by_share.get_or_insert(
-      (share.work, share.role, share.is_expired),
-      0,
-    ) += settled.totals.unclaimed
-  })
-
-  entries =
-    by_share.map(((work, role, is_expired), amount) => Unclaimed { work, role, is_expired, amount })
-  entries.sorted_by(entry => -entry.amount.units)
 }
