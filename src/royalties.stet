@@ -79,9 +79,16 @@ pub fn distribute(dossier: Dossier, society: Table) -> Statement fails Problem {
       }
   }
 
-  // A share is called expired exactly if its right has, by the one work that has that id.
+  // An id names just one thing.
   claim if succeeds {
-    dossier.works.all_distinct(work => work.id) and every i, performance in dossier.performances {
+    dossier.works.all_distinct(work => work.id)
+      and dossier.claims.all_distinct(filed => filed.id)
+      and dossier.performances.all_distinct(performance => performance.id)
+  }
+
+  // A share is called expired exactly if its right has expired.
+  claim if succeeds {
+    every i, performance in dossier.performances {
       result.distributions[i].heeds_expiries(dossier.works, performance)
     }
   }
@@ -154,6 +161,8 @@ fn distribute_fee(
 
 // A claim on a missing work or role is a slip, which would leave its owner unpaid.
 fn check_claims(claims: [Claim], catalog: Catalog) {
+  claim if succeeds { claims.all_distinct(filed => filed.id) }
+
   var ids = Set<Text>()
   for filed in claims {
     if not ids.add(filed.id) { fail Problem.repeated_claim(filed.id) }
@@ -163,6 +172,8 @@ fn check_claims(claims: [Claim], catalog: Catalog) {
 }
 
 fn check_performance_ids(performances: [Performance]) {
+  claim if succeeds { performances.all_distinct(performance => performance.id) }
+
   var ids = Set<Text>()
   for performance in performances {
     if not ids.add(performance.id) { fail Problem.repeated_performance(performance.id) }

@@ -1,11 +1,13 @@
 // Adds a statement up across its performances: who is paid, what's in dispute and what's left over.
 
-part disputes, payouts, unclaimed
+part disputes, payouts, unclaimed, summary_harms, proofs/summary
 
+import ./allocation { follows_expiries }
 import ./amounts { Money, Percent }
-import ./claims { Claim, Role }
-import ./royalties { Distribution, Statement }
-import ./settlement { Payment, Settlement, Share }
+import ./claims { Claim, Role, is_within_terms, standing }
+import ./royalties { Distribution, Dossier, Statement, distribute }
+import ./settlement { Payment, Settlement, Share, is_overclaimed }
+import ./sharing { Table }
 
 pub data Summary { payouts: List<Payout>, disputes: List<Dispute>, unclaimed: List<Unclaimed> }
 
@@ -20,12 +22,15 @@ pub spec fn lines_in(distributions: [Distribution]) -> [Line] {
   distributions.flat_map(distribution => lines_for(distribution))
 }
 
+pub spec fn Summary.adds_up(self, lines: [Line]) -> Bool {
+  payouts_add_up(@payouts, receipts_in(lines))
+    and disputes_add_up(@disputes, lines)
+    and unclaimed_adds_up(@unclaimed, lines)
+}
+
 // Each list has its largest amounts first.
 pub fn summarize(statement: Statement) -> Summary {
-  spec lines = lines_in(statement.distributions)
-  claim payouts_add_up(result.payouts, receipts_in(lines))
-  claim disputes_add_up(result.disputes, lines)
-  claim unclaimed_adds_up(result.unclaimed, lines)
+  claim result.adds_up(lines_in(statement.distributions))
 
   Summary {
     payouts: payouts_in(statement),
