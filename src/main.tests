@@ -58,6 +58,26 @@ test "a slip in the dossier is refused, and named" with scenarios {
     ("2026-06-30", "1996-06-30", `dossier: "claims[3]": must not end before it begins`),
     ("160", "0", `dossier: "performances[1].set_list[1].seconds": must be at least 1`),
     (`"c2"`, `"c1"`, "two claims have the id 'c1'"),
+    ("Madrid", "San Telmo", "two performances have the id 'San Telmo'"),
+    (" (arr.)", "", "two works have the id 'El Tranvía'"),
+    ("1000.00", "92233720368547758.07", "the fees add up to more cents than 64 bits can hold"),
+    (`"music"`, `"lyrics"`, "work 'El Tranvía' has no lyrics of its own to expire"),
+    (
+      `"only": ["ES"]`,
+      `"only": ["ES", "PT"]`,
+      "work 'El Tranvía' has two expiries for its music in one territory",
+    ),
+    (
+      `"id": "El Tranvía"`,
+      `"id": "X"`,
+      "work 'El Tranvía (arr.)' is made from 'El Tranvía', which isn't listed",
+    ),
+    (`"El Tranvía", "role"`, `"X", "role"`, "claim 'c5' is on 'X', which isn't listed"),
+    (
+      `"Popurrí del Sur", "seconds"`,
+      `"X", "seconds"`,
+      "performance 'San Telmo' plays 'X', which isn't listed",
+    ),
     (
       `"song"`,
       `"wordless"`,
@@ -93,6 +113,16 @@ test "a table that doesn't add up, or lacks a row that's needed, is refused" wit
     expect run_command("table dossier") == refusal(
       "the table has no row for 'medley', which work 'Popurrí del Sur' needs at 'San Telmo'"
     )
+  })
+}
+
+test "a repeated or unfit row is refused, and named" with scenarios {
+  with_example(() => {
+    write_file("table", example_table.replace("instrumental", "sung"))
+    expect run_command("table dossier") == refusal("the table has two rows for 'sung'")
+    write_file("table", example_table.replace("lyricist", "arranger"))
+    expect run_command("table dossier")
+      == refusal("the table's row for 'sung' pays a role or a source that such a work doesn't have")
   })
 }
 

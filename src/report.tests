@@ -1,5 +1,9 @@
+import random
 import ./allocation { Performance }
+import ./generated { some_dossier, some_rows }
+import ./royalties { distribute }
 import ./samples { claim_by, day, milonga, played, statement_for }
+import ./sharing { Table }
 
 test "an empty statement has only its totals" {
   expect as_text(statement_for([], []))
@@ -32,4 +36,71 @@ test "a name can't forge a line or drive the terminal" {
   text =
     as_text(statement_for(claims, [Performance { ..milonga(100, [played("Farol")]), id: forged }]))
   expect not text.contains("\nPaid in full") and not text.contains("\u{1b}")
+}
+
+fn some_statement(seed: u64) -> Statement {
+  var rng = random.new(seed)
+  dossier = some_dossier(edit rng)
+  distribute(dossier, Table.new(some_rows(edit rng)))
+}
+
+test "the JSON reads back as the statement and its summary" (seed: u64) {
+  statement = some_statement(seed)
+  expect json.decode_strict<Document>(as_json(statement))
+    == Document { summary: summarize(statement), statement }
+}
+
+fn short(percent: Percent) -> Text { "{percent.text().without_trailing_zeros()}%" }
+
+// The lines of the text, without their padding or commas.
+fn expected_lines(statement: Statement) -> List<Text> {
+  summary = summarize(statement)
+  var lines: List<Text> = [
+    "Royalties {statement.royalties}",
+    "paid {statement.totals.paid}",
+    "frozen {statement.totals.frozen}",
+    "unclaimed {statement.totals.unclaimed}",
+  ]
+
+  for dispute in summary.disputes {
+    claimed = F64(dispute.claims.sum(filed => filed.percent.units)) / 10_000.0
+    lines.push("Frozen: {dispute.frozen} of the {dispute.role.name}'s share of {dispute.work}")
+    lines.push("These claims add up to {claimed}% at {dispute.performances.join(" ")}:")
+    for filed in dispute.claims { lines.push(expected_terms(filed)) }
+  }
+
+  if not summary.payouts.is_empty() { lines.push("Paid") }
+  for payout in summary.payouts {
+    lines.push("{payout.claimant} {payout.amount}")
+    for item in payout.earnings {
+      lines.push("{item.work} {item.role.name} {short(item.percent)} {item.claim_id} {item.amount}")
+    }
+  }
+
+  if not summary.unclaimed.is_empty() { lines.push("Unclaimed") }
+  for left in summary.unclaimed {
+    reason = if left.is_expired { "right expired" } else { "no claim in force" }
+    lines.push("{left.work} {left.role.name} {reason} {left.amount}")
+  }
+
+  lines
+}
+
+fn expected_terms(filed: Claim) -> Text {
+  region = match filed.region {
+    :world => "worldwide"
+    :only(listed) => "in {listed.join(" ")}"
+    :except(listed) => "outside {listed.join(" ")}"
+  }
+
+  ending = if filed.until is some(last_day) { " through {last_day}" } else { "" }
+  "{filed.id} {filed.claimant} {short(filed.percent)} {region} from {filed.from}{ending}"
+}
+
+test "the text has each entry of the summary, in order, and nothing else" (seed: u64) {
+  statement = some_statement(seed)
+  text = as_text(statement).replace(",", "")
+  lines =
+    text.lines().filter(line => not line.is_blank()).map(line => line.words().list().join(" "))
+  expect lines == expected_lines(statement)
 }
