@@ -64,30 +64,21 @@ pub fn allocate(performance: Performance, catalog: Catalog, society: Table) -> L
   from_fee = divide_by_time(performance.fee, performance.set_list, false, catalog)
   earnings.add_all(from_fee)
   spec var trail = Trail { from_fee, accounts: [] }
-  prove every at, segment in performance.set_list {
-    catalog.is_judged_by(public_domain, segment.work, occasion)
-  } by {
-    prove played[at] == segment.work
-  }
-
-  proof judged_credits(
-    from_fee, performance.fee.units, performance.set_list, false, catalog, public_domain, occasion,
-  )
 
   // Taking the highest rank first means that a work has all of its earnings before they're shared.
   // So they're rounded once, and the work is visited once, however many routes lead to it.
   while earnings.take_highest() is some(earned) {
     invariant cents_in(shares) + earnings.cents() == performance.fee.units
-    invariant every share in shares { follows_expiries(share, catalog.works, occasion) }
+
+    // The trail has an account for each version that's been taken, and each follows the table.
     invariant trail.from_fee == from_fee
+    invariant every done in trail.accounts { done.follows_table(catalog, society.rows, occasion) }
     invariant trail.credits() == earnings.added and trail.totals() == earnings.taken
     invariant shares == trail.shares()
-    invariant every done in trail.accounts { done.follows_table(catalog, society.rows, occasion) }
     invariant every credit in earnings.added {
       is_judged(credit.version.0, catalog, public_domain, occasion)
     }
 
-    prove has_version(earnings.added, earned.version)
     account = share_out(earned, performance, catalog, society, public_domain)
     spec trail = Trail { from_fee, accounts: trail.accounts + [account] }
     shares.append(account.shares)
@@ -105,23 +96,6 @@ spec fn is_judged(
   occasion: Occasion,
 ) -> Bool {
   catalog.works.get(rank) is some(work) and catalog.is_judged_by(public_domain, work.id, occasion)
-}
-
-proof fn judged_credits(
-  credits: [Credit],
-  cents: Int,
-  segments: [Segment],
-  is_instrumental: Bool,
-  catalog: Catalog,
-  public_domain: Set<Text>,
-  occasion: Occasion,
-) {
-  require is_divided_by_time(credits, cents, segments, is_instrumental, catalog)
-  require every segment in segments { catalog.is_judged_by(public_domain, segment.work, occasion) }
-
-  claim every credit in credits {
-    is_judged(credit.version.0, catalog, public_domain, occasion)
-  }
 }
 
 // Divides a version's earnings by the table, into its own shares and its sources' credits.

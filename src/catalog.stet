@@ -33,8 +33,6 @@ pub fn Catalog.new(works: [Work]) -> Catalog {
 
   var positions = Map<Text, Int>()
   for at, work in works {
-    invariant is_index_of(positions, works[..at])
-
     if positions.has(work.id) { fail Problem.repeated_work(work.id) }
     check_expiries(work)
     positions[work.id] = at
@@ -77,7 +75,6 @@ fn sources_first(works: [Work], positions: Map<Text, Int>) -> List<Work> {
     fail Problem.circular_sources(ring + [ring[0]])
   }
 
-  prove every at in 0..works.size { order.has(u32.wrap(at)) }
   proof pigeonhole(range_list(0, works.size), at => u32.wrap(at), order)
   prove every rank, at in order {
     every edge in edges {
@@ -101,10 +98,7 @@ fn source_edges(works: [Work], positions: Map<Text, Int>) -> List<(Int, Int)> {
     invariant every done in 0..at { has_edges(edges, done, works[done].made_from(), positions) }
 
     sources = work.sources()
-    for i, source in sources {
-      invariant every done in 0..at { has_edges(edges, done, works[done].made_from(), positions) }
-      invariant has_edges(edges, at, sources[..i], positions)
-
+    for source in sources {
       target = positions.get(source.work) else fail Problem.unknown_source(work.id, source.work)
       edges.push((at, target))
     }
@@ -172,7 +166,6 @@ pub fn Catalog.public_domain(self, ids: [Text], occasion: Occasion) -> Set<Text>
     } by {
       prove @ranks.get(source.work) is some(lower) and lower < rank and reached.has(lower)
       prove reached[..at].has(@ranks[source.work])
-      prove @works[@ranks[source.work]].id == source.work
     }
 
     if work.has_wholly_expired(occasion) and work.sources().all(source => free.has(source.work)) {
@@ -235,9 +228,6 @@ proof fn sorting_keeps_sources(catalog: Catalog, ranks: [Int]) {
   require catalog.includes_sources(ranks)
 
   claim catalog.includes_sources(ranks.sorted())
-
-  prove every rank in ranks { ranks.sorted().has(rank) }
-  prove every rank in ranks.sorted() { ranks.has(rank) }
 }
 
 proof fn judged_if_reached(

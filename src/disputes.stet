@@ -119,7 +119,6 @@ fn Docket.add(edit self, performance: Text, settled: Settlement) {
 fn Docket.disputes(self) -> List<Dispute> {
   claim disputes_add_up(result, @added)
 
-  prove disputes_add_up(@by_claim_ids.values(), @added)
   @by_claim_ids.values().sorted_by(dispute => -dispute.frozen.units)
 }
 
@@ -137,8 +136,6 @@ fn Dispute.add(edit self, performance: Text, settled: Settlement, earlier: Proof
   claim @adds_up(earlier + [line])
   claim @claims == old @claims and @frozen.units == old @frozen.units + settled.totals.frozen.units
 
-  prove @frozen.units == frozen_by(earlier, ids_of(@claims))
-  prove are_where_they_collide(@performances, ids_of(@claims), earlier)
   @frozen += settled.totals.frozen
 
   // A song that's played both with and without its lyrics is settled twice in one performance.

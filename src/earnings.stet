@@ -53,12 +53,7 @@ pub fn Earnings.add_all(edit self, credits: [Credit]) {
   claim @cents() == (old self).cents() + credits.sum(credit => credit.amount.units)
   claim @added == old @added + credits and @taken == old @taken
 
-  for at, credit in credits {
-    invariant @cents() == (old self).cents() + credits[..at].sum(done => done.amount.units)
-    invariant @added == old @added + credits[..at] and @taken == old @taken
-
-    @add(credit)
-  }
+  for credit in credits { @add(credit) }
 }
 
 fn Earnings.add(edit self, credit: Credit) {

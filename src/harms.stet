@@ -135,7 +135,6 @@ pub proof fn lyrics_never_touch_another_share(dossier: Dossier, other: Dossier, 
         }
       }
     } by {
-      prove identical(performance, other.performances[i])
       settled_alike(
         first.distributions[i],
         second.distributions[i],
@@ -162,9 +161,7 @@ proof fn settled_alike(
   claim every at, settled in first.settlements {
     if settled.share.role != :lyricist { second.settlements.get(at) == settled }
   } by {
-    prove first.shares()[at] == second.shares()[at]
     standing_without_lyrics(claims, settled.share, performance.occasion())
-    standing_without_lyrics(others, settled.share, performance.occasion())
   }
 }
 

@@ -104,18 +104,13 @@ fn payouts_in(statement: Statement) -> List<Payout> {
     spec done = done + [Line { performance, settled }]
   })
 
-  prove done == lines_in(statement.distributions)
   payroll.payouts()
 }
 
 fn Payroll.add_all(edit self, settled: Settlement) {
   claim @added == old @added + receipts_for(settled)
 
-  for at, payment in settled.payments {
-    invariant @added == old @added + receipts_for(settled)[..at]
-
-    @add(settled.share, payment)
-  }
+  for payment in settled.payments { @add(settled.share, payment) }
 }
 
 fn Payroll.add(edit self, share: Share, payment: Payment) {
@@ -124,24 +119,10 @@ fn Payroll.add(edit self, share: Share, payment: Payment) {
 
   prove every claimant, slip in @by_claimant {
     if claimant != payment.claimant { is_payslip_for(slip, claimant, @added + [receipt]) }
-  } by {
-    others_leave_a_payslip(slip, claimant, @added, receipt)
   }
 
-  prove if not @by_claimant.has(payment.claimant) { paid_to(@added, payment.claimant) == 0 }
   add_to_payslip(edit @by_claimant.get_or_insert(payment.claimant, Map()), share, payment, @added)
   @added = proof_only(@added + [receipt])
-}
-
-proof fn others_leave_a_payslip(
-  slip: Payslip,
-  claimant: Text,
-  receipts: [Receipt],
-  other: Receipt,
-) {
-  require is_payslip_for(slip, claimant, receipts) and other.payment.claimant != claimant
-
-  claim is_payslip_for(slip, claimant, receipts + [other])
 }
 
 fn add_to_payslip(
@@ -181,7 +162,6 @@ fn payout_of(claimant: Text, slip: Payslip, receipts: ProofOnly<List<Receipt>>) 
   claim result.claimant == claimant and result.amount.units == cents_on(slip)
   claim if is_payslip_for(slip, claimant, receipts) { result.adds_up(receipts) }
 
-  prove if is_payslip_for(slip, claimant, receipts) { itemizes(slip.values(), claimant, receipts) }
   earnings = slip.values().sorted_by(earning => -earning.amount.units)
   Payout { claimant, amount: earnings.sum(earning => earning.amount), earnings }
 }

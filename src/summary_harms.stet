@@ -26,8 +26,6 @@ pub proof fn the_summary_equals_the_fees(
   prove every line in lines {
     if line.settled.colliding.is_empty() { line.settled.totals.frozen == 0 }
   }
-
-  prove frozen_by_any(lines) == lines.sum(line => line.settled.totals.frozen.units)
 }
 
 // Each earning is on a claim that its payee filed, and every cent of it comes from performances at

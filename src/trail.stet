@@ -188,7 +188,6 @@ proof fn account_is_within(
   prove trail.totals().has(account.earned)
   prove has_version(trail.credits(), version)
   prove is_within(ids, account.earned, catalog)
-  passes_down(ids, account, performance, catalog, rows)
 }
 
 proof fn passes_down(

@@ -76,6 +76,5 @@ fn Leftovers.entries(self) -> List<Unclaimed> {
     amount,
   })
 
-  prove unclaimed_adds_up(entries, @added)
   entries.sorted_by(entry => -entry.amount.units)
 }

@@ -114,8 +114,6 @@ proof fn earning_was_earned(earning: Earning, claimant: Text, dossier: Dossier, 
   } by {
     payment_is_allowed(line, receipt.payment, dossier)
   }
-
-  prove every receipt in receipts_in(lines) { receipt.is_filed_in(dossier) }
 }
 
 spec fn Receipt.is_filed_in(self, dossier: Dossier) -> Bool {
@@ -136,7 +134,6 @@ proof fn dispute_is_real(dispute: Dispute, id: Text, dossier: Dossier, lines: [L
     are_filed_on(line.settled.colliding, line.settled.share.work, line.settled.share.role, dossier)
   }
 
-  prove are_filed_on(dispute.claims, dispute.work, dispute.role, dossier)
   prove every line in lines {
     if line.is_collision_of(ids_of(dispute.claims)) {
       dispute.is_real_at(line.performance, dossier)
@@ -161,11 +158,5 @@ proof fn collision_is_real(dispute: Dispute, line: Line, dossier: Dossier) {
   claim dispute.is_real_at(line.performance, dossier)
 
   spec colliding = line.settled.colliding
-  prove are_filed_on(colliding, line.settled.share.work, line.settled.share.role, dossier)
-  prove every at, filed in colliding { filed == dispute.claims[at] } by {
-    prove ids_of(colliding)[at] == ids_of(dispute.claims)[at]
-  }
-
-  prove colliding == dispute.claims
-  prove colliding[0].work == dispute.work and colliding[0].role == dispute.role
+  prove every at, filed in colliding { filed == dispute.claims[at] }
 }
