@@ -1,7 +1,7 @@
 // Turns a performance's fee into shares, by playing time and the table. No claim is read here, so
 // a dispute can't change what any share is worth.
 
-part trail
+part trail, proofs/trail
 
 import time
 import ./amounts { Money, divide, is_in_proportion, whole }
@@ -89,6 +89,7 @@ pub fn allocate(performance: Performance, catalog: Catalog, society: Table) -> L
   shares
 }
 
+// Whether `public_domain` is right about the work of this rank, and all that it's made from.
 spec fn is_judged(
   rank: Int,
   catalog: Catalog,

@@ -75,6 +75,7 @@ fn sources_first(works: [Work], positions: Map<Text, Int>) -> List<Work> {
     fail Problem.circular_sources(ring + [ring[0]])
   }
 
+  // The order has every position, and has no room to repeat one.
   proof pigeonhole(range_list(0, works.size), at => u32.wrap(at), order)
   prove every rank, at in order {
     every edge in edges {

@@ -65,6 +65,7 @@ pub spec fn disputes_add_up(disputes: [Dispute], lines: [Line]) -> Bool {
     }
 }
 
+// The disputes in the lines that have been added.
 type Docket {
   by_claim_ids: Map<List<Text>, Dispute> = Map(),
   added: ProofOnly<List<Line>> = proof_only([]),

@@ -8,6 +8,7 @@ pub type Version = (Int, Bool)
 
 pub data Credit { version: Version, amount: Money }
 
+// `added` and `taken` are its history, which only proofs keep.
 pub type Earnings {
   waiting: SortedMap<Version, Money>,
   pub readonly added: ProofOnly<List<Credit>>,

@@ -70,6 +70,7 @@ pub spec fn payouts_add_up(payouts: [Payout], receipts: [Receipt]) -> Bool {
 // One claimant's earnings, by their claims' ids.
 type Payslip = Map<Text, Earning>
 
+// Running totals of the payments that have been added.
 type Payroll {
   by_claimant: Map<Text, Payslip> = Map(),
   added: ProofOnly<List<Receipt>> = proof_only([]),

@@ -1,4 +1,5 @@
 // People are paid from the summary, so these follow the rules all the way from a dossier to it.
+// Each requires of the summary just what `summarize` claims.
 
 part of summary
 

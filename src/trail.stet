@@ -1,5 +1,5 @@
 // What it means for a fee to follow the playing time and the table back to its sources. This is
-// only for claims. It calls none of the code that divides a fee, so the two can't share a slip.
+// only for claims. Don't call the code that divides a fee from here, or the two could share a slip.
 
 part of allocation
 
@@ -63,6 +63,7 @@ spec fn is_divided_by_time(
     }
 }
 
+// The row for the work's situation divides what it earned, and the sources' part goes by time.
 spec fn Account.follows_table(self, catalog: Catalog, rows: [Row], occasion: Occasion) -> Bool {
   opaque
   (rank, is_instrumental) = @earned.version
@@ -128,84 +129,5 @@ pub spec fn covers_set_list(ids: [Text], performance: Performance, works: [Work]
     if ids.has(work.id) {
       every source in work.made_from() { ids.has(source.work) }
     }
-  }
-}
-
-pub proof fn trail_stays_within(
-  ids: [Text],
-  shares: [Share],
-  performance: Performance,
-  catalog: Catalog,
-  rows: [Row],
-) {
-  require follows_time_and_table(shares, performance, catalog, rows)
-  require covers_set_list(ids, performance, catalog.works)
-
-  claim every share in shares { ids.has(share.work) }
-
-  prove every trail: Trail {
-    if trail.explains(shares, performance, catalog, rows) {
-      every share in shares { ids.has(share.work) }
-    }
-  } by {
-    prove every account in trail.accounts {
-      every share in account.shares { ids.has(share.work) }
-    } by {
-      account_is_within(ids, account, trail, performance, catalog, rows)
-    }
-  }
-}
-
-spec fn is_within(ids: [Text], credit: Credit, catalog: Catalog) -> Bool {
-  catalog.works.get(credit.version.0) is some(work) and ids.has(work.id)
-}
-
-// An account is credited by the fee or by one of a higher rank, so this goes down from the top.
-proof fn account_is_within(
-  ids: [Text],
-  account: Account,
-  trail: Trail,
-  performance: Performance,
-  catalog: Catalog,
-  rows: [Row],
-) {
-  require trail.explains(trail.shares(), performance, catalog, rows) and trail.accounts.has(account)
-  require covers_set_list(ids, performance, catalog.works)
-  decreases max(catalog.works.size - account.earned.version.0, 0)
-
-  claim every share in account.shares { ids.has(share.work) }
-  claim every credit in account.passed_on { is_within(ids, credit, catalog) }
-
-  spec version = account.earned.version
-  prove every payer in trail.accounts {
-    if has_version(payer.passed_on, version) { is_within(ids, account.earned, catalog) }
-  } by {
-    passes_down(ids, payer, performance, catalog, rows)
-    account_is_within(ids, payer, trail, performance, catalog, rows)
-  }
-
-  prove every credit in trail.from_fee { is_within(ids, credit, catalog) }
-  prove trail.totals().has(account.earned)
-  prove has_version(trail.credits(), version)
-  prove is_within(ids, account.earned, catalog)
-}
-
-proof fn passes_down(
-  ids: [Text],
-  account: Account,
-  performance: Performance,
-  catalog: Catalog,
-  rows: [Row],
-) {
-  require account.follows_table(catalog, rows, performance.occasion())
-  require covers_set_list(ids, performance, catalog.works)
-
-  claim every credit in account.passed_on {
-    credit.version.0 < account.earned.version.0 < catalog.works.size
-  }
-
-  claim if is_within(ids, account.earned, catalog) {
-    (every share in account.shares { ids.has(share.work) })
-      and every credit in account.passed_on { is_within(ids, credit, catalog) }
   }
 }

@@ -25,6 +25,7 @@ pub spec fn unclaimed_adds_up(entries: [Unclaimed], lines: [Line]) -> Bool {
     and every entry in entries { entry.amount.units == left_under(lines, entry.heading()) }
 }
 
+// Running totals of what's unclaimed in the lines that have been added.
 type Leftovers {
   by_heading: Map<Heading, Money> = Map(),
   added: ProofOnly<List<Line>> = proof_only([]),

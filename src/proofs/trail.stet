@@ -1,0 +1,82 @@
+// Why a trail never leaves the works that were played and their sources.
+
+part of allocation
+
+pub proof fn trail_stays_within(
+  ids: [Text],
+  shares: [Share],
+  performance: Performance,
+  catalog: Catalog,
+  rows: [Row],
+) {
+  require follows_time_and_table(shares, performance, catalog, rows)
+  require covers_set_list(ids, performance, catalog.works)
+
+  claim every share in shares { ids.has(share.work) }
+
+  prove every trail: Trail {
+    if trail.explains(shares, performance, catalog, rows) {
+      every share in shares { ids.has(share.work) }
+    }
+  } by {
+    prove every account in trail.accounts {
+      every share in account.shares { ids.has(share.work) }
+    } by {
+      account_is_within(ids, account, trail, performance, catalog, rows)
+    }
+  }
+}
+
+spec fn is_within(ids: [Text], credit: Credit, catalog: Catalog) -> Bool {
+  catalog.works.get(credit.version.0) is some(work) and ids.has(work.id)
+}
+
+// An account is credited by the fee or by one of a higher rank, so this goes down from the top.
+proof fn account_is_within(
+  ids: [Text],
+  account: Account,
+  trail: Trail,
+  performance: Performance,
+  catalog: Catalog,
+  rows: [Row],
+) {
+  require trail.explains(trail.shares(), performance, catalog, rows) and trail.accounts.has(account)
+  require covers_set_list(ids, performance, catalog.works)
+  decreases max(catalog.works.size - account.earned.version.0, 0)
+
+  claim every share in account.shares { ids.has(share.work) }
+  claim every credit in account.passed_on { is_within(ids, credit, catalog) }
+
+  spec version = account.earned.version
+  prove every payer in trail.accounts {
+    if has_version(payer.passed_on, version) { is_within(ids, account.earned, catalog) }
+  } by {
+    passes_down(ids, payer, performance, catalog, rows)
+    account_is_within(ids, payer, trail, performance, catalog, rows)
+  }
+
+  prove every credit in trail.from_fee { is_within(ids, credit, catalog) }
+  prove trail.totals().has(account.earned)
+  prove has_version(trail.credits(), version)
+  prove is_within(ids, account.earned, catalog)
+}
+
+proof fn passes_down(
+  ids: [Text],
+  account: Account,
+  performance: Performance,
+  catalog: Catalog,
+  rows: [Row],
+) {
+  require account.follows_table(catalog, rows, performance.occasion())
+  require covers_set_list(ids, performance, catalog.works)
+
+  claim every credit in account.passed_on {
+    credit.version.0 < account.earned.version.0 < catalog.works.size
+  }
+
+  claim if is_within(ids, account.earned, catalog) {
+    (every share in account.shares { ids.has(share.work) })
+      and every credit in account.passed_on { is_within(ids, credit, catalog) }
+  }
+}
