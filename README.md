@@ -71,23 +71,46 @@ pub fn colliding_ids(dossier: Dossier, rows: [Row]) -> List<List<Text>> {
 ```
 
 ## What's proved, and what's tested
-These are **proved** of every statement that `distribute` returns:
+These are **proved** of every statement that `distribute` returns (src/royalties.stet and
+src/harms.stet):
 - Paid, frozen and unclaimed amounts equal the fees to the cent, for each performance and over all,
   and the payments add up to what's called paid.
-- A share is frozen only if the claims in force on that same work and role exceed 100%. So a dispute
-  over the lyrics never freezes an uncontested music share.
+- Each fee is divided by playing time. All that reaches a work, sung or as an instrumental, is
+  divided once by the table's row for its form, its expired rights and whether its sources have
+  expired. The sources' part is divided by playing time again. Each division loses nothing, and each
+  of its parts is within a cent of exact (src/trail.stet).
+- A work has no share unless it was played, or something that was played is made from it.
+- Claims never change the size of a share, and claims on lyrics never move a cent of what's paid,
+  frozen or unclaimed for any other role.
+- A share is frozen only if the claims in force on that same work and role exceed 100%.
 - No claim earns anything outside its dates or territory.
+- A share is called expired exactly if its work's expiries say so for that date and territory. It's
+  then unclaimed, and pays nobody.
 - An overclaimed share that hasn't expired is frozen whole, pays nobody, and lists exactly the
   claims in force on it.
 - On any other share that hasn't expired, each claim in force gets its percentage, to within a cent.
-- A share that was found to have expired pays nobody.
 
-These are **only tested**:
-- How large each share is (playing time, sources and the table's row), which rights have expired,
-  the summary, and that sound input is accepted. Beside worked examples, these are compared to the
-  cent with a separate plain model, on random dossiers and tables.
-- Reading the files, refusing bad input, and printing the text and the JSON.
+These are **proved** of that statement's summary (src/summary.stet and src/summary_harms.stet):
+- Its payouts, disputes and unclaimed amounts add up to the statement's three totals, and so to the
+  fees.
+- Each claimant who's paid has one payout, which is exactly their own payments, claim by claim.
+- Every cent of a payout is on a claim that its payee filed, from performances at which that claim
+  was in force, on a right that hadn't expired and wasn't overclaimed.
+- Each set of colliding claims has one dispute, with just the money that it froze and the
+  performances at which it collided. At each of those, its claims are exactly the ones in force.
+- What's unclaimed is listed under its own work and role, and as expired or not.
+
+The proofs stop there. They say nothing of a run that's refused or panics, and they take the claims
+of Stet's own libraries as given. "Within a cent" is for each division, so rounding can add up along
+a chain of sources. These are **only tested**:
+- That sound input is accepted, who gets each spare cent, the order of each list, which entries of
+  0.00 the summary has, and that a dispute names a performance only once. Beside worked examples,
+  the whole statement and summary are compared with a separate plain model, on random dossiers and
+  tables. That leaves out only which of two unrelated works a performance lists first.
+- Reading the files, handing them to the library, and refusing bad input.
+- Printing the text and the JSON, which are compared with the summary of random statements.
 - Large input: test/large.py runs the built program on 20,000 works (across 2,000 set lists, as
   one chain of arrangements and as one medley), and on a dispute among 20,000 claims.
 
-Indexes and arithmetic that the compiler couldn't prove safe are checked at run time.
+These are **checked at run time**: the limits on each value, such as that a percentage is at most
+100 and that a row adds up to 100, and any index or sum that the compiler couldn't prove safe.
