@@ -161,7 +161,12 @@ proof fn settled_alike(
   claim every at, settled in first.settlements {
     if settled.share.role != :lyricist { second.settlements.get(at) == settled }
   } by {
+    // Both settle the same share.
+    prove first.shares()[at] == second.shares()[at]
     standing_without_lyrics(claims, settled.share, performance.occasion())
+
+    // The same claims are in force on it in both.
+    standing_without_lyrics(others, settled.share, performance.occasion())
   }
 }
 
