@@ -25,6 +25,12 @@ test "a dispute shows each claim's terms" {
   expect as_text(statement_for(rivals, [milonga(10_000, [played("Farol")])])).contains(expected)
 }
 
+test "a share that's half claimed isn't said to have no claim" {
+  text = as_text(statement_for([claim_by("Ana", :composer, 50)], [milonga(100, [played("Farol")])]))
+  expect text.contains("Farol  composer  50%  Ana  25.00")
+  expect text.contains("Farol  composer   not fully claimed  25.00")
+}
+
 test "a name can't forge a line or drive the terminal" {
   forged = "x\nPaid in full\u{1b}[2J"
   claims = [
