@@ -3,6 +3,7 @@ import ./allocation { Performance }
 import ./generated { some_dossier, some_rows }
 import ./royalties { distribute }
 import ./samples { claim_by, day, milonga, played, statement_for }
+import ./settlement { Settlement, Share }
 import ./sharing { Table }
 
 test "an empty statement has only its totals" {
@@ -109,4 +110,30 @@ test "the text has each entry of the summary, in order, and nothing else" (seed:
   lines =
     text.lines().filter(line => not line.is_blank()).map(line => line.words().list().join(" "))
   expect lines == expected_lines(statement)
+}
+
+// Whether a line that gives a reason for unclaimed money tells the truth about this share.
+fn is_true_of(line: Str, settled: Settlement) -> Bool {
+  if line.contains("right expired") { return settled.share.is_expired }
+  if line.contains("no claim in force") { return settled.payments.is_empty() }
+  line.contains("not fully claimed")
+    and not settled.share.is_expired
+    and settled.payments.sum(payment => payment.percent) < 100
+}
+
+test "each reason for unclaimed money is true of every share that left some" (seed: u64) {
+  statement = some_statement(seed)
+  entries = summarize(statement).unclaimed
+  text = as_text(statement)
+  settlements = statement.distributions.flat_map(part => part.settlements)
+  for at, line in text.lines().last_items(entries.size) {
+    left = entries[at]
+    for settled in settlements {
+      Share { work, role, is_expired, .. } = settled.share
+      if (work, role, is_expired) == (left.work, left.role, left.is_expired)
+          and settled.totals.unclaimed > 0 {
+        expect is_true_of(line, settled)
+      }
+    }
+  }
 }
