@@ -23,5 +23,5 @@ Paid
 
 Unclaimed
   El Tranvía         composer   right expired      180.00
-  Farol de Barracas  publisher  no claim in force   69.44
-  El Tranvía         publisher  no claim in force   47.22
+  Farol de Barracas  publisher  not fully claimed   69.44
+  El Tranvía         publisher  not fully claimed   47.22

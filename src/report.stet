@@ -76,7 +76,7 @@ fn paid_section(payouts: [Payout]) -> Text {
 fn unclaimed_section(entries: [Unclaimed]) -> Text {
   var rows = List<List<Text>>()
   for entry in entries {
-    reason = if entry.is_expired { "right expired" } else { "no claim in force" }
+    reason = if entry.is_expired { "right expired" } else { "not fully claimed" }
     rows.push(["  {entry.work}", entry.role.name, reason, money_text(entry.amount)])
   }
 

@@ -86,7 +86,7 @@ fn expected_lines(statement: Statement) -> List<Text> {
 
   if not summary.unclaimed.is_empty() { lines.push("Unclaimed") }
   for left in summary.unclaimed {
-    reason = if left.is_expired { "right expired" } else { "no claim in force" }
+    reason = if left.is_expired { "right expired" } else { "not fully claimed" }
     lines.push("{left.work} {left.role.name} {reason} {left.amount}")
   }
 
@@ -115,7 +115,6 @@ test "the text has each entry of the summary, in order, and nothing else" (seed:
 // Whether a line that gives a reason for unclaimed money tells the truth about this share.
 fn is_true_of(line: Str, settled: Settlement) -> Bool {
   if line.contains("right expired") { return settled.share.is_expired }
-  if line.contains("no claim in force") { return settled.payments.is_empty() }
   line.contains("not fully claimed")
     and not settled.share.is_expired
     and settled.payments.sum(payment => payment.percent) < 100
