@@ -97,6 +97,22 @@ test "a slip in the dossier is refused, and named" with scenarios {
   })
 }
 
+// A text is blanked wherever it appears, so that references to an id still find it.
+test "no text in a dossier may be blank" with scenarios {
+  pieces = example_dossier.split('"').list()
+  texts = Set<Text>.of(List.filled_by(pieces.size / 2, at => pieces[2 * at + 1]))
+  blank = each("", " \u{a0}")
+  with_example(() => {
+    accepted = texts.keys().filter(text => {
+      write_file("dossier", example_dossier.replace("\"{text}\"", "\"{blank}\""))
+      output = run_command("table dossier")
+      output.exit_code != 1 or output.stdout != ""
+    })
+
+    expect accepted == []
+  })
+}
+
 test "a fee with no set list is refused" with scenarios {
   silence = `{"id": "p", "date": "2026-01-01", "territory": "AR", "fee": 1, "set_list": []}`
   with_example(() => {
