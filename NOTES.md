@@ -43,9 +43,10 @@
   and its performances in the dossier's order.
 - A performance lists a work's shares before those of its sources, and instrumental before sung.
 - Ids and claimants are compared exactly as they're spelled.
-- The whole input is refused, naming the first fault, for a repeated id, an unknown work, a work
-  made from itself, a claim on a role or an expiry of a right that the work lacks, two expiries of
-  one right in one territory, an empty set list, a segment of 0 seconds, a negative fee, a claim of
-  0% or over 100%, a claim that ends before it begins, or fees that overflow 64 bits of cents.
+- The whole input is refused, naming the first fault, for a blank id or claimant, a repeated id, an
+  unknown work, a work made from itself, a claim on a role or an expiry of a right that the work
+  lacks, two expiries of one right in one territory, an empty set list, a segment of 0 seconds, a
+  negative fee, a claim of 0% or over 100%, a claim that ends before it begins, or fees that
+  overflow 64 bits of cents.
 - A table is refused if it has two rows for one situation, pays a role or a source that the form
   lacks, or has no row for a situation that comes up. No other row is used in its place.

@@ -8,6 +8,7 @@ import ./amounts { Money, divide, is_in_proportion, whole }
 import ./catalog { Catalog }
 import ./claims { Role }
 import ./earnings { Credit, Earnings, has_version, is_total_of }
+import ./names { Name }
 import ./places { Occasion, Territory }
 import ./problems { Problem }
 import ./settlement { Share }
@@ -15,7 +16,7 @@ import ./sharing { Row, Situation, Table, form_of }
 import ./works { Right, Segment, Segments, Work }
 
 pub data Performance {
-  id: Text,
+  id: Name,
   date: time.Date,
   territory: Territory,
   fee: Money,

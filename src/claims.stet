@@ -2,6 +2,7 @@
 
 import time
 import ./amounts { Percent }
+import ./names { Name }
 import ./places { Occasion, Region }
 
 pub type Role = composer | lyricist | arranger | publisher
@@ -9,8 +10,8 @@ pub type Role = composer | lyricist | arranger | publisher
 // A claim to a percentage of one role's share of one work, so two equal co-writers claim 50 each.
 // Both of its dates are included.
 pub data Claim {
-  id: Text,
-  claimant: Text,
+  id: Name,
+  claimant: Name,
   work: Text,
   role: Role,
   percent: Percent,

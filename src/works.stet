@@ -2,6 +2,7 @@
 
 import time
 import ./claims { Role }
+import ./names { Name }
 import ./places { Occasion, Region }
 
 pub type Right = music | lyrics | arrangement
@@ -17,7 +18,7 @@ pub type Kind = song | wordless | arrangement(source: Text) | medley(Segments)
 pub data Expiry { right: Right, region: Region, protected_until: time.Date }
 
 // A right is protected wherever no expiry says otherwise.
-pub data Work { id: Text, kind: Kind, expiries: List<Expiry> = [] }
+pub data Work { id: Name, kind: Kind, expiries: List<Expiry> = [] }
 
 // The work's own rights, without those of its sources.
 pub fn Work.has_right(self, right: Right) -> Bool {
