@@ -1,0 +1,40 @@
+#!/usr/bin/env python3
+"""Adds the library to a new project, as a user would, and calls it from there."""
+import subprocess
+from pathlib import Path
+
+PROJECT = Path(__file__).resolve().parent.parent
+CALLER = """\
+import json
+import me/tango { Claim, Dossier, Problem, Row, Table, distribute, summarize }
+
+const example_table: Str = embed "table.json"
+const example_dossier: Str = embed "orchestra.json"
+
+fn main() {
+  society = Table.new(json.decode_strict<List<Row>>(example_table))
+  var dossier = json.decode_strict<Dossier>(example_dossier)
+  for dispute in summarize(distribute(dossier, society)).disputes {
+    Console.print("{dispute.frozen} {dispute.claims.map(filed => filed.id).join(" ")}")
+  }
+
+  dossier.claims.push(Claim { ..dossier.claims[0], role: :publisher })
+  _ = distribute(dossier, society) catch Problem(problem) { Console.print("{problem}") }
+}
+"""
+
+
+def stet(*arguments):
+    done = subprocess.run(["stet", *arguments], capture_output=True, text=True)
+    assert done.returncode == 0, done.stdout + done.stderr
+    return done.stdout
+
+
+stet("new", ".", "tool", "empty")
+stet("add", PROJECT, "me/tango")
+Path("src/main.stet").write_text(CALLER)
+for name in ["table.json", "orchestra.json"]:
+    Path("src", name).write_bytes((PROJECT / "example" / name).read_bytes())
+
+output = stet("run")
+assert output == "177.00 c2 c3\ntwo claims have the id 'c1'\n", output
