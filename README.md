@@ -55,14 +55,12 @@ percentages that add up to 100 to the roles, and to the `sources` of an arrangem
 - `sources_expired` is true if every right in everything that it's made from has expired.
 
 ## Using the library
-`distribute` in src/royalties.stet returns a `Statement`, or fails with a `Problem`. `summarize`
-adds it up into payouts, disputes and unclaimed shares. Neither reads or prints anything. From a
-module in src/:
+`distribute` returns a `Statement`, or fails with a `Problem`. `summarize` adds it up into payouts,
+disputes and unclaimed shares. Neither reads or prints anything. [tango.stet](tango.stet) lists the
+types. In your own project, run `stet add DIR me/tango` with this folder as DIR, and then:
 
 ```stet
-import ./royalties { Dossier, distribute }
-import ./sharing { Row, Table }
-import ./summary { summarize }
+import me/tango { Dossier, Row, Table, distribute, summarize }
 
 pub fn colliding_ids(dossier: Dossier, rows: [Row]) -> List<List<Text>> {
   statement = distribute(dossier, Table.new(rows))
@@ -108,6 +106,7 @@ a chain of sources. These are **only tested**:
   the whole statement and summary are compared with a separate plain model, on random dossiers and
   tables. That leaves out only which of two unrelated works a performance lists first.
 - Reading the files, handing them to the library, and refusing bad input.
+- Calling the library from another project, through tango.stet (test/caller.py).
 - Printing the text and the JSON, which are compared with the summary of random statements.
 - Large input: test/large.py runs the built program on 20,000 works (across 2,000 set lists, as
   one chain of arrangements and as one medley), and on a dispute among 20,000 claims.

@@ -70,7 +70,7 @@ pub fn Row.fits_its_form(self) -> Bool {
 }
 
 // A table only needs rows for the situations that come up.
-pub fn Table.new(rows: [Row]) -> Table {
+pub fn Table.new(rows: [Row]) -> Table fails Problem {
   claim if succeeds { identical(result.rows, rows) }
 
   for at, row in rows {

@@ -22,7 +22,7 @@ pub spec fn lines_in(distributions: [Distribution]) -> [Line] {
   distributions.flat_map(distribution => lines_for(distribution))
 }
 
-pub spec fn Summary.adds_up(self, lines: [Line]) -> Bool {
+internal spec fn Summary.adds_up(self, lines: [Line]) -> Bool {
   payouts_add_up(@payouts, receipts_in(lines))
     and disputes_add_up(@disputes, lines)
     and unclaimed_adds_up(@unclaimed, lines)
