@@ -8,6 +8,18 @@
 - **Where does an expired right's money go?** The spec has only paid, frozen and unclaimed. The
   table may pass that money to other roles. Whatever it leaves with the expired right is unclaimed.
 - **Are the fees the royalties?** They're taken to be, in one currency, with no commission or tax.
+- **Do the music and the lyrics have separate publishers?** A song has one publisher's share. So if
+  two publishers of its lyrics collide there, the music's publisher is frozen with them, and that
+  publisher is still paid once only the lyrics are protected. The alternative is a publisher's share
+  for each right, which the table and the claims would have to give.
+- **Should spare cents even out over a statement?** Each performance is rounded alone, and ties
+  always go the same way. After 1,000 fees of 10.00, two equal co-writers have 1,880.00 and
+  1,870.00. The alternative is to round each claim's total once.
+- **Which territories exist?** Any two capital letters are accepted. So a claim on everywhere but UK
+  earns at a performance in GB, and one on a mistyped code or an empty `only` list silently earns
+  nothing. The alternative is to refuse what isn't on a list, such as ISO 3166 or the society's own.
+- **Can lyrics be added to an existing tune?** Only by listing the result as a song of its own, with
+  the composer's claims repeated. An arrangement has no lyricist.
 
 ## Rules that must always hold
 1. Paid, frozen and unclaimed amounts equal the royalties to the cent.
@@ -42,7 +54,7 @@
   A claim that earns 0.00 is listed, but an unclaimed amount of 0.00 isn't. A dispute has its claims
   and its performances in the dossier's order.
 - A performance lists a work's shares before those of its sources, and instrumental before sung.
-- Ids and claimants are compared exactly as they're spelled.
+- Ids and claimants are compared exactly as they're spelled, even if two spellings look the same.
 - The whole input is refused, naming the first fault, for a blank id or claimant, a repeated id, an
   unknown work, a work made from itself, a claim on a role or an expiry of a right that the work
   lacks, two expiries of one right in one territory, an empty set list, a segment of 0 seconds, a
