@@ -41,7 +41,8 @@ Both files are JSON, and a field that isn't listed here is refused.
 - A `kind` is `"song"`, `"wordless"`, `{"arrangement": WORK}` or `{"medley": [SEGMENT, …]}`.
 - A segment has a `work`, its `seconds`, and `"is_instrumental": true` if it isn't sung.
 - An expiry has a `right` (`music`, `lyrics` or `arrangement`), a `region` and `protected_until`.
-- A `region` is `"world"`, `{"only": ["AR", "UY"]}` or `{"except": ["ES"]}`.
+- A `region` is `"world"`, `{"only": ["AR", "UY"]}` or `{"except": ["ES"]}`. A territory is any two
+  capital letters, so keep to one code for each: `UK` isn't `GB`.
 - A `role` is `composer`, `lyricist`, `arranger` or `publisher`. A claim's `percent` is of that
   role's share, so two equal co-writers claim 50 each.
 - `from`, `until` and `protected_until` include their own day. A fee has up to two decimal places,
@@ -78,8 +79,9 @@ src/harms.stet):
   expired. The sources' part is divided by playing time again. Each division loses nothing, and each
   of its parts is within a cent of exact (src/trail.stet).
 - A work has no share unless it was played, or something that was played is made from it.
-- Claims never change the size of a share, and claims on lyrics never move a cent of what's paid,
-  frozen or unclaimed for any other role.
+- Claims never change the size of a share, and a lyricist's claims never move a cent of what's paid,
+  frozen or unclaimed for any other role. That doesn't cover a dispute between publishers of the
+  lyrics, since a song's music and lyrics have one publisher's share between them.
 - A share is frozen only if the claims in force on that same work and role exceed 100%.
 - No claim earns anything outside its dates or territory.
 - A share is called expired exactly if its work's expiries say so for that date and territory. It's
@@ -99,8 +101,11 @@ These are **proved** of that statement's summary (src/summary.stet and src/summa
 - What's unclaimed is listed under its own work and role, and as expired or not.
 
 The proofs stop there. They say nothing of a run that's refused or panics, and they take the claims
-of Stet's own libraries as given. "Within a cent" is for each division, so rounding can add up along
-a chain of sources. These are **only tested**:
+of Stet's own libraries as given. Two ids, claimants or territories are the same only if they're
+spelled exactly alike. "Within a cent" is for each division at each performance, so rounding can add
+up along a chain of sources, over repeats in a set list, and over many performances in one payout.
+
+These are **only tested**:
 - That sound input is accepted, who gets each spare cent, the order of each list, which entries of
   0.00 the summary has, and that a dispute names a performance only once. Beside worked examples,
   the whole statement and summary are compared with a separate plain model, on random dossiers and
