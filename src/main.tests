@@ -150,3 +150,39 @@ test "a missing file or operand exits with 2" with scenarios {
     expect run_command("table").exit_code == 2
   })
 }
+
+// Sur publishes Farol's music, and Norte and Oeste each say that they publish its lyrics.
+const farol: Str = embed "../example/publishers.json"
+
+// The text of a dossier's statement.
+fn statement_of(dossier: Str) -> Text {
+  write_file("dossier", dossier)
+  output = run_command("table dossier")
+  expect output.stderr == ""
+  expect output.exit_code == 0
+  output.stdout
+}
+
+test "a dispute between lyrics publishers doesn't freeze the music's publisher" with scenarios {
+  expected = """
+    Royalties    1,000.00
+      paid         125.00
+      frozen       125.00
+      unclaimed    750.00
+
+    Frozen: 125.00 of the lyrics publisher's share of Farol
+      These claims add up to 200% at Boedo:
+      c2  Norte  100%  worldwide  from 1990-01-01
+      c3  Oeste  100%  worldwide  from 1990-01-01
+
+    Paid
+      Sur                                         125.00
+        Farol  music publisher  100%  c1  125.00
+
+    Unclaimed
+      Farol  composer  not fully claimed  375.00
+      Farol  lyricist  not fully claimed  375.00
+
+    """
+  with_example(() => { expect statement_of(farol) == expected })
+}
