@@ -176,7 +176,7 @@ fn divide_by_time(
 fn divide_by_row(earned: Money, work: Work, row: Row, occasion: Occasion) -> (List<Share>, Money) {
   claim cents_in(result.0) + result.1.units == earned.units
   claim if row.sources == 0 { result.1 == 0 }
-  claim is_divided_by_row(result.0, earned.units, work, row)
+  claim is_divided_by_row(result.0, earned.units, work, row, occasion)
   claim every share in result.0 {
     share.is_expired == not work.protects_role(share.role, occasion)
   }
@@ -184,7 +184,7 @@ fn divide_by_row(earned: Money, work: Work, row: Row, occasion: Occasion) -> (Li
   weights = Role.all.map(role => row.percent_for(role).units) + [row.sources.units]
   prove weights.sum() == whole.units
   parts = divide(earned, weights)
-  prove is_in_proportion(parts[4].units, earned.units, row.sources.units, whole.units)
+  prove is_in_proportion(parts[6].units, earned.units, row.sources.units, whole.units)
   var shares = List<Share>()
   for at, role in Role.all {
     invariant cents_in(shares) == parts[..at].sum(part => part.units)

@@ -5,7 +5,15 @@ import ./amounts { Percent }
 import ./names { Name }
 import ./places { Occasion, Region }
 
-pub type Role = composer | lyricist | arranger | publisher
+// A song that's published separately has the last two in place of `publisher`.
+pub table Role     | in_words: Str {
+  composer         | "composer"
+  lyricist         | "lyricist"
+  arranger         | "arranger"
+  publisher        | "publisher"
+  music_publisher  | "music publisher"
+  lyrics_publisher | "lyrics publisher"
+}
 
 // A claim to a percentage of one role's share of one work, so two equal co-writers claim 50 each.
 // Both of its dates are included.

@@ -51,6 +51,7 @@ fn some_work(edit rng: Rng, earlier: [Work]) -> Work {
   }
 
   var work = Work { id: "work {earlier.size}", kind }
+  work.is_published_separately = kind is :song and rng.below(2) == 0
   for right in Right.all {
     if not work.has_right(right) or rng.below(4) == 0 { continue }
     for region in pick(edit rng, expiry_regions) {

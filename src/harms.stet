@@ -23,6 +23,8 @@ pub proof fn no_claim_earns_outside_its_terms(
   }
 }
 
+spec fn is_for_lyrics(role: Role) -> Bool { role is :lyricist | :lyrics_publisher }
+
 // Music is frozen only if it would still be overclaimed with every claim on lyrics withdrawn.
 pub proof fn lyrics_never_freeze_music(
   distribution: Distribution,
@@ -31,10 +33,12 @@ pub proof fn lyrics_never_freeze_music(
 ) {
   require distribution.honors(claims, performance)
 
-  spec others = claims.filter(filed => filed.role != :lyricist)
+  spec others = claims.filter(filed => not is_for_lyrics(filed.role))
   claim every settled in distribution.settlements {
-    if settled.share.role == :composer and settled.totals.frozen > 0 {
-      is_overclaimed(standing(others, settled.share.work, :composer, performance.occasion()))
+    if settled.share.role is :composer | :music_publisher and settled.totals.frozen > 0 {
+      is_overclaimed(
+        standing(others, settled.share.work, settled.share.role, performance.occasion())
+      )
     }
   }
 }
@@ -112,14 +116,14 @@ pub proof fn claims_never_change_a_share(dossier: Dossier, other: Dossier, socie
 // Filing, changing or withdrawing claims on lyrics doesn't move a cent of any other role's money.
 pub proof fn lyrics_never_touch_another_share(dossier: Dossier, other: Dossier, society: Table) {
   require dossier.works == other.works and dossier.performances == other.performances
-  require dossier.claims.filter(filed => filed.role != :lyricist)
-    == other.claims.filter(filed => filed.role != :lyricist)
+  require dossier.claims.filter(filed => not is_for_lyrics(filed.role))
+    == other.claims.filter(filed => not is_for_lyrics(filed.role))
 
   claim if distribute(dossier, society) returns first
       and distribute(other, society) returns second {
     every i in 0..dossier.performances.size {
       every at, settled in first.distributions[i].settlements {
-        if settled.share.role != :lyricist {
+        if not is_for_lyrics(settled.share.role) {
           second.distributions[i].settlements.get(at) == settled
         }
       }
@@ -130,7 +134,7 @@ pub proof fn lyrics_never_touch_another_share(dossier: Dossier, other: Dossier, 
   if distribute(dossier, society) returns first and distribute(other, society) returns second {
     prove every i, performance in dossier.performances {
       every at, settled in first.distributions[i].settlements {
-        if settled.share.role != :lyricist {
+        if not is_for_lyrics(settled.share.role) {
           second.distributions[i].settlements.get(at) == settled
         }
       }
@@ -154,12 +158,12 @@ proof fn settled_alike(
   performance: Performance,
 ) {
   require first.shares() == second.shares()
-  require claims.filter(filed => filed.role != :lyricist)
-    == others.filter(filed => filed.role != :lyricist)
+  require claims.filter(filed => not is_for_lyrics(filed.role))
+    == others.filter(filed => not is_for_lyrics(filed.role))
   require first.is_settled_by(claims, performance) and second.is_settled_by(others, performance)
 
   claim every at, settled in first.settlements {
-    if settled.share.role != :lyricist { second.settlements.get(at) == settled }
+    if not is_for_lyrics(settled.share.role) { second.settlements.get(at) == settled }
   } by {
     // Both settle the same share.
     prove first.shares()[at] == second.shares()[at]
@@ -171,9 +175,9 @@ proof fn settled_alike(
 }
 
 proof fn standing_without_lyrics(claims: [Claim], share: Share, occasion: Occasion) {
-  require share.role != :lyricist
+  require not is_for_lyrics(share.role)
 
-  spec others = claims.filter(filed => filed.role != :lyricist)
+  spec others = claims.filter(filed => not is_for_lyrics(filed.role))
   claim standing(claims, share.work, share.role, occasion)
     == standing(others, share.work, share.role, occasion)
 }

@@ -106,8 +106,8 @@ fn Night.counts(self, filed: Claim) -> Bool {
 
 fn Night.settlement(self, work: Work, role: Role, cents: Int) -> Settlement {
   is_expired = match role {
-    :composer => @expired(work).has(:music)
-    :lyricist => @expired(work).has(:lyrics)
+    :composer | :music_publisher => @expired(work).has(:music)
+    :lyricist | :lyrics_publisher => @expired(work).has(:lyrics)
     :arranger => @expired(work).has(:arrangement)
     :publisher => @has_no_rights(work)
   }
@@ -140,6 +140,24 @@ fn Night.settlement(self, work: Work, role: Role, cents: Int) -> Settlement {
   settled
 }
 
+// `writers` are the table's weights for the composer and the lyricist.
+fn Night.separate_settlements(self, work: Work, cents: Int, writers: [Int]) -> List<Settlement> {
+  weights: List<Int> = match @expired(work) {
+    [:music] => [0, 1]
+    [:lyrics] => [1, 0]
+    else => if writers.sum() == 0 { [1, 1] } else { writers }
+  }
+
+  var settlements = List<Settlement>()
+  for at, role in [Role.music_publisher, :lyrics_publisher] {
+    if weights[at] > 0 {
+      settlements.push(@settlement(work, role, apportion(cents, weights)[at]))
+    }
+  }
+
+  settlements
+}
+
 fn sum_of(parts: [Totals]) -> Totals {
   Totals {
     paid: parts.sum(part => part.paid),
@@ -156,8 +174,13 @@ fn Night.distribution(self, works: [Work]) -> Distribution {
       earned = @income(work, is_instrumental) else continue
       weights = @weights(work, is_instrumental)
       parts = apportion(earned, weights)
-      for at, role in Role.all {
-        if weights[at] > 0 { settlements.push(@settlement(work, role, parts[at])) }
+      for at, role in [Role.composer, :lyricist, :arranger, :publisher] {
+        if weights[at] == 0 { continue }
+        if role == :publisher and work.is_published_separately {
+          settlements.append(@separate_settlements(work, parts[at], weights[..2]))
+        } else {
+          settlements.push(@settlement(work, role, parts[at]))
+        }
       }
     }
   }

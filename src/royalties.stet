@@ -9,7 +9,7 @@ import ./allocation {
 }
 import ./amounts { Money, Totals }
 import ./catalog { Catalog }
-import ./claims { Claim, Register, is_within_terms, standing }
+import ./claims { Claim, Register, Role, is_within_terms, standing }
 import ./problems { Problem }
 import ./settlement { Settlement, Share, is_overclaimed, settle }
 import ./sharing { Table }

@@ -1,3 +1,5 @@
+import random
+import ./generated { some_dossier, some_rows }
 import ./samples { claim_by, day, milonga, played, statement_for }
 
 fn night(fee: Money = 100) -> Performance { milonga(fee, [played("Farol")]) }
@@ -21,6 +23,18 @@ test "a dispute over the lyrics doesn't move a cent of any other share" (fee: Mo
   stormy = statement_for([claim_by("Bea", :lyricist, 1)] + agreed, [night(fee)]).distributions[0]
   expect calm.settlements.filter(settled => settled.share.role != :lyricist)
     == stormy.settlements.filter(settled => settled.share.role != :lyricist)
+}
+
+// Otherwise claims on the music and on the lyrics could meet in one share, or have none to earn
+// from.
+test "every share is for a role that its work has" (seed: u64) {
+  var rng = random.new(seed)
+  dossier = some_dossier(edit rng)
+  statement = distribute(dossier, Table.new(some_rows(edit rng)))
+  for settled in statement.distributions.flat_map(part => part.settlements) {
+    share = settled.share
+    expect dossier.works.any(work => work.id == share.work and work.has_role(share.role))
+  }
 }
 
 test "two publishers collide only on the days and in the places that both claim" {

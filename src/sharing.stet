@@ -57,6 +57,7 @@ pub fn Row.percent_for(self, role: Role) -> Percent {
     :lyricist => @lyricist
     :arranger => @arranger
     :publisher => @publisher
+    :music_publisher | :lyrics_publisher => 0  // They have no column, and divide the publisher's.
   }
 }
 

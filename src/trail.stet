@@ -71,7 +71,7 @@ spec fn Account.follows_table(self, catalog: Catalog, rows: [Row], occasion: Occ
   rest = @earned.amount.units - cents_in(@shares)
   any row in rows {
     describes(row.when, work, is_instrumental, catalog, occasion)
-      and is_divided_by_row(@shares, @earned.amount.units, work, row)
+      and is_divided_by_row(@shares, @earned.amount.units, work, row, occasion)
       and if row.sources == 0 {
         @passed_on.is_empty()
       } else {
@@ -102,11 +102,24 @@ spec fn describes(
   }
 }
 
-// Each role that the row pays has one share, and the rest is the sources' part.
-spec fn is_divided_by_row(shares: [Share], cents: Int, work: Work, row: Row) -> Bool {
-  shares.map(share => share.role) == Role.all.filter(role => weight_of(role, row) > 0)
+// Each writer that the row pays has one share. The publishers' shares follow, and the rest is the
+// sources' part.
+spec fn is_divided_by_row(
+  shares: [Share],
+  cents: Int,
+  work: Work,
+  row: Row,
+  occasion: Occasion,
+) -> Bool {
+  roles = [Role.composer, :lyricist, :arranger].filter(role => weight_of(role, row) > 0)
+  if shares.size < roles.size { return false }
+  writing = shares[..roles.size]
+  publishing = shares[roles.size..]
+  writing.map(share => share.role) == roles
+    and (every share in writing { is_part_of(share, cents, work, row) })
+    and is_in_proportion(cents_in(publishing), cents, row.publisher.units, whole.units)
+    and is_divided_by_stake(publishing, work, row, occasion)
     and is_in_proportion(cents - cents_in(shares), cents, row.sources.units, whole.units)
-    and every share in shares { is_part_of(share, cents, work, row) }
 }
 
 spec fn is_part_of(share: Share, cents: Int, work: Work, row: Row) -> Bool {
@@ -120,7 +133,33 @@ spec fn weight_of(role: Role, row: Row) -> Int {
     :lyricist => row.lyricist.units
     :arranger => row.arranger.units
     :publisher => row.publisher.units
+    :music_publisher | :lyrics_publisher => 0
   }
+}
+
+// Each publisher that has a stake has one share, if the row gives publishers anything.
+spec fn is_divided_by_stake(shares: [Share], work: Work, row: Row, occasion: Occasion) -> Bool {
+  roles = Role.all.filter(role => row.publisher > 0 and stake_of(role, work, row, occasion) > 0)
+  stakes = Role.all.sum(role => stake_of(role, work, row, occasion))
+  shares.map(share => share.role) == roles and every share in shares {
+    stake = stake_of(share.role, work, row, occasion)
+    share.work == work.id and is_in_proportion(share.amount.units, cents_in(shares), stake, stakes)
+  }
+}
+
+// A role's weight within the row's amount for publishers.
+spec fn stake_of(role: Role, work: Work, row: Row, occasion: Occasion) -> Int {
+  if not work.is_published_separately {
+    return if role == :publisher { 1 } else { 0 }
+  }
+
+  if role is not :music_publisher | :lyrics_publisher { return 0 }
+  writer: Role = if role == :music_publisher { :composer } else { :lyricist }
+  if work.protects(:music, occasion) != work.protects(:lyrics, occasion) {
+    return if work.protects_role(writer, occasion) { 1 } else { 0 }
+  }
+
+  if row.composer == 0 and row.lyricist == 0 { 1 } else { weight_of(writer, row) }
 }
 
 // Whether `ids` has every work in the set list, and all that those are made from.

@@ -18,7 +18,12 @@ pub type Kind = song | wordless | arrangement(source: Text) | medley(Segments)
 pub data Expiry { right: Right, region: Region, protected_until: time.Date }
 
 // A right is protected wherever no expiry says otherwise.
-pub data Work { id: Name, kind: Kind, expiries: List<Expiry> = [] }
+pub data Work {
+  id: Name,
+  kind: Kind,
+  expiries: List<Expiry> = [],
+  is_published_separately: Bool = false,  // a song's music and lyrics each have a publisher's share
+}
 
 // The work's own rights, without those of its sources.
 pub fn Work.has_right(self, right: Right) -> Bool {
@@ -29,16 +34,18 @@ pub fn Work.has_right(self, right: Right) -> Bool {
   }
 }
 
-// A publisher writes nothing, and earns from the rights of those who do.
-table right_written_by(role: Role) -> Right? {
-  :composer  => :music
-  :lyricist  => :lyrics
-  :arranger  => :arrangement
-  :publisher => none
+// A `publisher` earns from all of the work's own rights, and any other role from just one.
+table right_of(role: Role) -> Right? {
+  :composer or :music_publisher  => :music
+  :lyricist or :lyrics_publisher => :lyrics
+  :arranger                      => :arrangement
+  :publisher                     => none
 }
 
 pub fn Work.has_role(self, role: Role) -> Bool {
-  @has_right(right_written_by(role) else return true)
+  if role is :music_publisher | :lyrics_publisher { return @is_published_separately }
+  right = right_of(role) else return not @is_published_separately
+  @has_right(right)
 }
 
 // The works that this one is made from. An arrangement's only source has all of its time.
@@ -77,8 +84,8 @@ pub spec fn Work.protects_any_right(self, occasion: Occasion) -> Bool {
 // Whether the role still has a right to earn from.
 pub spec fn Work.protects_role(self, role: Role, occasion: Occasion) -> Bool {
   match role {
-    :composer => @protects(:music, occasion)
-    :lyricist => @protects(:lyrics, occasion)
+    :composer | :music_publisher => @protects(:music, occasion)
+    :lyricist | :lyrics_publisher => @protects(:lyrics, occasion)
     :arranger => @protects(:arrangement, occasion)
     :publisher => @protects_any_right(occasion)
   }
@@ -109,6 +116,6 @@ pub fn Work.has_wholly_expired(self, occasion: Occasion) -> Bool {
 pub fn Work.has_expired_for(self, role: Role, occasion: Occasion) -> Bool {
   claim result == not @protects_role(role, occasion)
 
-  right = right_written_by(role) else return @has_wholly_expired(occasion)
+  right = right_of(role) else return @has_wholly_expired(occasion)
   @has_expired(right, occasion)
 }

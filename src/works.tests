@@ -7,7 +7,7 @@ fn roles_of(kind: Kind) -> List<Role> {
 }
 
 fn Work.expired_roles(self) -> List<Role> {
-  Role.all.filter(role => @has_expired_for(role, occasion()))
+  Role.all.filter(role => @has_role(role) and @has_expired_for(role, occasion()))
 }
 
 test "each kind of work has its own roles" {
@@ -43,4 +43,19 @@ test "a publisher earns until the last of the work's rights expires" {
     == [:composer, :lyricist, :publisher]
   expect Work { ..song([expired(:music)]), kind: :wordless }.expired_roles()
     == [:composer, :publisher]
+}
+
+fn separate_song(expiries: [Expiry]) -> Work {
+  Work { ..song(expiries), is_published_separately: true }
+}
+
+test "a song that's published separately has two publishers in place of one" {
+  expect Role.all.filter(role => separate_song([]).has_role(role))
+    == [:composer, :lyricist, :music_publisher, :lyrics_publisher]
+}
+
+test "each of a song's two publishers expires with its own right" {
+  expect separate_song([]).expired_roles().is_empty()
+  expect separate_song([expired(:music)]).expired_roles() == [:composer, :music_publisher]
+  expect separate_song([expired(:lyrics)]).expired_roles() == [:lyricist, :lyrics_publisher]
 }
