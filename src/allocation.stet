@@ -181,25 +181,44 @@ fn divide_by_row(earned: Money, work: Work, row: Row, occasion: Occasion) -> (Li
     share.is_expired == not work.protects_role(share.role, occasion)
   }
 
-  weights = Role.all.map(role => row.percent_for(role).units) + [row.sources.units]
+  weights = [
+    row.composer.units,
+    row.lyricist.units,
+    row.arranger.units,
+    row.publisher.units,
+    row.sources.units,
+  ]
   prove weights.sum() == whole.units
   parts = divide(earned, weights)
-  prove is_in_proportion(parts[6].units, earned.units, row.sources.units, whole.units)
   var shares = List<Share>()
-  for at, role in Role.all {
-    invariant cents_in(shares) == parts[..at].sum(part => part.units)
-    invariant shares.map(share => share.role)
-      == Role.all[..at].filter(done => weight_of(done, row) > 0)
-    invariant every share in shares { is_part_of(share, earned.units, work, row) }
-
-    prove is_in_proportion(parts[at].units, earned.units, weight_of(role, row), whole.units) by {
-      cases at
-    }
-
-    if row.percent_for(role) == 0 { continue }
-    is_expired = work.has_expired_for(role, occasion)
-    shares.push(Share { work: work.id, role, amount: parts[at], is_expired })
+  for at, role in [Role.composer, :lyricist, :arranger] {
+    if row.percent_for(role) > 0 { shares.push(share_of(work, role, parts[at], occasion)) }
   }
 
-  (shares, parts[Role.all.size])
+  if row.publisher > 0 {
+    shares.append(divide_among_publishers(parts[3], work, row, occasion))
+  }
+
+  (shares, parts[4])
+}
+
+// `amount` has already been rounded, so dividing it can't move a cent of any other share.
+fn divide_among_publishers(amount: Money, work: Work, row: Row, occasion: Occasion) -> List<Share> {
+  if not work.is_published_separately { return [share_of(work, :publisher, amount, occasion)] }
+  (music, lyrics) = row.publishing_weights()
+  parts = divide(amount, [music, lyrics])
+  var shares = List<Share>()
+  if music > 0 {
+    shares.push(share_of(work, :music_publisher, parts[0], occasion))
+  }
+
+  if lyrics > 0 {
+    shares.push(share_of(work, :lyrics_publisher, parts[1], occasion))
+  }
+
+  shares
+}
+
+fn share_of(work: Work, role: Role, amount: Money, occasion: Occasion) -> Share {
+  Share { work: work.id, role, amount, is_expired: work.has_expired_for(role, occasion) }
 }

@@ -154,10 +154,9 @@ test "a missing file or operand exits with 2" with scenarios {
 // Sur publishes Farol's music, and Norte and Oeste each say that they publish its lyrics.
 const farol: Str = embed "../example/publishers.json"
 
-// The text of a dossier's statement.
-fn statement_of(dossier: Str) -> Text {
+fn statement_of(dossier: Str, flags: Str = "") -> Text {
   write_file("dossier", dossier)
-  output = run_command("table dossier")
+  output = run_command("table dossier {flags}")
   expect output.stderr == ""
   expect output.exit_code == 0
   output.stdout
@@ -185,4 +184,91 @@ test "a dispute between lyrics publishers doesn't freeze the music's publisher" 
 
     """
   with_example(() => { expect statement_of(farol) == expected })
+}
+
+// Each share in the JSON statement of a dossier's first performance, and what became of it.
+fn shares_in(dossier: Str) -> List<Text> {
+  document = json.parse(statement_of(dossier, "--json"))
+  settlements = document.at("statement").at("distributions").item(0).at("settlements")
+  settlements.items().map(settled => {
+    var line = Text(settled.at("share").at("role").text())
+    for fate in ["paid", "frozen", "unclaimed"] {
+      amount = settled.at("totals").at(fate).json()
+      if amount != "0.00" { line += " {fate} {amount}" }
+    }
+
+    for list in ["payments", "colliding"] {
+      for item in settled.at(list).items() { line += " {item.at("claimant").text()}" }
+    }
+
+    line
+  })
+}
+
+fn unsung(dossier: Str) -> Text { dossier.replace("180", `180, "is_instrumental": true`) }
+
+fn with_work(dossier: Str, work: Str) -> Text {
+  dossier.replace(`"works": [`, `"works": [` + work + ",")
+}
+
+fn with_expiry(dossier: Str, right: Str, region: Str = `"world"`) -> Text {
+  expiry = "\{\"right\": \"{right}\", \"region\": {region}, \"protected_until\": \"2019-12-31\"}"
+  dossier.replace(`"song"`, `"song", "expiries": [` + expiry + "]")
+}
+
+fn without_oeste(source: Str) -> Text {
+  var dossier = json.decode_strict<Dossier>(source)
+  dossier.claims.retain(filed => filed.claimant != "Oeste")
+  json.encode(dossier)
+}
+
+test "an instrumental's publishers follow the instrumental row" with scenarios {
+  with_example(() => {
+    expect shares_in(unsung(farol)) == [
+      "composer unclaimed 600.00",
+      "lyricist unclaimed 150.00",
+      "music_publisher paid 200.00 Sur",
+      "lyrics_publisher frozen 50.00 Norte Oeste",
+    ]
+  })
+}
+
+test "once one right has expired, only the other's publisher has a share" with scenarios {
+  with_example(() => {
+    expect shares_in(without_oeste(with_expiry(unsung(farol), "music"))) == [
+      "composer unclaimed 800.00",
+      "lyricist unclaimed 150.00",
+      "lyrics_publisher paid 50.00 Norte",
+    ]
+    expect shares_in(with_expiry(farol, "lyrics"))
+      == ["composer unclaimed 750.00", "music_publisher paid 250.00 Sur"]
+  })
+}
+
+test "the publishers' amount is rounded before it's divided" with scenarios {
+  with_example(() => {
+    expect shares_in(without_oeste(farol.replace("1000.00", "1000.04"))) == [
+      "composer unclaimed 375.02",
+      "lyricist unclaimed 375.01",
+      "music_publisher paid 125.01 Sur",
+      "lyrics_publisher paid 125.00 Norte",
+    ]
+  })
+}
+
+test "a song keeps its two publishers inside a medley" with scenarios {
+  works = `{"id": "T", "kind": "wordless"}, {"id": "M", "kind": {"medley": [`
+    + `{"work": "Farol", "seconds": 100, "is_instrumental": true}, {"work": "T", "seconds": 200}]}}`
+  with_example(() => {
+    shares = shares_in(with_work(farol.replace(`"Farol", "seconds"`, `"M", "seconds"`), works))
+    expect shares.sorted() == [
+      "arranger unclaimed 100.00",
+      "composer unclaimed 180.00",
+      "composer unclaimed 450.00",
+      "lyricist unclaimed 45.00",
+      "lyrics_publisher frozen 15.00 Norte Oeste",
+      "music_publisher paid 60.00 Sur",
+      "publisher unclaimed 150.00",
+    ]
+  })
 }

@@ -38,7 +38,7 @@ fn totals_section(statement: Statement) -> Text {
 fn dispute_section(dispute: Dispute) -> Text {
   claimed = dispute.claims.sum(filed => filed.percent).text().without_trailing_zeros()
   heading =
-    "Frozen: {money_text(dispute.frozen)} of the {dispute.role.name}'s share of {dispute.work}"
+    "Frozen: {money_text(dispute.frozen)} of the {dispute.role.in_words}'s share of {dispute.work}"
   reason = "  These claims add up to {claimed}% at {dispute.performances.join(", ")}:"
   var rows = List<List<Text>>()
   for filed in dispute.claims {
@@ -62,7 +62,7 @@ fn paid_section(payouts: [Payout]) -> Text {
     for earning in payout.earnings {
       rows.push([
         "    {earning.work}",
-        earning.role.name,
+        earning.role.in_words,
         percent_text(earning.percent),
         earning.claim_id,
         money_text(earning.amount),
@@ -77,7 +77,7 @@ fn unclaimed_section(entries: [Unclaimed]) -> Text {
   var rows = List<List<Text>>()
   for entry in entries {
     reason = if entry.is_expired { "right expired" } else { "not fully claimed" }
-    rows.push(["  {entry.work}", entry.role.name, reason, money_text(entry.amount)])
+    rows.push(["  {entry.work}", entry.role.in_words, reason, money_text(entry.amount)])
   }
 
   "Unclaimed\n" + format_table(rows, [:left, :left, :left, :right])

@@ -1,5 +1,6 @@
 import random
 import ./allocation { Performance }
+import ./claims { Role }
 import ./generated { some_dossier, some_rows }
 import ./royalties { distribute }
 import ./samples { claim_by, day, milonga, played, statement_for }
@@ -59,6 +60,8 @@ test "the JSON reads back as the statement and its summary" (seed: u64) {
 
 fn short(percent: Percent) -> Text { "{percent.text().without_trailing_zeros()}%" }
 
+fn spoken(role: Role) -> Text { role.name.replace("_", " ") }
+
 // The lines of the text, without their padding or commas.
 fn expected_lines(statement: Statement) -> List<Text> {
   summary = summarize(statement)
@@ -71,7 +74,7 @@ fn expected_lines(statement: Statement) -> List<Text> {
 
   for dispute in summary.disputes {
     claimed = F64(dispute.claims.sum(filed => filed.percent.units)) / 10_000.0
-    lines.push("Frozen: {dispute.frozen} of the {dispute.role.name}'s share of {dispute.work}")
+    lines.push("Frozen: {dispute.frozen} of the {spoken(dispute.role)}'s share of {dispute.work}")
     lines.push("These claims add up to {claimed}% at {dispute.performances.join(" ")}:")
     for filed in dispute.claims { lines.push(expected_terms(filed)) }
   }
@@ -80,14 +83,16 @@ fn expected_lines(statement: Statement) -> List<Text> {
   for payout in summary.payouts {
     lines.push("{payout.claimant} {payout.amount}")
     for item in payout.earnings {
-      lines.push("{item.work} {item.role.name} {short(item.percent)} {item.claim_id} {item.amount}")
+      lines.push(
+        "{item.work} {spoken(item.role)} {short(item.percent)} {item.claim_id} {item.amount}"
+      )
     }
   }
 
   if not summary.unclaimed.is_empty() { lines.push("Unclaimed") }
   for left in summary.unclaimed {
     reason = if left.is_expired { "right expired" } else { "not fully claimed" }
-    lines.push("{left.work} {left.role.name} {reason} {left.amount}")
+    lines.push("{left.work} {spoken(left.role)} {reason} {left.amount}")
   }
 
   lines

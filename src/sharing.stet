@@ -61,6 +61,16 @@ pub fn Row.percent_for(self, role: Role) -> Percent {
   }
 }
 
+// The weights of the music's publisher and of the lyrics', in a song that's published separately.
+pub fn Row.publishing_weights(self) -> (Int, Int) {
+  match (@when.expired.has(:music), @when.expired.has(:lyrics)) {
+    (true, false) => (0, 1)
+    (false, true) => (1, 0)
+    _ if @composer == 0 and @lyricist == 0 => (1, 1)
+    else => (@composer.units, @lyricist.units)
+  }
+}
+
 // Whether the row gives only to roles and sources that such a work has.
 pub fn Row.fits_its_form(self) -> Bool {
   match @when.form {
