@@ -34,6 +34,7 @@ pub fn Catalog.new(works: [Work]) -> Catalog {
   var positions = Map<Text, Int>()
   for at, work in works {
     if positions.has(work.id) { fail Problem.repeated_work(work.id) }
+    if work.is_published_separately and work.kind is not :song { fail Problem.not_a_song(work.id) }
     check_expiries(work)
     positions[work.id] = at
   }

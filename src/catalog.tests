@@ -51,3 +51,9 @@ test "a work is in the public domain once it and all of its sources have expired
   free = catalog.public_domain(["old of old", "new of old", "old of old tune"], occasion())
   expect free.keys() == ["old", "old of old"]
 }
+
+test "only a song can be published separately" {
+  work = each(Work { id: "W", kind: :wordless }, arrangement("W", "S"), medley("W", ["S"]))
+  flagged = Work { ..work, is_published_separately: true }
+  expect Catalog.new([song("S"), flagged]) fails :not_a_song("W")
+}

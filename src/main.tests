@@ -272,3 +272,25 @@ test "a song keeps its two publishers inside a medley" with scenarios {
     ]
   })
 }
+
+test "publishers that don't fit their work are refused" with scenarios {
+  (dossier, message) = each(
+    (
+      farol.replace("music_publisher", "publisher"),
+      "claim 'c1' is on 'Farol', which is published separately, so has no single publisher",
+    ),
+    (
+      farol.replace("true", "false"),
+      "claim 'c1' is on 'Farol', which isn't published separately, so has no music publisher",
+    ),
+    (
+      with_work(farol, `{"id": "T", "kind": "wordless", "is_published_separately": true}`),
+      "work 'T' isn't a song, so it can't be published separately",
+    ),
+  )
+
+  with_example(() => {
+    write_file("dossier", dossier)
+    expect run_command("table dossier") == refusal(message)
+  })
+}

@@ -8,6 +8,7 @@ pub type Problem =
   | repeated_work(work: Text)
   | unknown_source(work: Text, source: Text)
   | circular_sources(works: List<Text>)
+  | not_a_song(work: Text)
   | no_such_right(work: Text, right: Right)
   | overlapping_expiries(work: Text, right: Right)
   | repeated_row(Situation)
@@ -26,6 +27,7 @@ pub Problem is Shown {
       :repeated_work(work) => "two works have the id '{work}'"
       :unknown_source(work, source) => "work '{work}' is made from '{source}', which isn't listed"
       :circular_sources(works) => "a work is made from itself: {works.join(" > ")}"
+      :not_a_song(work) => "work '{work}' isn't a song, so it can't be published separately"
       :no_such_right(work, right) => "work '{work}' has no {right.name} of its own to expire"
       :overlapping_expiries(work, right) =>
         "work '{work}' has two expiries for its {right.name} in one territory"
@@ -40,8 +42,12 @@ pub Problem is Shown {
       :fees_too_large => "the fees add up to more cents than 64 bits can hold"
       :repeated_claim(id) => "two claims have the id '{id}'"
       :unknown_claimed(id, work) => "claim '{id}' is on '{work}', which isn't listed"
+      :no_such_role(id, work, :publisher) =>
+        "claim '{id}' is on '{work}', which is published separately, so has no single publisher"
+      :no_such_role(id, work, role) if role is :music_publisher | :lyrics_publisher =>
+        "claim '{id}' is on '{work}', which isn't published separately, so has no {role.in_words}"
       :no_such_role(id, work, role) =>
-        "claim '{id}' is on '{work}', which has no {role.name} of its own"
+        "claim '{id}' is on '{work}', which has no {role.in_words} of its own"
     }
   }
 }
