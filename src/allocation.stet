@@ -174,12 +174,44 @@ fn divide_by_time(
 
 // Returns a share for each role that the row pays, and what's left for the work's sources.
 fn divide_by_row(earned: Money, work: Work, row: Row, occasion: Occasion) -> (List<Share>, Money) {
+  proved require has_expiries_of(row.when, work, occasion)
+
   claim cents_in(result.0) + result.1.units == earned.units
   claim if row.sources == 0 { result.1 == 0 }
   claim is_divided_by_row(result.0, earned.units, work, row, occasion)
   claim every share in result.0 {
     share.is_expired == not work.protects_role(share.role, occasion)
   }
+
+  claim by_column(result.0, result.1) == column_amounts(earned, row).map(part => part.units)
+
+  parts = column_amounts(earned, row)
+  writing = writers_shares(parts, work, row, occasion)
+  publishing = publishers_shares(parts[3], work, row, occasion)
+  prove every share in writing { is_part_of(share, earned.units, work, row) }
+  prove cents_in(writing) == parts[0].units + parts[1].units + parts[2].units
+      and by_column(writing, 0) == [parts[0].units, parts[1].units, parts[2].units, 0, 0] by {
+    cases row.composer > 0
+    cases row.lyricist > 0
+    cases row.arranger > 0
+  }
+
+  prove by_column(publishing, 0) == [0, 0, 0, parts[3].units, 0]
+  prove (writing + publishing)[..writing.size] == writing
+  prove (writing + publishing)[writing.size..] == publishing
+  (writing + publishing, parts[4])
+}
+
+// The amounts for the composer, the lyricist, the arranger, the publisher and the sources.
+fn column_amounts(earned: Money, row: Row) -> List<Money> {
+  claim result.size == 5
+    and result[0].units + result[1].units + result[2].units + result[3].units + result[4].units
+      == earned.units
+  claim is_in_proportion(result[0].units, earned.units, row.composer.units, whole.units)
+    and is_in_proportion(result[1].units, earned.units, row.lyricist.units, whole.units)
+    and is_in_proportion(result[2].units, earned.units, row.arranger.units, whole.units)
+    and is_in_proportion(result[3].units, earned.units, row.publisher.units, whole.units)
+    and is_in_proportion(result[4].units, earned.units, row.sources.units, whole.units)
 
   weights = [
     row.composer.units,
@@ -189,21 +221,26 @@ fn divide_by_row(earned: Money, work: Work, row: Row, occasion: Occasion) -> (Li
     row.sources.units,
   ]
   prove weights.sum() == whole.units
-  parts = divide(earned, weights)
-  var shares = List<Share>()
-  for at, role in [Role.composer, :lyricist, :arranger] {
-    if row.percent_for(role) > 0 { shares.push(share_of(work, role, parts[at], occasion)) }
-  }
+  divide(earned, weights)
+}
 
-  if row.publisher > 0 {
-    shares.append(divide_among_publishers(parts[3], work, row, occasion))
-  }
-
-  (shares, parts[4])
+fn writers_shares(amounts: [Money], work: Work, row: Row, occasion: Occasion) -> List<Share> {
+  [Role.composer, :lyricist, :arranger]
+    .filter(role => row.percent_for(role) > 0)
+    .map(role => share_of(work, role, amounts[Int(role)], occasion))
 }
 
 // `amount` has already been rounded, so dividing it can't move a cent of any other share.
-fn divide_among_publishers(amount: Money, work: Work, row: Row, occasion: Occasion) -> List<Share> {
+fn publishers_shares(amount: Money, work: Work, row: Row, occasion: Occasion) -> List<Share> {
+  proved require (row.publisher > 0 or amount == 0) and has_expiries_of(row.when, work, occasion)
+
+  claim cents_in(result) == amount.units and by_column(result, 0) == [0, 0, 0, amount.units, 0]
+  claim is_divided_by_stake(result, work, row, occasion)
+  claim every share in result {
+    share.is_expired == not work.protects_role(share.role, occasion)
+  }
+
+  if row.publisher == 0 { return [] }
   if not work.is_published_separately { return [share_of(work, :publisher, amount, occasion)] }
   (music, lyrics) = row.publishing_weights()
   parts = divide(amount, [music, lyrics])

@@ -37,6 +37,33 @@ test "every share is for a role that its work has" (seed: u64) {
   }
 }
 
+// The shares, with each song's two publishers' shares added together as one `publisher`'s.
+fn joint_amounts(distribution: Distribution) -> Map<(Text, Role), Money> {
+  var amounts = Map<(Text, Role), Money>()
+  for settled in distribution.settlements {
+    share = settled.share
+    role: Role = if share.role is :music_publisher | :lyrics_publisher {
+      :publisher
+    } else {
+      share.role
+    }
+
+    amounts.get_or_insert((share.work, role), 0) += share.amount
+  }
+
+  amounts
+}
+
+test "publishing separately divides the publisher's share, and changes no other" (seed: u64) {
+  var rng = random.new(seed)
+  dossier = some_dossier(edit rng)
+  society = Table.new(some_rows(edit rng))
+  works = dossier.works.map(work => Work { ..work, is_published_separately: false })
+  joint = distribute(Dossier { ..dossier, works, claims: [] }, society)
+  expect distribute(dossier, society).distributions.map(joint_amounts)
+    == joint.distributions.map(joint_amounts)
+}
+
 test "two publishers collide only on the days and in the places that both claim" {
   claims = [
     Claim { ..claim_by("Sur", :publisher, 100), until: day("2026-06-15") },

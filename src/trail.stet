@@ -97,7 +97,13 @@ spec fn describes(
 
   has_free_sources = work.kind is :arrangement(_) | :medley(_)
     and every source in work.made_from() { catalog.is_public_domain(source.work, occasion) }
-  has_form and situation.sources_expired == has_free_sources and every right: Right {
+  has_form
+    and situation.sources_expired == has_free_sources
+    and has_expiries_of(situation, work, occasion)
+}
+
+spec fn has_expiries_of(situation: Situation, work: Work, occasion: Occasion) -> Bool {
+  every right: Right {
     situation.expired.has(right) == not work.protects(right, occasion)
   }
 }
@@ -169,4 +175,36 @@ pub spec fn covers_set_list(ids: [Text], performance: Performance, works: [Work]
       every source in work.made_from() { ids.has(source.work) }
     }
   }
+}
+
+spec fn cents_for(shares: [Share], role: Role) -> Int {
+  shares.sum(share => if share.role == role { share.amount.units } else { 0 })
+}
+
+// The cents under each of the table's columns, where all kinds of publisher count as one.
+spec fn by_column(shares: [Share], for_sources: Money) -> [Int] {
+  [
+    cents_for(shares, :composer),
+    cents_for(shares, :lyricist),
+    cents_for(shares, :arranger),
+    cents_for(shares, :publisher)
+      + cents_for(shares, :music_publisher)
+      + cents_for(shares, :lyrics_publisher),
+    for_sources.units,
+  ]
+}
+
+// A song's two publishers' shares add up to the one that it would otherwise have, and its other
+// shares keep their sizes.
+pub proof fn publishing_separately_moves_no_money(
+  earned: Money,
+  work: Work,
+  row: Row,
+  occasion: Occasion,
+) {
+  require has_expiries_of(row.when, work, occasion)
+
+  spec joint = divide_by_row(earned, Work { ..work, is_published_separately: false }, row, occasion)
+  spec apart = divide_by_row(earned, Work { ..work, is_published_separately: true }, row, occasion)
+  claim by_column(apart.0, apart.1) == by_column(joint.0, joint.1)
 }
