@@ -8,10 +8,6 @@
 - **Where does an expired right's money go?** The spec has only paid, frozen and unclaimed. The
   table may pass that money to other roles. Whatever it leaves with the expired right is unclaimed.
 - **Are the fees the royalties?** They're taken to be, in one currency, with no commission or tax.
-- **Do the music and the lyrics have separate publishers?** A song has one publisher's share. So if
-  two publishers of its lyrics collide there, the music's publisher is frozen with them, and that
-  publisher is still paid once only the lyrics are protected. The alternative is a publisher's share
-  for each right, which the table and the claims would have to give.
 - **Should spare cents even out over a statement?** Each performance is rounded alone, and ties
   always go the same way. After 1,000 fees of 10.00, two equal co-writers have 1,880.00 and
   1,870.00. The alternative is to round each claim's total once.
@@ -24,13 +20,16 @@
 ## Rules that must always hold
 1. Paid, frozen and unclaimed amounts equal the royalties to the cent.
 2. Only an overclaimed share is frozen, so a dispute over the lyrics never freezes an uncontested
-   music share.
+   music share. No claim by a lyricist or a lyrics publisher moves a cent of what's paid, frozen or
+   unclaimed for the composer or the music publisher.
 3. No claim earns anything outside its dates or territory.
 4. Nobody is paid from an overclaimed share, and I'm told exactly which claims collide.
 5. An uncontested claim gets its percentage of the share, to within a cent.
 6. Nobody is paid for a right that has expired.
 7. A fee follows the playing time and the society's table, through medleys and arrangements, back to
    their sources.
+8. A song's two publishers' shares add up, to the cent, to the one that it would otherwise have, and
+   no other share changes size.
 
 ## Other rules
 - Money is rounded to cents at each division: by time, by the table and among claims. Spare cents go
@@ -42,7 +41,7 @@
   publisher's share of an unpublished work, which its writers may claim as their own publishers.
 - Two claims by the same claimant add up, and can collide, like any others.
 - If an arrangement or a medley is played as an instrumental, so is everything that it's made from.
-- A right with no expiry for a territory is protected there. A publisher's share expires with the
+- A right with no expiry for a territory is protected there. A `publisher`'s share expires with the
   last of the work's own rights.
 - `sources_expired` is decided for a whole medley, and not for each segment. Protected lyrics in a
   source keep it false, even when they aren't sung.
@@ -55,6 +54,7 @@
   and its performances in the dossier's order.
 - A performance lists a work's shares before those of its sources, and instrumental before sung.
 - Ids and claimants are compared exactly as they're spelled, even if two spellings look the same.
+- A work's shares are listed as composer, lyricist, arranger and publishers, with the music's first.
 - The whole input is refused, naming the first fault, for a blank id or claimant, a repeated id, an
   unknown work, a work made from itself, a claim on a role or an expiry of a right that the work
   lacks, two expiries of one right in one territory, an empty set list, a segment of 0 seconds, a

@@ -34,7 +34,7 @@ Both files are JSON, and a field that isn't listed here is refused.
 
 | List | Fields |
 |-|-|
-| `works` | `id`, `kind`, and optional `expiries` |
+| `works` | `id`, `kind`, and optional `expiries` and `is_published_separately` |
 | `claims` | `id`, `claimant`, `work`, `role`, `percent`, `region`, `from`, and optional `until` |
 | `performances` | `id`, `date`, `territory`, `fee`, and a `set_list` of segments |
 
@@ -43,8 +43,9 @@ Both files are JSON, and a field that isn't listed here is refused.
 - An expiry has a `right` (`music`, `lyrics` or `arrangement`), a `region` and `protected_until`.
 - A `region` is `"world"`, `{"only": ["AR", "UY"]}` or `{"except": ["ES"]}`. A territory is any two
   capital letters, so keep to one code for each: `UK` isn't `GB`.
-- A `role` is `composer`, `lyricist`, `arranger` or `publisher`. A claim's `percent` is of that
-  role's share, so two equal co-writers claim 50 each.
+- A `role` is `composer`, `lyricist`, `arranger`, `publisher`, `music_publisher` or
+  `lyrics_publisher`. A claim's `percent` is of that role's share, so two equal co-writers claim 50
+  each.
 - `from`, `until` and `protected_until` include their own day. A fee has up to two decimal places,
   and a percentage up to four.
 
@@ -54,6 +55,26 @@ percentages that add up to 100 to the roles, and to the `sources` of an arrangem
 - `form` is `sung` or `instrumental` for a song, or else `wordless`, `arrangement` or `medley`.
 - `expired` lists exactly those of the work's own rights that have expired, if any.
 - `sources_expired` is true if every right in everything that it's made from has expired.
+
+### When the music and the lyrics have different publishers
+A song normally has one `publisher`'s share, and any dispute among its publishers freezes all of it.
+If its music and its lyrics are published apart, say so on the song:
+
+    {"id": "Farol", "kind": "song", "is_published_separately": true}
+
+Its publishers then claim as `music_publisher` or `lyrics_publisher`. Each is a share of its own, so
+the music's only publisher claims 100, and someone who publishes both files two claims. In
+[this example](example/publishers.json), two rivals for the lyrics freeze 125.00, and the music's
+publisher is still paid 125.00.
+
+The table doesn't change. The row's `publisher` amount is rounded as usual, and then divided:
+- If exactly one of the song's rights has expired, the other's publisher has it all.
+- Otherwise it follows the row's `composer` and `lyricist` percentages, or is halved if both are 0.
+  A spare cent goes to the larger remainder, and on a tie to the music.
+- A share with no proportion isn't listed, and has no disputes. Each expires with its own right.
+
+A `publisher`'s claim on such a song is refused. So is either of the two roles on any other work,
+and `true` on a work that isn't a song.
 
 ## Using the library
 `distribute` returns a `Statement`, or fails with a `Problem`. `summarize` adds it up into payouts,
@@ -79,9 +100,11 @@ src/harms.stet):
   expired. The sources' part is divided by playing time again. Each division loses nothing, and each
   of its parts is within a cent of exact (src/trail.stet).
 - A work has no share unless it was played, or something that was played is made from it.
-- Claims never change the size of a share, and a lyricist's claims never move a cent of what's paid,
-  frozen or unclaimed for any other role. That doesn't cover a dispute between publishers of the
-  lyrics, since a song's music and lyrics have one publisher's share between them.
+- A song that's published separately has its publishers' amount divided as above, each share to
+  within a cent. Whatever the song earns, those shares add up to exactly what one publisher would
+  have of it, and its writers' shares are the same.
+- Claims never change the size of a share, and claims as `lyricist` or `lyrics_publisher` never move
+  a cent of what's paid, frozen or unclaimed for any other role.
 - A share is frozen only if the claims in force on that same work and role exceed 100%.
 - No claim earns anything outside its dates or territory.
 - A share is called expired exactly if its work's expiries say so for that date and territory. It's
@@ -110,6 +133,7 @@ These are **only tested**:
   0.00 the summary has, and that a dispute names a performance only once. Beside worked examples,
   the whole statement and summary are compared with a separate plain model, on random dossiers and
   tables. That leaves out only which of two unrelated works a performance lists first.
+- That publishing a song separately changes nothing of what reaches it, or any other work.
 - Reading the files, handing them to the library, and refusing bad input.
 - Calling the library from another project, through tango.stet (test/caller.py).
 - Printing the text and the JSON, which are compared with the summary of random statements.
