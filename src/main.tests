@@ -294,3 +294,57 @@ test "publishers that don't fit their work are refused" with scenarios {
     expect run_command("table dossier") == refusal(message)
   })
 }
+
+// Farol, played in this territory, with no claim but its composer's for this region.
+fn composer_in(region: Str, territory: Str) -> Text {
+  filed = `{"id": "c1", "claimant": "Carlos", "work": "Farol", "role": "composer", "percent": 100, `
+    + "\"region\": {region}, \"from\": \"1990-01-01\"}"
+  (_, rest) = farol.cut_text(`"claims": [`)
+  (claims, _) = (rest else panic("the example has claims")).cut(']')
+  farol.replace(`"AR"`, json.quote(territory)).replace(claims, filed)
+}
+
+test "a claim earns everywhere but in the country that it leaves out" with scenarios {
+  with_example(() => {
+    abroad = `{"except": ["GB"]}`
+    others: List<Text> = [
+      "lyricist unclaimed 375.00",
+      "music_publisher unclaimed 125.00",
+      "lyrics_publisher unclaimed 125.00",
+    ]
+    expect shares_in(composer_in(abroad, "GB")) == ["composer unclaimed 375.00"] + others
+    expect shares_in(composer_in(abroad, "XK")) == ["composer paid 375.00 Carlos"] + others
+    expect shares_in(composer_in(`{"except": []}`, "GB"))
+      == ["composer paid 375.00 Carlos"] + others
+  })
+}
+
+test "an unknown territory, or a region with none, is refused" with scenarios {
+  unknown = "which isn't a territory's code in ISO 3166-1"
+  (dossier, message) = each(
+    (composer_in(`{"except": ["UK"]}`, "GB"), "claim 'c1' names 'UK', {unknown}"),
+    (composer_in(`{"only": ["RA"]}`, "AR"), "claim 'c1' names 'RA', {unknown}"),
+    (
+      composer_in(`{"only": []}`, "AR"),
+      "claim 'c1' has an empty 'only' list, so it applies nowhere",
+    ),
+    (
+      with_expiry(farol, "music", `{"except": ["UK"]}`),
+      "an expiry of work 'Farol' names 'UK', {unknown}",
+    ),
+    (
+      with_expiry(farol, "music", `{"only": ["RA"]}`),
+      "an expiry of work 'Farol' names 'RA', {unknown}",
+    ),
+    (
+      with_expiry(farol, "music", `{"only": []}`),
+      "an expiry of work 'Farol' has an empty 'only' list, so it applies nowhere",
+    ),
+    (composer_in(`"world"`, "ZZ"), "performance 'Boedo' names 'ZZ', {unknown}"),
+  )
+
+  with_example(() => {
+    write_file("dossier", dossier)
+    expect run_command("table dossier") == refusal(message)
+  })
+}
