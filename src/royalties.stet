@@ -14,7 +14,7 @@ import ./problems { Problem }
 import ./settlement { Settlement, Share, is_overclaimed, settle }
 import ./sharing { Table }
 import ./works { Work }
-import ./places { Occasion }
+import ./places { Occasion, is_territory }
 
 pub data Dossier is Json { works: List<Work>, claims: List<Claim>, performances: List<Performance> }
 
@@ -62,6 +62,14 @@ pub spec fn Distribution.heeds_expiries(self, works: [Work], performance: Perfor
   }
 }
 
+pub spec fn Dossier.has_real_places(self) -> Bool {
+  (every work in @works {
+    every expiry in work.expiries { expiry.region.is_real() }
+  })
+    and (every filed in @claims { filed.region.is_real() })
+    and every performance in @performances { is_territory(performance.territory) }
+}
+
 pub fn distribute(dossier: Dossier, society: Table) -> Statement fails Problem {
   // Paid, frozen and unclaimed amounts equal the royalties, for each performance and over all.
   claim if succeeds {
@@ -78,6 +86,9 @@ pub fn distribute(dossier: Dossier, society: Table) -> Statement fails Problem {
           and result.distributions[i].honors(dossier.claims, performance)
       }
   }
+
+  // No statement is made from a dossier that names an unknown territory.
+  claim if succeeds { dossier.has_real_places() }
 
   // An id names just one thing.
   claim if succeeds {

@@ -114,3 +114,24 @@ test "the largest total is distributed, and one cent more is refused" {
     [night(largest), Performance { ..night(0.01), id: "encore" }],
   ) fails :fees_too_large
 }
+
+// The codes are found in the dossier's JSON, so this also covers a field that's added later.
+test "an unknown code is refused and named, wherever a dossier has a territory" (seed: u64) {
+  var rng = random.new(seed)
+  source = json.encode(some_dossier(edit rng))
+  society = Table.new(some_rows(edit rng))
+  var pieces = source.split('"').map(piece => Text(piece)), places = List<Int>()
+  for at, piece in pieces {
+    if is_territory(piece) { places.push(at) }
+  }
+
+  unknown: List<Text> = ["UK", "RA", "ZZ", "YU"]
+  code = unknown[rng.below(unknown.size)]
+  pieces[places[rng.below(places.size)]] = code
+  var message = "accepted"
+  _ = distribute(json.decode_strict<Dossier>(pieces.join("\"")), society) catch Problem(problem) {
+    message = "{problem}"
+  }
+
+  expect message.contains("names '{code}'")
+}
