@@ -54,6 +54,7 @@ pub type Earning = summary.Earning
 pub type Dispute = summary.Dispute
 pub type Unclaimed = summary.Unclaimed
 pub type Problem = problems.Problem
+pub type Mention = problems.Mention
 
 // Says what became of each fee, share by share.
 pub fn distribute(dossier: Dossier, society: Table) -> Statement fails Problem {

@@ -55,7 +55,7 @@ test "a slip in the dossier is refused, and named" with scenarios {
     (`"percent": 50`, `"percent": 150`, `dossier: "claims[2].percent": must be 0 to 100`),
     (`"percent": 50`, `"percent": 0`, `dossier: "claims[2]": must claim more than 0 percent`),
     ("Carlos Ibarra", "", `dossier: "claims[0].claimant": can't be blank`),
-    ("UY", "uy", `dossier: "claims[2].region.only[1]": must be two capital letters, such as AR`),
+    ("UY", "uy", "claim 'c3' names 'uy', which isn't a territory's code in ISO 3166-1"),
     ("2026-06-30", "1996-06-30", `dossier: "claims[3]": must not end before it begins`),
     ("160", "0", `dossier: "performances[1].set_list[1].seconds": must be at least 1`),
     (`"c2"`, `"c1"`, "two claims have the id 'c1'"),

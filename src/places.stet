@@ -2,8 +2,9 @@
 
 import time
 
-// Only one spelling is accepted, or a claim on all but "ar" would earn in "AR".
-pub type Territory = Text where is_country_code(it), "must be two capital letters, such as AR"
+// A code such as "AR". `distribute` refuses an unknown one. A `where` here couldn't name the code,
+// and would panic in a caller's program.
+pub type Territory = Text
 
 pub type Region = world | only(List<Territory>) | except(List<Territory>)
 
@@ -34,10 +35,6 @@ pub spec fn Region.is_real(self) -> Bool {
     :only(listed) => listed.size > 0 and every code in listed { is_territory(code) }
     :except(listed) => every code in listed { is_territory(code) }
   }
-}
-
-fn is_country_code(text: Str) -> Bool {
-  text.size == 2 and text[0] is 'A'..='Z' and text[1] is 'A'..='Z'
 }
 
 pub fn Region.covers(self, territory: Territory) -> Bool {
@@ -81,8 +78,8 @@ test "regions overlap if some territory is in both" {
 }
 
 test "a territory has one spelling" {
-  expect is_country_code("AR")
-  expect not is_country_code(each("", "A", "ar", "Ar", "ARG", "A ", "Ñ"))
+  expect is_territory("AR")
+  expect not is_territory(each("", "A", "ar", "Ar", "ARG", "A ", "Ñ"))
 }
 
 test "there are 250 territories, and none is a former country or a reserved code" {

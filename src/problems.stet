@@ -4,7 +4,15 @@ import ./claims { Role }
 import ./sharing { Situation }
 import ./works { Right }
 
+// Where a dossier has a territory or a region.
+pub type Mention =
+  | in_expiry(work: Text)
+  | in_claim(claim_id: Text)
+  | in_performance(performance: Text)
+
 pub type Problem =
+  | unknown_territory(mention: Mention, code: Text)
+  | empty_region(Mention)
   | repeated_work(work: Text)
   | unknown_source(work: Text, source: Text)
   | circular_sources(works: List<Text>)
@@ -21,9 +29,22 @@ pub type Problem =
   | unknown_claimed(claim_id: Text, work: Text)
   | no_such_role(claim_id: Text, work: Text, role: Role)
 
+pub Mention is Shown {
+  fn text(self) -> Text {
+    match self {
+      :in_expiry(work) => "an expiry of work '{work}'"
+      :in_claim(id) => "claim '{id}'"
+      :in_performance(id) => "performance '{id}'"
+    }
+  }
+}
+
 pub Problem is Shown {
   fn text(self) -> Text {
     match self {
+      :unknown_territory(mention, code) =>
+        "{mention} names '{code}', which isn't a territory's code in ISO 3166-1"
+      :empty_region(mention) => "{mention} has an empty 'only' list, so it applies nowhere"
       :repeated_work(work) => "two works have the id '{work}'"
       :unknown_source(work, source) => "work '{work}' is made from '{source}', which isn't listed"
       :circular_sources(works) => "a work is made from itself: {works.join(" > ")}"

@@ -10,11 +10,11 @@ import ./allocation {
 import ./amounts { Money, Totals }
 import ./catalog { Catalog }
 import ./claims { Claim, Register, Role, is_within_terms, standing }
-import ./problems { Problem }
+import ./problems { Mention, Problem }
 import ./settlement { Settlement, Share, is_overclaimed, settle }
 import ./sharing { Table }
 import ./works { Work }
-import ./places { Occasion, is_territory }
+import ./places { Occasion, Region, is_territory }
 
 pub data Dossier is Json { works: List<Work>, claims: List<Claim>, performances: List<Performance> }
 
@@ -120,6 +120,7 @@ pub fn distribute(dossier: Dossier, society: Table) -> Statement fails Problem {
     }
   }
 
+  check_places(dossier)
   catalog = Catalog.new(dossier.works)
   check_claims(dossier.claims, catalog)
   check_performance_ids(dossier.performances)
@@ -168,6 +169,34 @@ fn distribute_fee(
   }
 
   Distribution { performance: performance.id, totals, settlements }
+}
+
+// A mistyped code would let a claim earn in a country that it leaves out, or never earn at all.
+fn check_places(dossier: Dossier) {
+  claim succeeds == dossier.has_real_places()
+
+  for work in dossier.works {
+    for expiry in work.expiries { check_region(expiry.region, :in_expiry(work.id)) }
+  }
+
+  for filed in dossier.claims { check_region(filed.region, :in_claim(filed.id)) }
+  for performance in dossier.performances {
+    check_territory(performance.territory, :in_performance(performance.id))
+  }
+}
+
+fn check_region(region: Region, mention: Mention) {
+  claim succeeds == region.is_real()
+
+  match region {
+    :world => {}
+    :only([]) => fail Problem.empty_region(mention)
+    :only(listed) | :except(listed) => for code in listed { check_territory(code, mention) }
+  }
+}
+
+fn check_territory(code: Str, mention: Mention) {
+  if not is_territory(code) { fail Problem.unknown_territory(mention, code) }
 }
 
 // A claim on a missing work or role is a slip, which would leave its owner unpaid.

@@ -125,7 +125,7 @@ test "an unknown code is refused and named, wherever a dossier has a territory" 
     if is_territory(piece) { places.push(at) }
   }
 
-  unknown: List<Text> = ["UK", "RA", "ZZ", "YU"]
+  unknown: List<Text> = ["UK", "RA", "ZZ", "YU", "ar", "ARG", "AR ", ""]
   code = unknown[rng.below(unknown.size)]
   pieces[places[rng.below(places.size)]] = code
   var message = "accepted"

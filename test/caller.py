@@ -20,6 +20,11 @@ fn main() {
 
   dossier.claims.push(Claim { ..dossier.claims[0], role: :publisher })
   _ = distribute(dossier, society) catch Problem(problem) { Console.print("{problem}") }
+
+  dossier.claims = [Claim { ..dossier.claims[0], region: :except(["UK"]) }]
+  _ = distribute(dossier, society) catch :unknown_territory(:in_claim(id), code) {
+    Console.print("{id} {code}")
+  }
 }
 """
 
@@ -37,4 +42,4 @@ for name in ["table.json", "orchestra.json"]:
     Path("src", name).write_bytes((PROJECT / "example" / name).read_bytes())
 
 output = stet("run")
-assert output == "177.00 c2 c3\ntwo claims have the id 'c1'\n", output
+assert output == "177.00 c2 c3\ntwo claims have the id 'c1'\nc1 UK\n", output
