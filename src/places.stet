@@ -55,11 +55,10 @@ pub fn Region.covers(self, territory: Territory) -> Bool {
   }
 }
 
-// Two regions that each cover the rest of the world are taken to overlap.
 pub fn Region.overlaps(self, other: Region) -> Bool {
   if self is :only(listed) { return listed.any(territory => other.covers(territory)) }
   if other is :only(listed) { return listed.any(territory => @covers(territory)) }
-  true
+  territories.any(territory => @covers(territory) and other.covers(territory))
 }
 
 test "regions overlap if some territory is in both" {
@@ -70,6 +69,7 @@ test "regions overlap if some territory is in both" {
     :only(["AR", "UY"]),
     :only(["UY"]),
     :except(["AR"]),
+    :except(territories.keys().filter(code => code != "AR")),
   ]
   first = each(regions)
   second = each(regions)
