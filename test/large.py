@@ -64,6 +64,17 @@ def many_performances():
     assert [dispute["role"] for dispute in summary["disputes"]] == ["lyricist"] * (SIZE // 10)
 
 
+def separate_publishers():
+    works = [song(n) | {"is_published_separately": True} for n in range(SIZE)]
+    claims = [claim("Sur", n, "music_publisher") for n in range(SIZE)]
+    for rival in ["Norte", "Oeste"]:
+        claims += [claim(rival, n, "lyrics_publisher") for n in range(SIZE)]
+    summary = distribute(works, claims, [range(first, first + 10) for first in range(0, SIZE, 10)])
+    [payout] = summary["payouts"]
+    assert payout["claimant"] == "Sur" and len(payout["earnings"]) == SIZE
+    assert [dispute["role"] for dispute in summary["disputes"]] == ["lyrics_publisher"] * SIZE
+
+
 def long_chain_of_arrangements():
     works = [{"id": f"w{n}", "kind": {"arrangement": f"w{n + 1}"}} for n in range(SIZE)]
     summary = distribute(works + [song(SIZE)], [claim("Carlos", SIZE, "composer")], [[0]])
@@ -86,6 +97,7 @@ def crowded_dispute():
 
 
 many_performances()
+separate_publishers()
 long_chain_of_arrangements()
 wide_medley()
 crowded_dispute()
