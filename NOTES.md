@@ -1,21 +1,8 @@
 # Notes
 
 ## Open questions about the spec
-- **How much is frozen?** A share here is what one role (composer, lyricist, arranger or publisher)
-  earns from one work at one performance. If the claims in force on it add up to more than 100%, all
-  of that share is frozen, and all of those claims collide. So with claims of 60%, 60% and 10%, the
-  10% waits too, since nothing says which claim is wrong.
-- **Where does an expired right's money go?** The spec has only paid, frozen and unclaimed. The
-  table may pass that money to other roles. Whatever it leaves with the expired right is unclaimed.
-- **Are the fees the royalties?** They're taken to be, in one currency, with no commission or tax.
-- **Should spare cents even out over a statement?** Each performance is rounded alone, and ties
-  always go the same way. After 1,000 fees of 10.00, two equal co-writers have 1,880.00 and
-  1,870.00. The alternative is to round each claim's total once.
-- **Which territories exist?** Any two capital letters are accepted. So a claim on everywhere but UK
-  earns at a performance in GB, and one on a mistyped code or an empty `only` list silently earns
-  nothing. The alternative is to refuse what isn't on a list, such as ISO 3166 or the society's own.
-- **Can lyrics be added to an existing tune?** Only by listing the result as a song of its own, with
-  the composer's claims repeated. An arrangement has no lyricist.
+- **Should an `except` list of all 250 territories be refused?** Like an empty `only` list, it
+  applies nowhere. It's accepted, since it can hardly be a slip.
 
 ## Rules that must always hold
 1. Paid, frozen and unclaimed amounts equal the royalties to the cent.
@@ -30,8 +17,20 @@
    their sources.
 8. A song's two publishers' shares add up, to the cent, to the one that it would otherwise have, and
    no other share changes size.
+9. No statement is made from a dossier that names an unknown territory.
 
 ## Other rules
+The owner has settled these:
+- An overclaimed share freezes whole where nothing says which part is contested. So with claims of
+  60%, 60% and 10%, all three collide.
+- Money that the table leaves with an expired right is unclaimed.
+- The fees are the royalties, in one currency, without commission or tax.
+- Each performance is rounded alone, so that adding one never changes another's cents.
+- Lyrics added to an existing tune are listed as a song of their own.
+- Ids and claimants are compared exactly as they're spelled, even if two spellings look the same.
+- Protected lyrics in a source keep `sources_expired` false, even when they aren't sung.
+
+The rest are the program's own choices:
 - Money is rounded to cents at each division: by time, by the table and among claims. Spare cents go
   to the largest remainders. A tie goes to the segment or claim listed first, to a claim before the
   unclaimed part, and in a row to the composer, lyricist, arranger, publisher and sources in turn.
@@ -43,8 +42,7 @@
 - If an arrangement or a medley is played as an instrumental, so is everything that it's made from.
 - A right with no expiry for a territory is protected there. A `publisher`'s share expires with the
   last of the work's own rights.
-- `sources_expired` is decided for a whole medley, and not for each segment. Protected lyrics in a
-  source keep it false, even when they aren't sung.
+- `sources_expired` is decided for a whole medley, and not for each segment.
 - An arrangement or a medley has only an arranger and a publisher of its own. Composers and
   lyricists claim on its sources, and an arranger can't claim on an original.
 - Collisions are reported only for shares of works that were played, even if they're worth 0.00.
@@ -53,12 +51,13 @@
   A claim that earns 0.00 is listed, but an unclaimed amount of 0.00 isn't. A dispute has its claims
   and its performances in the dossier's order.
 - A performance lists a work's shares before those of its sources, and instrumental before sung.
-- Ids and claimants are compared exactly as they're spelled, even if two spellings look the same.
 - A work's shares are listed as composer, lyricist, arranger and publishers, with the music's first.
 - The whole input is refused, naming the first fault, for a blank id or claimant, a repeated id, an
   unknown work, a work made from itself, a claim on a role or an expiry of a right that the work
   lacks, two expiries of one right in one territory, an empty set list, a segment of 0 seconds, a
   negative fee, a claim of 0% or over 100%, a claim that ends before it begins, or fees that
   overflow 64 bits of cents.
+- An unknown territory or an empty `only` list is refused even on a work that wasn't played, or in a
+  claim that has lapsed.
 - A table is refused if it has two rows for one situation, pays a role or a source that the form
   lacks, or has no row for a situation that comes up. No other row is used in its place.

@@ -39,10 +39,15 @@ Both files are JSON, and a field that isn't listed here is refused.
 | `performances` | `id`, `date`, `territory`, `fee`, and a `set_list` of segments |
 
 - A `kind` is `"song"`, `"wordless"`, `{"arrangement": WORK}` or `{"medley": [SEGMENT, …]}`.
+  List lyrics that were added to an existing tune as a song of their own, and repeat the claims on
+  the music there.
 - A segment has a `work`, its `seconds`, and `"is_instrumental": true` if it isn't sung.
 - An expiry has a `right` (`music`, `lyrics` or `arrangement`), a `region` and `protected_until`.
-- A `region` is `"world"`, `{"only": ["AR", "UY"]}` or `{"except": ["ES"]}`. A territory is any two
-  capital letters, so keep to one code for each: `UK` isn't `GB`.
+- A `region` is `"world"`, `{"only": ["AR", "UY"]}` or `{"except": ["ES"]}`. An empty `only` list is
+  refused, and an empty `except` list means the world.
+- A territory, in a claim, an expiry or a performance, is one of [250 codes](src/places.stet), in
+  capitals: those of ISO 3166-1, and `XK` for Kosovo. Any other is refused and named, so write `GB`
+  and not `UK`. Former countries, such as the Soviet Union and Yugoslavia, have no code.
 - A `role` is `composer`, `lyricist`, `arranger`, `publisher`, `music_publisher` or
   `lyrics_publisher`. A claim's `percent` is of that role's share, so two equal co-writers claim 50
   each.
@@ -77,9 +82,10 @@ A `publisher`'s claim on such a song is refused. So is either of the two roles o
 and `true` on a work that isn't a song.
 
 ## Using the library
-`distribute` returns a `Statement`, or fails with a `Problem`. `summarize` adds it up into payouts,
-disputes and unclaimed shares. Neither reads or prints anything. [tango.stet](tango.stet) lists the
-types. In your own project, run `stet add DIR me/tango` with this folder as DIR, and then:
+`distribute` returns a `Statement`, or fails with a `Problem`, such as an unknown territory.
+`summarize` adds a statement up into payouts, disputes and unclaimed shares. Neither reads or prints
+anything. [tango.stet](tango.stet) lists the types. In your own project, run `stet add DIR me/tango`
+with this folder as DIR, and then:
 
 ```stet
 import me/tango { Dossier, Row, Table, distribute, summarize }
@@ -107,6 +113,7 @@ src/harms.stet):
   a cent of what's paid, frozen or unclaimed for any other role.
 - A share is frozen only if the claims in force on that same work and role exceed 100%.
 - No claim earns anything outside its dates or territory.
+- Its dossier names only territories on the program's list, and has no empty `only` list.
 - A share is called expired exactly if its work's expiries say so for that date and territory. It's
   then unclaimed, and pays nobody.
 - An overclaimed share that hasn't expired is frozen whole, pays nobody, and lists exactly the
@@ -137,8 +144,9 @@ These are **only tested**:
 - Reading the files, handing them to the library, and refusing bad input.
 - Calling the library from another project, through tango.stet (test/caller.py).
 - Printing the text and the JSON, which are compared with the summary of random statements.
-- Large input: test/large.py runs the built program on 20,000 works (across 2,000 set lists, as
-  one chain of arrangements and as one medley), and on a dispute among 20,000 claims.
+- Large input: test/large.py runs the built program on 20,000 works (across 2,000 set lists, with
+  one publisher and with two, as one chain of arrangements and as one medley), and on a dispute
+  among 20,000 claims.
 
 These are **checked at run time**: the limits on each value, such as that a percentage is at most
 100 and that a row adds up to 100, and any index or sum that the compiler couldn't prove safe.
