@@ -110,7 +110,7 @@ src/harms.stet):
   within a cent. Whatever the song earns, those shares add up to exactly what one publisher would
   have of it, and its writers' shares are the same.
 - Claims never change the size of a share, and claims as `lyricist` or `lyrics_publisher` never move
-  a cent of what's paid, frozen or unclaimed for any other role.
+  a cent of what's paid, frozen or unclaimed for any role but those two.
 - A share is frozen only if the claims in force on that same work and role exceed 100%.
 - No claim earns anything outside its dates or territory.
 - Its dossier names only territories on the program's list, and has no empty `only` list.
@@ -141,6 +141,7 @@ These are **only tested**:
   the whole statement and summary are compared with a separate plain model, on random dossiers and
   tables. That leaves out only which of two unrelated works a performance lists first.
 - That publishing a song separately changes nothing of what reaches it, or any other work.
+- The list of territories: its size, its spelling and a few codes that it must or mustn't have.
 - Reading the files, handing them to the library, and refusing bad input.
 - Calling the library from another project, through tango.stet (test/caller.py).
 - Printing the text and the JSON, which are compared with the summary of random statements.

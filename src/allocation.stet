@@ -71,8 +71,10 @@ pub fn allocate(performance: Performance, catalog: Catalog, society: Table) -> L
   while earnings.take_highest() is some(earned) {
     invariant cents_in(shares) + earnings.cents() == performance.fee.units
 
-    // The trail has an account for each version that's been taken, and each follows the table.
+    // The trail has an account for each version that's been taken.
     invariant trail.from_fee == from_fee
+
+    // Each of them follows the table.
     invariant every done in trail.accounts { done.follows_table(catalog, society.rows, occasion) }
     invariant trail.credits() == earnings.added and trail.totals() == earnings.taken
     invariant shares == trail.shares()
@@ -183,6 +185,7 @@ fn divide_by_row(earned: Money, work: Work, row: Row, occasion: Occasion) -> (Li
     share.is_expired == not work.protects_role(share.role, occasion)
   }
 
+  // The work has no say in a column's amount, so neither does how it's published.
   claim by_column(result.0, result.1) == column_amounts(earned, row).map(part => part.units)
 
   parts = column_amounts(earned, row)
@@ -224,6 +227,7 @@ fn column_amounts(earned: Money, row: Row) -> List<Money> {
   divide(earned, weights)
 }
 
+// `amounts` are those of the row's columns, whose first three are in the order of the roles.
 fn writers_shares(amounts: [Money], work: Work, row: Row, occasion: Occasion) -> List<Share> {
   [Role.composer, :lyricist, :arranger]
     .filter(role => row.percent_for(role) > 0)
