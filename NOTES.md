@@ -1,8 +1,10 @@
 # Notes
 
 ## Open questions about the spec
-- **Should an `except` list of all 250 territories be refused?** Like an empty `only` list, it
-  applies nowhere. It's accepted, since it can hardly be a slip.
+- **Is an entry contested if its share is overclaimed, but worth 0.00,** as when a fee is corrected
+  to nothing? It is, since the statement still lists that dispute. The account may be overdrawn.
+- **May the money of an expired right stand in for an overpayment?** It's unclaimed, so the account
+  holds it, and it can pay what someone earned at a performance where the right was protected.
 
 ## Rules that must always hold
 1. Paid, frozen and unclaimed amounts equal the royalties to the cent.
@@ -18,6 +20,11 @@
 8. A song's two publishers' shares add up, to the cent, to the one that it would otherwise have, and
    no other share changes size.
 9. No statement is made from a dossier that names an unknown territory.
+10. No transfer takes a claimant beyond what they've earned or an account beyond what it holds, or
+    spends frozen money. Nobody waits while their account could pay them.
+11. Nothing is paid twice: with the same dossier and table, the new record leaves nothing to pay.
+12. No claim or entry for a lyricist or lyrics publisher changes a cent of what's paid for any other
+    role.
 
 ## Other rules
 The owner has settled these:
@@ -29,6 +36,7 @@ The owner has settled these:
 - Lyrics added to an existing tune are listed as a song of their own.
 - Ids and claimants are compared exactly as they're spelled, even if two spellings look the same.
 - Protected lyrics in a source keep `sources_expired` false, even when they aren't sung.
+- An `except` list of all 250 territories is accepted, though it applies nowhere.
 
 The rest are the program's own choices:
 - Money is rounded to cents at each division: by time, by the table and among claims. Spare cents go
@@ -61,3 +69,9 @@ The rest are the program's own choices:
   claim that has lapsed.
 - A table is refused if it has two rows for one situation, pays a role or a source that the form
   lacks, or has no row for a situation that comes up. No other row is used in its place.
+- A payment run's balances are sorted by claimant, work and role, and its overdrawn accounts by work
+  and role. Roles are in the same order as a work's shares.
+- A new record has the old entries in their places, and then the added ones, by work, role and the
+  dossier's order of performances and claims. `--json` makes no difference to it.
+- A record is refused for a blank claimant, or if one account's entries, or all that's overdrawn,
+  overflow 64 bits of cents. Its grand total may, so that a new record is never refused.
