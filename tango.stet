@@ -9,6 +9,7 @@ import ./src/claims
 import ./src/names
 import ./src/places
 import ./src/problems
+import ./src/record
 import ./src/royalties
 import ./src/settlement
 import ./src/sharing
@@ -40,6 +41,9 @@ pub type Table = sharing.Table
 pub type Row = sharing.Row
 pub type Situation = sharing.Situation
 pub type Form = sharing.Form
+
+// A record of what has been sent is a list of these.
+pub type Entry = record.Entry
 
 // What comes back.
 pub type Statement = royalties.Statement

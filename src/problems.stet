@@ -1,6 +1,7 @@
 // Why an input is refused. Each of these would otherwise take a guess about someone's money.
 
 import ./claims { Role }
+import ./record { Entry }
 import ./sharing { Situation }
 import ./works { Right }
 
@@ -28,6 +29,10 @@ pub type Problem =
   | repeated_claim(claim_id: Text)
   | unknown_claimed(claim_id: Text, work: Text)
   | no_such_role(claim_id: Text, work: Text, role: Role)
+  | unknown_paid_performance(Entry)
+  | unknown_paid_work(Entry)
+  | no_such_paid_role(Entry)
+  | repeated_entry(Entry)
 
 pub Mention is Shown {
   fn text(self) -> Text {
@@ -69,6 +74,17 @@ pub Problem is Shown {
         "claim '{id}' is on '{work}', which isn't published separately, so has no {role.in_words}"
       :no_such_role(id, work, role) =>
         "claim '{id}' is on '{work}', which has no {role.in_words} of its own"
+      :unknown_paid_performance(entry) =>
+        "the record's entry for {names_text(entry)} names a performance that isn't listed"
+      :unknown_paid_work(entry) =>
+        "the record's entry for {names_text(entry)} names a work that isn't listed"
+      :no_such_paid_role(entry) =>
+        "the record's entry for {names_text(entry)} names a role that the work doesn't have"
+      :repeated_entry(entry) => "the record has two entries for {names_text(entry)}"
     }
   }
+}
+
+fn names_text(entry: Entry) -> Text {
+  "'{entry.claimant}' as {entry.role.in_words} of '{entry.work}' at '{entry.performance}'"
 }

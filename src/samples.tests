@@ -5,6 +5,7 @@ import ./allocation { Performance }
 import ./amounts { Money, Percent }
 import ./claims { Claim, Role }
 import ./places { Occasion, Territory }
+import ./record { Entry }
 import ./royalties { Dossier, Statement, distribute }
 import ./sharing { Form, Row, Situation, Table }
 import ./works { Expiry, Right, Segment, Work }
@@ -66,4 +67,27 @@ pub fn table_rows() -> List<Row> {
 // The statement for a dossier whose only work is the song Farol.
 pub fn statement_for(claims: [Claim], performances: [Performance]) -> Statement {
   distribute(Dossier { works: [song("Farol")], claims, performances }, Table.new(table_rows()))
+}
+
+pub fn march(fee: Money = 1000) -> Performance {
+  Performance { ..milonga(fee, [played("Farol")]), id: "March", date: day("2026-03-14") }
+}
+
+pub fn june() -> Performance {
+  Performance { ..march(), id: "June", date: day("2026-06-13"), territory: "ES" }
+}
+
+// A dossier whose only work is the song Farol. Its claims are numbered, so a claimant may have two.
+pub fn season(claims: [Claim], performances: [Performance] = [march()]) -> Dossier {
+  numbered = List.filled_by(claims.size, at => Claim { ..claims[at], id: "c{at + 1}" })
+  Dossier { works: [song("Farol")], claims: numbered, performances }
+}
+
+pub fn sent(
+  claimant: Str,
+  amount: Money,
+  performance: Str = "March",
+  role: Role = :lyricist,
+) -> Entry {
+  Entry { performance, work: "Farol", role, claimant, amount }
 }

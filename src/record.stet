@@ -1,0 +1,30 @@
+// The record of what has already been sent.
+
+import json { Json }
+import ./amounts { Money }
+import ./claims { Role }
+import ./names { Name }
+import ./problems { Problem }
+import ./royalties { Dossier }
+
+// All that one claimant has been sent for one role's share of a work at one performance.
+pub data Entry is Json { performance: Text, work: Text, role: Role, claimant: Name, amount: Money }
+  where amount > 0, "must have an amount above 0"
+
+// An entry's performance, work, role and claimant, which no other in its record may have.
+pub type Names = (Text, Text, Role, Text)
+
+pub fn Entry.names(self) -> Names { (@performance, @work, @role, @claimant) }
+
+// Claims and set lists aren't looked at, since they may have been corrected after money was sent.
+pub fn check_record(record: [Entry], dossier: Dossier) {
+  performances = Set<Text>.of(dossier.performances.map(performance => performance.id))
+  works = Map.of(dossier.works, work => (work.id, work))
+  var seen = Set<Names>()
+  for entry in record {
+    if not performances.has(entry.performance) { fail Problem.unknown_paid_performance(entry) }
+    work = works.get(entry.work) else fail Problem.unknown_paid_work(entry)
+    if not work.has_role(entry.role) { fail Problem.no_such_paid_role(entry) }
+    if not seen.add(entry.names()) { fail Problem.repeated_entry(entry) }
+  }
+}

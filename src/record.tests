@@ -1,0 +1,44 @@
+import ./samples { june, march, season, sent, song }
+import ./works { Work }
+
+test "entries that differ in any one name are accepted, with no claim or place in a set list" {
+  dossier = Dossier { ..season([], [march(), june()]), works: [song("Farol"), song("Unplayed")] }
+  record = [
+    sent("Ana", 1),
+    sent("Ana", 1, "June"),
+    Entry { ..sent("Ana", 1), work: "Unplayed" },
+    sent("Ana", 1, role: :composer),
+    sent("ana", 1),
+  ]
+
+  check_record(record, dossier)
+}
+
+test "an entry that doesn't fit the dossier is refused" {
+  expect check_record([sent("Ana", 1, "May")], season([])) fails :unknown_paid_performance(_)
+  expect check_record([Entry { ..sent("Ana", 1), work: "X" }], season([])) fails :unknown_paid_work(
+    _
+  )
+  role = each(Role.arranger, :music_publisher, :lyrics_publisher)
+  expect check_record([sent("Ana", 1, "March", role)], season([])) fails :no_such_paid_role(_)
+}
+
+test "a song that's published separately has entries only for its two publishers" {
+  dossier = Dossier {
+    ..season([]),
+    works: [Work { ..song("Farol"), is_published_separately: true }],
+  }
+
+  check_record(
+    [sent("Sur", 1, role: :music_publisher), sent("Sur", 1, role: :lyrics_publisher)],
+    dossier,
+  )
+  expect check_record([sent("Sur", 1, role: :publisher)], dossier) fails :no_such_paid_role(_)
+}
+
+test "two entries with the same names are refused, whatever their amounts" {
+  expect check_record(
+    [sent("Ana", 1), sent("Bea", 1), sent("Ana", 2)],
+    season([]),
+  ) fails :repeated_entry(_)
+}
