@@ -41,3 +41,14 @@ pub fn divide(amount: Money, weights: [Int]) -> List<Money> {
 expect divide(1.00, [1, 1, 1]) == [0.34, 0.33, 0.33]
 expect divide(0.01, [0, 1, 2]) == [0.00, 0.00, 0.01]
 expect divide(1.00, [Int.max_value(), Int.max_value()]) == [0.50, 0.50]
+
+// Adds up the amounts under each key. The keys are in the order in which they first appear.
+pub fn subtotals<T, K: Key + Copy + Owned>(
+  items: [T],
+  key: pure fn(T) -> K,
+  amount: pure fn(T) -> Money,
+) -> Map<K, Money> {
+  var totals = Map<K, Money>()
+  for item in items { totals.get_or_insert(key(item), 0) += amount(item) }
+  totals
+}
