@@ -1,6 +1,6 @@
 import ./allocation { Performance }
 import ./claims { Claim }
-import ./samples { claim_by, june, march, played, season, sent, statement_for }
+import ./samples { claim_by, disputed_at_home, june, march, played, season, sent, statement_for }
 
 // Farol's lyricist's account. In the samples' table, it has 30% if it's sung and 10% if it isn't.
 fn lyrics(claims: [Claim], performances: [Performance], record: [Entry]) -> Account {
@@ -15,15 +15,6 @@ fn figures(account: Account) -> List<Text> {
     Balance { claimant, earned, received, contested, pay, waiting, overpaid, .. } = balance
     "{claimant} {earned} {received} {contested} {pay} {waiting} {overpaid}".replace(".00", "")
   })
-}
-
-// Ana and Muñoz dispute the lyrics in Argentina, and Beto has them in Spain.
-fn disputed_at_home() -> List<Claim> {
-  [
-    Claim { ..claim_by("Ana", :lyricist, 100), region: :only(["AR"]) },
-    Claim { ..claim_by("Muñoz", :lyricist, 50), region: :only(["AR"]) },
-    Claim { ..claim_by("Beto", :lyricist, 100), region: :only(["ES"]) },
-  ]
 }
 
 test "a claimant's claims are added up, over all performances" {

@@ -33,6 +33,7 @@ pub type Problem =
   | unknown_paid_work(Entry)
   | no_such_paid_role(Entry)
   | repeated_entry(Entry)
+  | record_too_large
 
 pub Mention is Shown {
   fn text(self) -> Text {
@@ -81,6 +82,7 @@ pub Problem is Shown {
       :no_such_paid_role(entry) =>
         "the record's entry for {names_text(entry)} names a role that the work doesn't have"
       :repeated_entry(entry) => "the record has two entries for {names_text(entry)}"
+      :record_too_large => "the record's entries add up to more cents than 64 bits can hold"
     }
   }
 }

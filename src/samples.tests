@@ -91,3 +91,12 @@ pub fn sent(
 ) -> Entry {
   Entry { performance, work: "Farol", role, claimant, amount }
 }
+
+// Ana and Muñoz dispute the lyrics in Argentina, and Beto has them in Spain.
+pub fn disputed_at_home() -> List<Claim> {
+  [
+    Claim { ..claim_by("Ana", :lyricist, 100), region: :only(["AR"]) },
+    Claim { ..claim_by("Muñoz", :lyricist, 50), region: :only(["AR"]) },
+    Claim { ..claim_by("Beto", :lyricist, 100), region: :only(["ES"]) },
+  ]
+}
