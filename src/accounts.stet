@@ -1,6 +1,6 @@
 // Sorts a statement's shares and a record's entries into accounts, one for each work and role.
 
-part balances
+part balances, bookings
 
 import ./amounts { Money, divide, subtotals }
 import ./claims { Role }

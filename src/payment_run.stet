@@ -4,7 +4,7 @@ import ./accounts { Account, Balance, accounts_in }
 import ./amounts { Money, subtotals }
 import ./claims { Role }
 import ./problems { Problem }
-import ./record { Entry, check_record }
+import ./record { Entry, check_record, with_bookings }
 import ./royalties { Dossier, distribute }
 import ./sharing { Table }
 
@@ -19,6 +19,7 @@ pub data PaymentRun {
   balances: List<Balance>,      // sorted by claimant, work and role
   overdrafts: List<Overdraft>,  // sorted by work and role
   overdrawn: Money,             // the total of the overdrafts
+  new_record: List<Entry>,      // the record once the transfers have been sent
 }
 
 pub fn plan_payments(dossier: Dossier, society: Table, record: [Entry]) -> PaymentRun
@@ -32,14 +33,21 @@ pub fn plan_payments(dossier: Dossier, society: Table, record: [Entry]) -> Payme
     _ = checked_total(account.entries.map(entry => entry.amount))
   }
 
-  balances =
-    accounts.flat_map(account => account.balances()).sorted_by(balance => balance.claimant[..])
+  var balances = List<Balance>(), bookings = List<Entry>()
+  for account in accounts {
+    own = account.balances()
+    bookings.append(account.bookings(own))
+    balances.append(own)
+  }
+
+  balances.sort_by(balance => balance.claimant[..])
   overdrafts = overdrafts_in(accounts)
   PaymentRun {
     transfers: transfers_for(balances),
     balances,
     overdrawn: checked_total(overdrafts.map(overdraft => overdraft.amount)),
     overdrafts,
+    new_record: with_bookings(record, bookings),
   }
 }
 

@@ -45,10 +45,15 @@ test "once a dispute is settled, only what's newly owed is paid" {
 
   first = plan(dossier, [])
   expect first.transfer_lines() == ["Carlos 375.00"]
+  expect first.new_record == [sent("Carlos", 375, role: :composer)]
 
   dossier.claims[1] = Claim { ..dossier.claims[1], percent: 50 }
-  second = plan(dossier, [sent("Carlos", 375, role: :composer)])
+  second = plan(dossier, first.new_record)
   expect second.transfer_lines() == ["Ana 187.50", "Muñoz 187.50"]
+  expect second.new_record == first.new_record + [sent("Ana", 187.50), sent("Muñoz", 187.50)]
+
+  third = plan(dossier, second.new_record)
+  expect third.transfers == [] and third.new_record == second.new_record
 }
 
 test "an overpayment isn't recovered from another account" {
@@ -70,6 +75,7 @@ test "later earnings wear an overpayment down" {
   claims = [claim_by("Ana", :lyricist, 50), claim_by("Muñoz", :lyricist, 50)]
   run = plan(season(claims, [march(), june()]), [sent("Ana", 375)])
   expect run.transfer_lines() == ["Muñoz 375.00"]
+  expect run.new_record == [sent("Ana", 375), sent("Muñoz", 187.50), sent("Muñoz", 187.50, "June")]
   expect run.balance_lines()
     == ["Ana lyricist earned 375.00 received 375.00", "Muñoz lyricist earned 375.00 pay 375.00"]
 }
@@ -134,4 +140,21 @@ test "a record is refused only if a figure would overflow" {
   ]) fails :record_too_large
   expect plan(dossier, [sent("Ana", most), sent("Carlos", 375, role: :composer)]).overdrawn
     == most - 375
+}
+
+test "a payment fills a claimant's performances in the dossier's order, and not by date" {
+  dossier = season(
+    [claim_by("Ana", :lyricist, 100)],
+    [june(), march(), Performance { ..march(), id: "April" }],
+  )
+  run = plan(dossier, [sent("Ana", 5), sent("Zoe", 700), sent("Ana", 100, "June")])
+  expect run.transfer_lines() == ["Ana 320.00"]
+  expect run.new_record == [sent("Ana", 50), sent("Zoe", 700), sent("Ana", 375, "June")]
+}
+
+test "a new record is accepted even if its grand total overflows" {
+  dossier = season([claim_by("Carlos", :composer, 100)])
+  run = plan(dossier, [sent("Ana", Money.units(Int.max_value()))])
+  expect run.transfer_lines() == ["Carlos 375.00"]
+  expect plan(dossier, run.new_record).transfers == []
 }

@@ -1,7 +1,7 @@
 // The record of what has already been sent.
 
 import json { Json }
-import ./amounts { Money }
+import ./amounts { Money, subtotals }
 import ./claims { Role }
 import ./names { Name }
 import ./problems { Problem }
@@ -27,4 +27,16 @@ pub fn check_record(record: [Entry], dossier: Dossier) {
     if not work.has_role(entry.role) { fail Problem.no_such_paid_role(entry) }
     if not seen.add(entry.names()) { fail Problem.repeated_entry(entry) }
   }
+}
+
+// Each booking raises the entry that has its names, or else is added at the end.
+pub fn with_bookings(record: [Entry], bookings: [Entry]) -> List<Entry> {
+  subtotals(record + bookings, entry => entry.names(), entry => entry.amount)
+    .map(((performance, work, role, claimant), amount) => Entry {
+      performance,
+      work,
+      role,
+      claimant,
+      amount,
+    })
 }
