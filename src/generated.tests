@@ -1,4 +1,5 @@
-// Random dossiers and tables. They use few dates, places and percentages, so that these often meet.
+// Random dossiers, tables and records. They use few dates, places and percentages, so that these
+// often meet.
 
 import random { Rng }
 import time
@@ -6,6 +7,7 @@ import ./allocation { Performance }
 import ./amounts { Money, Percent }
 import ./claims { Claim, Role }
 import ./places { Region, Territory }
+import ./record { Entry }
 import ./royalties { Dossier }
 import ./samples { day }
 import ./sharing { Form, Row, Situation }
@@ -143,4 +145,24 @@ pub fn some_rows(edit rng: Rng) -> List<Row> {
   }
 
   rows
+}
+
+// Entries that fit the dossier, with no regard to what anyone earned. Writer 4 never has a claim.
+pub fn some_record(edit rng: Rng, dossier: Dossier) -> List<Entry> {
+  var record = List<Entry>()
+  for _ in 0..rng.below(24) {
+    performance = pick(edit rng, dossier.performances)
+    work = pick(edit rng, dossier.works)
+    entry = Entry {
+      performance: performance.id,
+      work: work.id,
+      role: pick(edit rng, Role.all.filter(role => work.has_role(role))),
+      claimant: "writer {rng.below(5)}",
+      amount: Money.units(1 + rng.below(1 + performance.fee.units / pick(edit rng, [3, 10, 50]))),
+    }
+
+    if not record.any(other => other.names() == entry.names()) { record.push(entry) }
+  }
+
+  record
 }

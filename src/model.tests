@@ -17,7 +17,7 @@ const hundred_percent = 1_000_000
 
 data Night { dossier: Dossier, rows: List<Row>, performance: Performance }
 
-fn apportion(cents: Int, weights: [Int]) -> List<Int> {
+pub fn apportion(cents: Int, weights: [Int]) -> List<Int> {
   var parts = weights.map(weight => Int(i128(cents) * weight / weights.sum()))
   var lost = weights.map(weight => Int(i128(cents) * weight % weights.sum()))
   while parts.sum() < cents {

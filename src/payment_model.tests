@@ -1,0 +1,188 @@
+// A slow, plain model of a payment run. It starts from a statement, which has a model of its own,
+// and searches that and the record afresh for each figure.
+
+import random
+import ./accounts { Balance }
+import ./amounts { Money }
+import ./claims { Claim, Role }
+import ./generated { some_dossier, some_record, some_rows }
+import ./model { apportion }
+import ./payment_run { Overdraft, PaymentRun, Transfer, plan_payments }
+import ./record { Entry }
+import ./royalties { Distribution, Dossier, Statement, distribute }
+import ./settlement { Settlement }
+import ./sharing { Table }
+
+const writers: List<Text> = ["writer 0", "writer 1", "writer 2", "writer 3", "writer 4"]
+
+data Books { statement: Statement, record: List<Entry>, work: Text, role: Role }
+
+fn Books.shares_at(self, night: Distribution) -> List<Settlement> {
+  night.settlements.filter(settled => settled.share.work == @work and settled.share.role == @role)
+}
+
+fn Books.is_disputed(self, night: Distribution) -> Bool {
+  @shares_at(night).any(settled => settled.colliding.size > 0)
+}
+
+fn Books.earned_at(self, night: Distribution, name: Str) -> Int {
+  payments = @shares_at(night).flat_map(settled => settled.payments)
+  payments.filter(payment => payment.claimant == name).sum(payment => payment.amount.units)
+}
+
+fn Books.is_entry_for(self, entry: Entry, night: Distribution, name: Str) -> Bool {
+  entry.performance == night.performance
+    and entry.work == @work
+    and entry.role == @role
+    and entry.claimant == name
+}
+
+fn Books.sent_at(self, night: Distribution, name: Str) -> Int {
+  @record.filter(entry => @is_entry_for(entry, night, name)).sum(entry => entry.amount.units)
+}
+
+fn Books.holds(self) -> Int {
+  @statement.distributions.sum(night => {
+    @shares_at(night).sum(settled => settled.share.amount.units)
+      - writers.sum(name => @sent_at(night, name))
+  })
+}
+
+fn Books.balances(self) -> List<Balance> {
+  nights = @statement.distributions
+  disputed = nights.filter(night => @is_disputed(night))
+  peaceful = nights.filter(night => not @is_disputed(night))
+  earned = writers.map(name => nights.sum(night => @earned_at(night, name)))
+  received = writers.map(name => peaceful.sum(night => @sent_at(night, name)))
+  owed = List.filled_by(writers.size, at => max(earned[at] - received[at], 0))
+
+  var remains = @holds()
+  for night in disputed {
+    frozen = @shares_at(night).sum(settled => settled.totals.frozen.units)
+    remains -= max(frozen - writers.sum(name => @sent_at(night, name)), 0)
+  }
+
+  paid = if remains <= 0 {
+    owed.map(_ => 0)
+  } else if remains < owed.sum() {
+    apportion(remains, owed)
+  } else {
+    owed
+  }
+
+  List.filled_by(writers.size, at => Balance {
+    claimant: writers[at],
+    work: @work,
+    role: @role,
+    earned: Money.units(earned[at]),
+    received: Money.units(received[at]),
+    contested: Money.units(disputed.sum(night => @sent_at(night, writers[at]))),
+    pay: Money.units(paid[at]),
+    waiting: Money.units(owed[at] - paid[at]),
+    overpaid: Money.units(max(received[at] - earned[at], 0)),
+  })
+}
+
+fn Books.book(self, edit record: List<Entry>) {
+  var left = Map.of(@balances(), balance => (balance.claimant, balance.pay.units))
+  for night in @statement.distributions {
+    payees =
+      @shares_at(night).flat_map(settled => settled.payments).map(payment => payment.claimant)
+    for name in payees {
+      place = record.find_where(entry => @is_entry_for(entry, night, name))
+      before = if place is some(at) { record[at].amount.units } else { 0 }
+      after = min(before + left[name], @earned_at(night, name))
+      if after <= before { continue }
+      left[name] -= after - before
+      entry = Entry {
+        performance: night.performance,
+        work: @work,
+        role: @role,
+        claimant: name,
+        amount: Money.units(after),
+      }
+
+      if place is some(at) { record[at] = entry } else { record.push(entry) }
+    }
+  }
+}
+
+fn modeled_run(dossier: Dossier, society: Table, record: [Entry]) -> PaymentRun {
+  statement = distribute(dossier, society)
+  var run = PaymentRun {
+    transfers: [],
+    balances: [],
+    overdrafts: [],
+    overdrawn: 0,
+    new_record: record,
+  }
+
+  var balances = List<Balance>()
+  for work in dossier.works.map(listed => Text(listed.id)).sorted() {
+    for role in Role.all {
+      books = Books { statement, record, work, role }
+      balances.append(books.balances())
+      books.book(edit run.new_record)
+      if books.holds() < 0 {
+        run.overdrafts.push(Overdraft { work, role, amount: Money.units(-books.holds()) })
+        run.overdrawn += Money.units(-books.holds())
+      }
+    }
+  }
+
+  for claimant in writers {
+    own = balances.filter(balance => balance.claimant == claimant)
+    run.balances.append(
+      own.filter(balance => balance.earned + balance.received + balance.contested > 0)
+    )
+    amount = own.sum(balance => balance.pay)
+    if amount > 0 { run.transfers.push(Transfer { claimant, amount }) }
+  }
+
+  run
+}
+
+// Half of the records are from an earlier run, on just some of the claims and performances.
+fn some_input(seed: u64) -> (Dossier, Table, List<Entry>) {
+  var rng = random.new(seed)
+  dossier = some_dossier(edit rng)
+  society = Table.new(some_rows(edit rng))
+  if rng.below(2) == 0 { return (dossier, society, some_record(edit rng, dossier)) }
+
+  earlier = Dossier {
+    works: dossier.works,
+    claims: dossier.claims.first_items(rng.below(dossier.claims.size + 1)),
+    performances: dossier.performances.last_items(1 + rng.below(dossier.performances.size)),
+  }
+
+  (dossier, society, plan_payments(earlier, society, []).new_record)
+}
+
+test "a payment run matches the model" (seed: u64) {
+  (dossier, society, record) = some_input(seed)
+  expect plan_payments(dossier, society, record) == modeled_run(dossier, society, record)
+}
+
+test "a first run pays just what the statement calls paid" (seed: u64) {
+  (dossier, society, _) = some_input(seed)
+  expect plan_payments(dossier, society, []).transfers.sum(transfer => transfer.amount)
+    == distribute(dossier, society).totals.paid
+}
+
+test "the new record leaves nothing to pay" (seed: u64) {
+  (dossier, society, record) = some_input(seed)
+  first = plan_payments(dossier, society, record)
+  second = plan_payments(dossier, society, first.new_record)
+  expect second.transfers == [] and second.new_record == first.new_record
+  expect second.overdrafts == first.overdrafts
+}
+
+fn is_music(role: Role) -> Bool { role is not :lyricist | :lyrics_publisher }
+
+test "claims and entries for lyrics change no other role's balance" (seed: u64) {
+  (dossier, society, record) = some_input(seed)
+  music = Dossier { ..dossier, claims: dossier.claims.filter(filed => is_music(filed.role)) }
+  alone = plan_payments(music, society, record.filter(entry => is_music(entry.role)))
+  expect plan_payments(dossier, society, record).balances.filter(balance => is_music(balance.role))
+    == alone.balances
+}
