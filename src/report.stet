@@ -1,11 +1,16 @@
-// Writes a statement out, for people or for programs.
+// Writes a statement or a payment run out, for people or for programs.
+
+part run_report
 
 import json { Json }
 import printf { replace_control_chars }
 import unicode { format_table }
+import ./accounts { Balance }
 import ./amounts { Money, Percent }
 import ./claims { Claim }
+import ./payment_run { Overdraft, PaymentRun, Transfer }
 import ./places { Region }
+import ./record { Entry }
 import ./royalties { Statement }
 import ./summary { Dispute, Payout, Summary, Unclaimed, summarize }
 

@@ -1,9 +1,10 @@
 import random
 import ./allocation { Performance }
 import ./claims { Role }
-import ./generated { some_dossier, some_rows }
-import ./royalties { distribute }
-import ./samples { claim_by, day, milonga, played, statement_for }
+import ./generated { some_dossier, some_record, some_rows }
+import ./payment_run { plan_payments }
+import ./royalties { Dossier, distribute }
+import ./samples { claim_by, day, milonga, played, sent, song, statement_for, table_rows }
 import ./settlement { Settlement, Share }
 import ./sharing { Table }
 
@@ -140,4 +141,70 @@ test "each reason for unclaimed money is true of every share that left some" (se
       }
     }
   }
+}
+
+fn some_run(seed: u64) -> PaymentRun {
+  var rng = random.new(seed)
+  dossier = some_dossier(edit rng)
+  record = some_record(edit rng, dossier)
+  plan_payments(dossier, Table.new(some_rows(edit rng)), record)
+}
+
+test "a run's JSON and its new record read back" (seed: u64) {
+  run = some_run(seed)
+  expect json.decode_strict<RunDocument>(run_as_json(run))
+    == RunDocument { transfers: run.transfers, balances: run.balances, overdrawn: run.overdrawn }
+  expect json.decode_strict<List<Entry>>(record_as_json(run.new_record)) == run.new_record
+}
+
+fn expected_run_lines(run: PaymentRun) -> List<Text> {
+  total = run.balances.sum(balance => balance.pay)
+  var lines: List<Text> = [
+    "To pay now {total}",
+    if total == 0 { "There's nothing to pay." } else { "Transfers" },
+  ]
+  for transfer in run.transfers {
+    lines.push("{transfer.claimant} {transfer.amount}")
+    for item in run.balances {
+      if item.claimant == transfer.claimant and item.pay > 0 {
+        lines.push("{item.work} {spoken(item.role)} {item.pay}")
+      }
+    }
+  }
+
+  for at, heading in ["Waiting", "Overpaid", "Contested"] {
+    for item in run.balances {
+      amount = [item.waiting, item.overpaid, item.contested][at]
+      if amount == 0 { continue }
+      lines.push_unique(heading)
+      lines.push("{item.claimant} {item.work} {spoken(item.role)} {amount}")
+    }
+  }
+
+  if run.overdrawn > 0 { lines.push("Overdrawn") }
+  for item in run.overdrafts { lines.push("{item.work} {spoken(item.role)} {item.amount}") }
+  lines
+}
+
+test "a run's text has each transfer and each figure that's left open, and nothing else" (
+  seed: u64,
+) {
+  run = some_run(seed)
+  text = run_as_text(run).replace(",", "")
+  lines =
+    text.lines().filter(line => not line.is_blank()).map(line => line.words().list().join(" "))
+  expect lines == expected_run_lines(run)
+}
+
+test "a name can't forge a line of a payment run" {
+  forged = "x\nPaid in full\u{1b}[2J"
+  dossier = Dossier {
+    works: [song(forged)],
+    claims: [claim_by(forged, :composer, 100, forged)],
+    performances: [milonga(100, [played(forged)])],
+  }
+
+  record = [Entry { ..sent(forged, 99, "milonga"), work: forged }]
+  text = run_as_text(plan_payments(dossier, Table.new(table_rows()), record))
+  expect not text.contains("\nPaid in full") and not text.contains("\u{1b}")
 }
