@@ -4,7 +4,8 @@ A library, and a small command, that divide performance royalties among composer
 arrangers and publishers. Each fee is divided by playing time, followed through medleys and
 arrangements to their sources, and split by the society's table into *shares*: what one role earns
 from one work. A share is paid to the claims in force on it, unless they add up to more than 100%.
-Then that share alone is frozen, and the colliding claims are named.
+Then that share alone is frozen, and the colliding claims are named. Given a record of what you've
+already sent, it also says [what to pay now](#payment-runs).
 
 ## Running it
 
@@ -24,8 +25,8 @@ The example's people, works and table are invented. Its [statement](example/stat
       c3  Herederos de Muñoz   50%  in AR, UY  from 2026-01-01
 
 Add `--json` for JSON, which also has every share of every performance. The exit code is 0 for a
-statement, with or without disputes, 1 for input that's refused, and 2 for a wrong command line, a
-file that can't be read or output that can't be written.
+statement or a payment run, with or without disputes, 1 for input that's refused, and 2 for a wrong
+command line, a file that can't be read or output that can't be written.
 
 ## The input
 Both files are JSON, and a field that isn't listed here is refused.
@@ -80,6 +81,85 @@ The table doesn't change. The row's `publisher` amount is rounded as usual, and 
 
 A `publisher`'s claim on such a song is refused. So is either of the two roles on any other work,
 and `true` on a work that isn't a song.
+
+## Payment runs
+A statement calls everything that's been earned "paid", whether or not you've sent it. To see what to
+send now, add `--paid RECORD`, where the record lists what you've sent so far.
+
+**The first run.** In [March](example/runs/march.json), Farol earns 375.00 for each of its writers,
+and [the record](example/runs/paid-0.json) is `[]`:
+
+    tmp/main example/table.json example/runs/march.json --paid example/runs/paid-0.json
+
+    To pay now  750.00
+
+    Transfers
+      Ana                        375.00
+        Farol  lyricist  375.00
+      Carlos                     375.00
+        Farol  composer  375.00
+
+Send those transfers. Then, with the same files, add `--new-record` to print
+[the record as it now stands](example/runs/paid-1.json):
+
+    tmp/main example/table.json example/runs/march.json --paid example/runs/paid-0.json \
+      --new-record > tmp/paid-1.json
+
+The program writes no file. **Save the new record under a new name,** since `>` would empty the old
+one before it's read.
+
+**The second run.** By [June](example/runs/june.json), Muñoz turns out to have written half of the
+lyrics, and another performance has added 150.00 to the composer's and the lyricist's shares:
+
+    tmp/main example/table.json example/runs/june.json --paid tmp/paid-1.json
+
+    To pay now  300.00
+
+    Transfers
+      Carlos                     150.00
+        Farol  composer  150.00
+      Muñoz                      150.00
+        Farol  lyricist  150.00
+
+    Waiting
+      Muñoz  Farol  lyricist  112.50
+
+    Overpaid
+      Ana  Farol  lyricist  112.50
+
+Later earnings will wear Ana's overpayment down. **When money is returned, lower its entry, or remove
+the entry if it all came back.** If Ana returns 112.50, lower hers to 262.50, and the next run pays
+Muñoz the rest.
+
+### The record
+It's a JSON list, and is read as strictly as the dossier. An entry has a `performance`, `work`,
+`role`, `claimant`, and an `amount` above 0, written like a fee. The performance and the work have to
+be in the dossier, the work has to have the role, and no two entries may be alike in all four names.
+The claimant needn't still have a claim, nor the work still be in that set list. If you respell a
+claimant, or come to publish a song separately, change its entries to match.
+
+### Accounts
+Each work and role is one account, over all performances, and money never moves between accounts.
+- An entry is *contested* if its share is now frozen at its performance, and isn't recovered while
+  the dispute lasts. Any other entry is *received*.
+- A claimant is owed what they've *earned* beyond what they've received, or else is *overpaid*.
+- An account holds its shares, whether paid, frozen or unclaimed, less all its entries. If that's
+  below zero, the account is *overdrawn*, which you cover yourself.
+- Each performance's frozen money is set aside first, less that performance's contested entries, but
+  never less than 0.
+- What remains pays those who are owed. If it's too little, it's divided in proportion to what
+  they're owed, and the rest is *waiting*. Spare cents go to the largest remainders, and on a tie to
+  the name that sorts first by code point.
+- In the new record, a payment is booked to its claimant's performances in the dossier's order. Each
+  entry is raised or added to at most what they earned there, and none is lowered or dropped.
+
+With `--json`, a run has three fields:
+
+| Field | Contents |
+|-|-|
+| `transfers` | a `claimant` and an `amount` above 0, sorted by name |
+| `balances` | `claimant`, `work`, `role`, `earned`, `received`, `contested`, `pay`, `waiting` and `overpaid`, for each claimant and account with a figure that isn't 0 |
+| `overdrawn` | the total over all accounts |
 
 ## Using the library
 `distribute` returns a `Statement`, or fails with a `Problem`, such as an unknown territory.

@@ -4,7 +4,9 @@ import cli
 import io
 import json { Json }
 import system
+import ./payment_run { plan_payments }
 import ./problems { Problem }
+import ./record { Entry }
 import ./report
 import ./royalties { Dossier, distribute }
 import ./sharing { Row, Table }
@@ -13,11 +15,17 @@ import ./sharing { Row, Table }
 data Options {
   sharing_table: cli.File,  // the society's sharing table, in JSON
   dossier: cli.File,        // the works, claims and performances, in JSON
-  wants_json: Bool,         // print JSON, with every share of every performance
-}
+  wants_json: Bool,         // print JSON, which for a statement has every performance's shares
+  record: cli.File?,        // print what to pay now, given this record of what's been sent
+  wants_new_record: Bool,   // with --paid, print only the record as it will be after paying
+} where record is not none or not wants_new_record, "--new-record needs --paid"
 
 Options is cli.Cli {
-  sharing_table as "TABLE", dossier as "DOSSIER", wants_json as "--json"
+  sharing_table as "TABLE",
+  dossier as "DOSSIER",
+  wants_json as "--json",
+  record as "--paid RECORD",
+  wants_new_record as "--new-record"
 }
 
 const exit_refused: u8 = 1
@@ -31,11 +39,17 @@ fn read_json<T: Json + Owned>(file: cli.File) -> T {
   json.decode_strict<T>(source) catch e { fail Malformed { message: "{file.path()}: {e}" } }
 }
 
-fn run(options: Options) {
+fn output_for(options: Options) -> Text {
   society = Table.new(read_json<List<Row>>(options.sharing_table))
-  statement = distribute(read_json<Dossier>(options.dossier), society)
-  output = if options.wants_json { report.as_json(statement) } else { report.as_text(statement) }
-  io.write_stdout(output)
+  dossier = read_json<Dossier>(options.dossier)
+  if options.record is some(file) {
+    run = plan_payments(dossier, society, read_json<List<Entry>>(file))
+    if options.wants_new_record { return report.record_as_json(run.new_record) }
+    return if options.wants_json { report.run_as_json(run) } else { report.run_as_text(run) }
+  }
+
+  statement = distribute(dossier, society)
+  if options.wants_json { report.as_json(statement) } else { report.as_text(statement) }
 }
 
 fn complain(exit_code: u8, message: Str) -> u8 {
@@ -44,7 +58,7 @@ fn complain(exit_code: u8, message: Str) -> u8 {
 
 fn main() -> u8 {
   options = cli.read<Options>("tango") catch e { return cli.report(e) }
-  run(options) catch e {
+  io.write_stdout(output_for(options)) catch e {
     return match e {
       Malformed(malformed) => complain(exit_refused, malformed.message)
       Problem(problem) => complain(exit_refused, "{problem}")

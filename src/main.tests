@@ -348,3 +348,124 @@ test "an unknown territory, or a region with none, is refused" with scenarios {
     expect run_command("table dossier") == refusal(message)
   })
 }
+
+const march_dossier: Str = embed "../example/runs/march.json"
+const june_dossier: Str = embed "../example/runs/june.json"
+const empty_record: Str = embed "../example/runs/paid-0.json"
+const march_record: Str = embed "../example/runs/paid-1.json"
+
+fn pay(dossier: Str, record: Str, flags: Str = "") -> CommandResult {
+  write_file("dossier", dossier)
+  write_file("record", record)
+  run_command("table dossier --paid record {flags}")
+}
+
+test "the example's first payment run, and its new record" with scenarios {
+  expected = """
+    To pay now  750.00
+
+    Transfers
+      Ana                        375.00
+        Farol  lyricist  375.00
+      Carlos                     375.00
+        Farol  composer  375.00
+
+    """
+  with_example(() => {
+    expect pay(march_dossier, empty_record) == CommandResult { stdout: expected }
+    for flags in ["--new-record", "--new-record --json"] {
+      expect pay(march_dossier, empty_record, flags) == CommandResult { stdout: march_record }
+    }
+  })
+}
+
+test "the example's second payment run, after which there's nothing to pay" with scenarios {
+  transfers = """
+    To pay now  300.00
+
+    Transfers
+      Carlos                     150.00
+        Farol  composer  150.00
+      Muñoz                      150.00
+        Farol  lyricist  150.00
+    """
+  rest = """
+    Waiting
+      Muñoz  Farol  lyricist  112.50
+
+    Overpaid
+      Ana  Farol  lyricist  112.50
+    """
+  with_example(() => {
+    expect pay(june_dossier, march_record) == CommandResult { stdout: "{transfers}\n\n{rest}\n" }
+    june_record = pay(june_dossier, march_record, "--new-record").stdout
+    expect pay(june_dossier, june_record)
+      == CommandResult { stdout: "To pay now  0.00\n\nThere's nothing to pay.\n\n{rest}\n" }
+  })
+}
+
+test "a payment run in JSON, after a fee is corrected" with scenarios {
+  record = `[{"performance": "March", "work": "Farol", "role": "composer", "claimant": "Carlos", `
+    + `"amount": 375}]`
+  expected = `{"transfers":[{"claimant":"Ana","amount":300.00}],"balances":[`
+    + `{"claimant":"Ana","work":"Farol","role":"lyricist","earned":300.00,"received":0.00,`
+    + `"contested":0.00,"pay":300.00,"waiting":0.00,"overpaid":0.00},`
+    + `{"claimant":"Carlos","work":"Farol","role":"composer","earned":300.00,"received":375.00,`
+    + `"contested":0.00,"pay":0.00,"waiting":0.00,"overpaid":75.00}],"overdrawn":75.00}`
+  with_example(() => {
+    output = pay(march_dossier.replace("1000.00", "800.00"), record, "--json")
+    expect output.exit_code == 0 and output.stderr == ""
+    expect output.stdout.words().list().join("") == expected
+  })
+}
+
+test "a slip in the record is refused, and its entry is named" with scenarios {
+  carlos = "the record's entry for 'Carlos' as"
+  (right, wrong, message) = each(
+    ("March", "May", "{carlos} composer of 'Farol' at 'May' names a performance that isn't listed"),
+    ("Farol", "X", "{carlos} composer of 'X' at 'March' names a work that isn't listed"),
+    (
+      "composer",
+      "arranger",
+      "{carlos} arranger of 'Farol' at 'March' names a role that the work doesn't have",
+    ),
+    (
+      "composer\",\n    \"claimant\": \"Carlos",
+      `lyricist", "claimant": "Ana`,
+      "the record has two entries for 'Ana' as lyricist of 'Farol' at 'March'",
+    ),
+    ("375.00", "0.00", `record: "[0]": must have an amount above 0`),
+    ("375.00", "-1.00", `record: "[0].amount": must be at least 0`),
+    ("375.00", "1.005", `record: "[0].amount": must have at most 2 digits after the point`),
+    ("Ana", " ", `record: "[1].claimant": can't be blank`),
+    (
+      `"Ana"`,
+      `"Ana", "note": ""`,
+      `record: "[1]": line 13: the name at column 24 isn't allowed here`,
+    ),
+  )
+
+  with_example(() => {
+    for flags in ["", "--json", "--new-record"] {
+      expect pay(march_dossier, march_record.replace(right, wrong), flags) == refusal(message)
+    }
+  })
+}
+
+// A shell leaves one if the new record is sent to the old one's file. Everyone would be paid again.
+test "an empty file isn't taken for an empty record" with scenarios {
+  with_example(() => {
+    output = pay(march_dossier, "")
+    expect output.exit_code == 1 and output.stdout == ""
+  })
+}
+
+test "a missing record, or --new-record without --paid, exits with 2" with scenarios {
+  with_example(() => {
+    expect run_command("table dossier --paid x")
+      == CommandResult { exit_code: 2, stderr: "tango: \"x\": no such file or folder\n" }
+    output = run_command("table dossier --new-record")
+    expect output.exit_code == 2 and output.stdout == ""
+    expect output.stderr.contains("--new-record needs --paid")
+  })
+}
