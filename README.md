@@ -163,9 +163,11 @@ With `--json`, a run has three fields:
 
 ## Using the library
 `distribute` returns a `Statement`, or fails with a `Problem`, such as an unknown territory.
-`summarize` adds a statement up into payouts, disputes and unclaimed shares. Neither reads or prints
-anything. [tango.stet](tango.stet) lists the types. In your own project, run `stet add DIR me/tango`
-with this folder as DIR, and then:
+`summarize` adds a statement up into payouts, disputes and unclaimed shares.
+`plan_payments(dossier, table, record)` returns a `PaymentRun`, or fails with a `Problem`. Beside the
+three fields above, it has each account's `overdrafts` and the `new_record`. None of them reads or
+prints anything. [tango.stet](tango.stet) lists the types. In your own project, run
+`stet add DIR me/tango` with this folder as DIR, and then:
 
 ```stet
 import me/tango { Dossier, Row, Table, distribute, summarize }

@@ -3,10 +3,12 @@
 
 pub module
 
+import ./src/accounts
 import ./src/allocation
 import ./src/amounts
 import ./src/claims
 import ./src/names
+import ./src/payment_run
 import ./src/places
 import ./src/problems
 import ./src/record
@@ -57,6 +59,10 @@ pub type Payout = summary.Payout
 pub type Earning = summary.Earning
 pub type Dispute = summary.Dispute
 pub type Unclaimed = summary.Unclaimed
+pub type PaymentRun = payment_run.PaymentRun
+pub type Transfer = payment_run.Transfer
+pub type Balance = accounts.Balance
+pub type Overdraft = payment_run.Overdraft
 pub type Problem = problems.Problem
 pub type Mention = problems.Mention
 
@@ -67,3 +73,8 @@ pub fn distribute(dossier: Dossier, society: Table) -> Statement fails Problem {
 
 // Adds a statement up into payouts, disputes and unclaimed shares.
 pub fn summarize(statement: Statement) -> Summary { summary.summarize(statement) }
+
+// Says what to pay now, given the record of what has been sent, and what that record will then be.
+pub fn plan_payments(dossier: Dossier, society: Table, sent: [Entry]) -> PaymentRun fails Problem {
+  payment_run.plan_payments(dossier, society, sent)
+}

@@ -6,7 +6,7 @@ from pathlib import Path
 PROJECT = Path(__file__).resolve().parent.parent
 CALLER = """\
 import json
-import me/tango { Claim, Dossier, Problem, Row, Table, distribute, summarize }
+import me/tango { Claim, Dossier, Entry, Problem, Row, Table, distribute, plan_payments, summarize }
 
 const example_table: Str = embed "table.json"
 const example_dossier: Str = embed "orchestra.json"
@@ -16,6 +16,21 @@ fn main() {
   var dossier = json.decode_strict<Dossier>(example_dossier)
   for dispute in summarize(distribute(dossier, society)).disputes {
     Console.print("{dispute.frozen} {dispute.claims.map(filed => filed.id).join(" ")}")
+  }
+
+  entry = Entry {
+    performance: "Madrid",
+    work: "Farol de Barracas",
+    role: :lyricist,
+    claimant: "Ana Quiroga",
+    amount: 100,
+  }
+
+  run = plan_payments(dossier, society, [entry])
+  Console.print("{run.transfers[0].claimant} {run.transfers[0].amount}")
+  Console.print("{plan_payments(dossier, society, run.new_record).transfers.size} left")
+  _ = plan_payments(dossier, society, [entry, entry]) catch :repeated_entry(repeated) {
+    Console.print("twice at {repeated.performance}")
   }
 
   dossier.claims.push(Claim { ..dossier.claims[0], role: :publisher })
@@ -42,4 +57,11 @@ for name in ["table.json", "orchestra.json"]:
     Path("src", name).write_bytes((PROJECT / "example" / name).read_bytes())
 
 output = stet("run")
-assert output == "177.00 c2 c3\ntwo claims have the id 'c1'\nc1 UK\n", output
+assert output == """\
+177.00 c2 c3
+Ana Quiroga 4.17
+0 left
+twice at Madrid
+two claims have the id 'c1'
+c1 UK
+""", output
