@@ -27,8 +27,8 @@ def claim(claimant, work, role):
             "percent": 100, "region": "world", "from": "2000-01-01"}
 
 
-def distribute(works, claims, set_lists):
-    """Returns the summary, after checking that it and both kinds of output account for the fees."""
+def write_input(works, claims, set_lists):
+    """Writes the table and the dossier, and returns the command that reads them."""
     performances = [
         {"id": f"p{n}", "date": "2026-06-15", "territory": "AR", "fee": FEE,
          "set_list": segments(played)}
@@ -39,7 +39,12 @@ def distribute(works, claims, set_lists):
     with open("dossier.json", "w") as file:
         json.dump({"works": works, "claims": claims, "performances": performances}, file)
 
-    command = [os.environ["PROGRAM"], "table.json", "dossier.json"]
+    return [os.environ["PROGRAM"], "table.json", "dossier.json"]
+
+
+def distribute(works, claims, set_lists):
+    """Returns the summary, after checking that it and both kinds of output account for the fees."""
+    command = write_input(works, claims, set_lists)
     document = json.loads(subprocess.check_output(command + ["--json"]), parse_float=Decimal)
     summary = document["summary"]
     totals = {
@@ -48,7 +53,7 @@ def distribute(works, claims, set_lists):
         "unclaimed": sum(entry["amount"] for entry in summary["unclaimed"]),
     }
     assert totals == document["statement"]["totals"]
-    assert sum(totals.values()) == FEE * len(performances)
+    assert sum(totals.values()) == FEE * len(set_lists)
 
     lines = subprocess.check_output(command, text=True).splitlines()
     assert [line.split() for line in lines[1:4]] == [[k, f"{v:,.2f}"] for k, v in totals.items()]
@@ -96,8 +101,59 @@ def crowded_dispute():
     assert [dispute["claims"] for dispute in summary["disputes"]] == [claims]
 
 
+def entry(claimant, performance, work, amount):
+    return {"performance": f"p{performance}", "work": f"w{work}", "role": "lyricist",
+            "claimant": claimant, "amount": amount}
+
+
+def total(items):
+    return sum(item["amount"] for item in items)
+
+
+def pay(works, claims, set_lists, record):
+    """Returns a payment run, after checking that its new record leaves nothing to pay."""
+    command = write_input(works, claims, set_lists) + ["--paid", "record.json"]
+    with open("record.json", "w") as file:
+        json.dump(record, file)
+    run = json.loads(subprocess.check_output(command + ["--json"]), parse_float=Decimal)
+    to_pay = total(run["transfers"])
+    assert subprocess.check_output(command, text=True).startswith(f"To pay now  {to_pay:,.2f}\n")
+
+    new_record = subprocess.check_output(command + ["--new-record"], text=True)
+    assert total(json.loads(new_record, parse_float=Decimal)) == total(record) + to_pay
+    with open("record.json", "w") as file:
+        file.write(new_record)
+    assert "There's nothing to pay." in subprocess.check_output(command, text=True)
+    return run
+
+
+def many_accounts():
+    claims = [claim(f"writer {n}", n, "lyricist") for n in range(SIZE)]
+    set_lists = [range(first, first + 10) for first in range(0, SIZE, 10)]
+    record = [entry(f"writer {n}", n // 10, n, 1) for n in range(SIZE)]
+    run = pay([song(n) for n in range(SIZE)], claims, set_lists, record)
+    assert [item["claimant"] for item in run["transfers"]] == sorted(c["claimant"] for c in claims)
+
+
+def long_season():
+    record = [entry(name, n, 0, 1) for n in range(SIZE) for name in ["Ana", "Zoe"]]
+    run = pay([song(0)], [claim("Ana", 0, "lyricist")], [[0]] * SIZE, record)
+    ana, zoe = run["balances"]
+    assert ana["waiting"] == zoe["overpaid"] == SIZE
+
+
+def crowded_account():
+    claims = [claim(f"heir {n}", 0, "lyricist") | {"percent": 100 / SIZE} for n in range(SIZE)]
+    record = [entry(f"stranger {n}", 0, 0, 1) for n in range(SIZE - 1)]
+    run = pay([song(0)], claims, [[0]], record)
+    assert sum(balance["waiting"] for balance in run["balances"]) == SIZE - 1
+
+
 many_performances()
 separate_publishers()
 long_chain_of_arrangements()
 wide_medley()
 crowded_dispute()
+many_accounts()
+long_season()
+crowded_account()
