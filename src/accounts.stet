@@ -1,8 +1,8 @@
 // Sorts a statement's shares and a record's entries into accounts, one for each work and role.
 
-part balances, bookings
+part account_rules, balances, bookings
 
-import ./amounts { Money, divide, subtotals }
+import ./amounts { Money, divide, is_in_proportion, subtotals, without_repeats }
 import ./claims { Role }
 import ./record { Entry }
 import ./royalties { Distribution, Statement }

@@ -42,12 +42,32 @@ expect divide(1.00, [1, 1, 1]) == [0.34, 0.33, 0.33]
 expect divide(0.01, [0, 1, 2]) == [0.00, 0.00, 0.01]
 expect divide(1.00, [Int.max_value(), Int.max_value()]) == [0.50, 0.50]
 
+pub spec fn without_repeats<T: Exact>(items: [T]) -> [T] {
+  claim every item in items { result.has(item) }
+  claim every item in result { items.has(item) }
+  claim result.all_distinct(item => item)
+
+  last = items.last() else return []
+  earlier = without_repeats(items[..items.size - 1])
+  if earlier.has(last) { earlier } else { earlier + [last] }
+}
+
 // Adds up the amounts under each key. The keys are in the order in which they first appear.
 pub fn subtotals<T, K: Key + Copy + Owned>(
   items: [T],
   key: pure fn(T) -> K,
   amount: pure fn(T) -> Money,
 ) -> Map<K, Money> {
+  claim result.keys() == without_repeats(items.map(key))
+  claim every name: K {
+    result.has(name) == any item in items { key(item) == name }
+  }
+
+  claim every name: K {
+    (result.get(name) else 0).units
+      == items.sum(item => if key(item) == name { amount(item).units } else { 0 })
+  }
+
   var totals = Map<K, Money>()
   for item in items { totals.get_or_insert(key(item), 0) += amount(item) }
   totals

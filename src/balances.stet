@@ -24,10 +24,18 @@ fn Account.shares_total(self) -> Money { @deposits.sum(deposit => deposit.amount
 
 fn Account.entries_total(self) -> Money { @entries.sum(entry => entry.amount) }
 
-pub fn Account.overdrawn(self) -> Money { excess(@entries_total(), @shares_total()) }
+pub fn Account.overdrawn(self) -> Money {
+  claim result.units == max(-@holds(), 0)
+
+  excess(@entries_total(), @shares_total())
+}
 
 // The frozen money at each performance that has a dispute, even if it's over 0.00.
 fn Account.frozen(self) -> Map<Text, Money> {
+  claim result.keys() == @disputed_performances()
+  claim every performance: Text { result.has(performance) == @is_frozen_at(performance) }
+  claim every performance, amount in result { amount.units == @frozen_at(performance) }
+
   subtotals(
     @deposits.filter(deposit => deposit.is_frozen),
     deposit => deposit.performance,
@@ -37,37 +45,69 @@ fn Account.frozen(self) -> Map<Text, Money> {
 
 // One performance's contested entries never count against another's frozen money.
 fn Account.set_aside(self) -> Money {
+  claim result.units == @reserve()
+
   sent = subtotals(@entries, entry => entry.performance, entry => entry.amount)
-  @frozen().map((performance, frozen) => excess(frozen, sent.get(performance) else 0)).sum()
+  frozen = @frozen()
+  frozen.keys().sum(performance => excess(frozen[performance], sent.get(performance) else 0))
 }
 
 fn Account.available(self) -> Money {
+  claim result.units == @can_pay()
+
   excess(excess(@shares_total(), @entries_total()), @set_aside())
 }
 
 fn by_claimant(entries: [Entry]) -> Map<Text, Money> {
+  claim every name: Text {
+    (result.get(name) else 0).units
+      == entries.sum(entry => if entry.claimant == name { entry.amount.units } else { 0 })
+  }
+
   subtotals(entries, entry => Text(entry.claimant), entry => entry.amount)
 }
 
 // The balances if nothing were paid, so that all that's owed is waiting. They're sorted by name,
 // which decides who gets a spare cent on a tie.
 fn Account.opening_balances(self) -> List<Balance> {
+  claim @is_listed_in(result)
+  claim every balance in result { balance.pay == 0 }
+
   frozen = @frozen()
   earned =
     subtotals(@deposits.flat_map(deposit => deposit.dues), due => due.claimant, due => due.amount)
   received = by_claimant(@entries.filter(entry => not frozen.has(entry.performance)))
   contested = by_claimant(@entries.filter(entry => frozen.has(entry.performance)))
-  claimants = Set.of(earned.keys() + received.keys() + contested.keys()).keys().sorted()
-  claimants
-    .map(
-      name => @opening_balance(
-        name,
-        earned.get(name) else 0,
-        received.get(name) else 0,
-        contested.get(name) else 0,
-      )
+  prove every name: Text { (earned.get(name) else 0).units == @earned_by(name) }
+  prove every name: Text { (received.get(name) else 0).units == @received_by(name) }
+  prove every name: Text { (contested.get(name) else 0).units == @contested_by(name) }
+  claimants = in_order(earned.keys() + received.keys() + contested.keys())
+  prove every name: Text {
+    if @has_figure_for(name) { claimants.has(name) }
+  }
+
+  balances = claimants.map(
+    name => @opening_balance(
+      name,
+      earned.get(name) else 0,
+      received.get(name) else 0,
+      contested.get(name) else 0,
     )
-    .filter(balance => balance.earned > 0 or balance.received > 0 or balance.contested > 0)
+  )
+  prove balances.all_distinct(balance => balance.claimant)
+  prove every balance in balances { @agrees_with(balance) }
+  prove every name in claimants {
+    any balance in balances { balance.claimant == name }
+  }
+
+  balances.filter(balance => balance.earned > 0 or balance.received > 0 or balance.contested > 0)
+}
+
+// Each name once, sorted by code point.
+fn in_order(names: [Text]) -> List<Text> {
+  claim result.all_distinct(name => name) and every name in names { result.has(name) }
+
+  Set.of(names).keys().sorted()
 }
 
 fn Account.opening_balance(
@@ -92,12 +132,22 @@ fn Account.opening_balance(
 
 // Pays each debt in full, or in proportion if there's too little.
 fn ration(available: Money, debts: [Money]) -> List<Money> {
+  spec owed = debts.sum(debt => debt.units)
+  claim result.size == debts.size and every at, part in result { part <= debts[at] }
+  claim result.sum(part => part.units) == min(owed, available.units)
+  claim owed <= available.units or every at, part in result {
+    is_in_proportion(part.units, available.units, debts[at].units, owed)
+  }
+
   if debts.sum() <= available { return debts }
   divide(available, debts.map(debt => debt.units))
 }
 
 // A balance for each claimant who has a figure that isn't 0.
 pub fn Account.balances(self) -> List<Balance> {
+  claim @is_listed_in(result)
+  claim @is_paid_out_by(result)
+
   opening = @opening_balances()
   paid = ration(@available(), opening.map(balance => balance.waiting))
   List.filled_by(opening.size, at => Balance {

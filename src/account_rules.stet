@@ -1,0 +1,102 @@
+// What an account's figures have to be, in cents. Only claims use these.
+
+part of accounts
+
+pub spec fn Account.is_frozen_at(self, performance: Text) -> Bool {
+  any deposit in @deposits { deposit.performance == performance and deposit.is_frozen }
+}
+
+pub spec fn Account.dues(self) -> [Due] { @deposits.flat_map(deposit => deposit.dues) }
+
+pub spec fn Account.earned_by(self, claimant: Text) -> Int {
+  @dues().sum(due => if due.claimant == claimant { due.amount.units } else { 0 })
+}
+
+pub spec fn Account.received_by(self, claimant: Text) -> Int {
+  @entries.sum(entry => if entry.claimant == claimant and not @is_frozen_at(entry.performance) {
+    entry.amount.units
+  } else {
+    0
+  })
+}
+
+pub spec fn Account.contested_by(self, claimant: Text) -> Int {
+  @entries.sum(entry => if entry.claimant == claimant and @is_frozen_at(entry.performance) {
+    entry.amount.units
+  } else {
+    0
+  })
+}
+
+pub spec fn Account.owed_to(self, claimant: Text) -> Int {
+  max(@earned_by(claimant) - @received_by(claimant), 0)
+}
+
+spec fn Account.has_figure_for(self, claimant: Text) -> Bool {
+  @earned_by(claimant) > 0 or @received_by(claimant) > 0 or @contested_by(claimant) > 0
+}
+
+pub spec fn Account.holds(self) -> Int {
+  @deposits.sum(deposit => deposit.amount.units) - @entries.sum(entry => entry.amount.units)
+}
+
+spec fn Account.frozen_at(self, performance: Text) -> Int {
+  @deposits.sum(deposit => if deposit.is_frozen and deposit.performance == performance {
+    deposit.amount.units
+  } else {
+    0
+  })
+}
+
+spec fn Account.sent_at(self, performance: Text) -> Int {
+  @entries.sum(entry => if entry.performance == performance { entry.amount.units } else { 0 })
+}
+
+spec fn Account.disputed_performances(self) -> [Text] {
+  without_repeats(
+    @deposits.filter(deposit => deposit.is_frozen).map(deposit => deposit.performance)
+  )
+}
+
+// The frozen money that hasn't gone out as contested entries.
+pub spec fn Account.reserve(self) -> Int {
+  @disputed_performances()
+    .sum(performance => max(@frozen_at(performance) - @sent_at(performance), 0))
+}
+
+pub spec fn Account.can_pay(self) -> Int { max(@holds() - @reserve(), 0) }
+
+pub spec fn Account.agrees_with(self, balance: Balance) -> Bool {
+  balance.work == @work
+    and balance.role == @role
+    and balance.earned.units == @earned_by(balance.claimant)
+    and balance.received.units == @received_by(balance.claimant)
+    and balance.contested.units == @contested_by(balance.claimant)
+    and balance.pay.units + balance.waiting.units == @owed_to(balance.claimant)
+    and balance.overpaid.units == max(balance.received.units - balance.earned.units, 0)
+}
+
+// Each claimant who has a figure has one true balance, and nobody else has any.
+pub spec fn Account.is_listed_in(self, balances: [Balance]) -> Bool {
+  balances.all_distinct(balance => balance.claimant)
+    and (every balance in balances { @agrees_with(balance) and @has_figure_for(balance.claimant) })
+    and every claimant: Text {
+      if @has_figure_for(claimant) {
+        any balance in balances { balance.claimant == claimant }
+      }
+    }
+}
+
+// The account pays all that it owes, or else all that it can, in proportion.
+pub spec fn Account.is_paid_out_by(self, balances: [Balance]) -> Bool {
+  owed = balances.sum(balance => balance.pay.units + balance.waiting.units)
+  balances.sum(balance => balance.pay.units) == min(owed, @can_pay())
+    and (owed <= @can_pay() or every balance in balances {
+      is_in_proportion(
+        balance.pay.units,
+        @can_pay(),
+        balance.pay.units + balance.waiting.units,
+        owed,
+      )
+    })
+}
