@@ -100,3 +100,38 @@ pub spec fn Account.is_paid_out_by(self, balances: [Balance]) -> Bool {
       )
     })
 }
+
+// Nothing is earned at a performance where the account's share is frozen.
+pub spec fn Account.is_consistent(self) -> Bool {
+  every due in @dues() { not @is_frozen_at(due.performance) }
+}
+
+// `place` is a performance and a claimant.
+pub spec fn Account.earned_in(self, place: (Text, Text)) -> Int {
+  @dues().sum(due => if (due.performance, due.claimant) == place { due.amount.units } else { 0 })
+}
+
+pub spec fn sent_in(entries: [Entry], place: (Text, Text)) -> Int {
+  entries.sum(entry => if (entry.performance, entry.claimant) == place {
+    entry.amount.units
+  } else {
+    0
+  })
+}
+
+pub spec fn sent_to(entries: [Entry], claimant: Text) -> Int {
+  entries.sum(entry => if entry.claimant == claimant { entry.amount.units } else { 0 })
+}
+
+pub spec fn pay_for(balances: [Balance], claimant: Text) -> Int {
+  balances.sum(balance => if balance.claimant == claimant { balance.pay.units } else { 0 })
+}
+
+// Each payment is booked in full, and raises no entry above what was earned at its performance.
+pub spec fn Account.is_booked_by(self, bookings: [Entry], balances: [Balance]) -> Bool {
+  (every booking in bookings { not @is_frozen_at(booking.performance) })
+    and (every claimant: Text { sent_to(bookings, claimant) == pay_for(balances, claimant) })
+    and every place: (Text, Text) {
+      sent_in(bookings, place) <= max(@earned_in(place) - sent_in(@entries, place), 0)
+    }
+}

@@ -1,8 +1,10 @@
 // Sorts a statement's shares and a record's entries into accounts, one for each work and role.
 
-part account_rules, balances, bookings
+part account_rules, balances, bookings, proofs/accounts
 
-import ./amounts { Money, divide, is_in_proportion, subtotals, without_repeats }
+import ./amounts {
+  Money, divide, is_in_proportion, subtotals, sum_by_key, sums_agree_by_key, without_repeats,
+}
 import ./claims { Role }
 import ./record { Entry }
 import ./royalties { Distribution, Statement }

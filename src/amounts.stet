@@ -72,3 +72,40 @@ pub fn subtotals<T, K: Key + Copy + Owned>(
   for item in items { totals.get_or_insert(key(item), 0) += amount(item) }
   totals
 }
+
+// Two lists have the same total if they have the same subtotal under every key.
+pub proof fn sums_agree_by_key<A: Exact, B: Exact, K: Exact>(
+  first: [A],
+  first_key: fn(A) -> K,
+  first_cents: fn(A) -> Int,
+  second: [B],
+  second_key: fn(B) -> K,
+  second_cents: fn(B) -> Int,
+) {
+  require every key in first.map(first_key) + second.map(second_key) {
+    first.sum(item => if first_key(item) == key { first_cents(item) } else { 0 })
+      == second.sum(item => if second_key(item) == key { second_cents(item) } else { 0 })
+  }
+
+  claim first.sum(first_cents) == second.sum(second_cents)
+
+  spec keys = without_repeats(first.map(first_key) + second.map(second_key))
+  sum_by_key(first, first_key, first_cents, keys)
+  sum_by_key(second, second_key, second_cents, keys)
+}
+
+// The subtotals under some different keys add up to the total of the items that have one of them.
+pub proof fn sum_by_key<T: Exact, K: Exact>(
+  items: [T],
+  key_of: fn(T) -> K,
+  cents: fn(T) -> Int,
+  keys: [K],
+) {
+  require keys.all_distinct(key => key)
+  decreases keys.size
+
+  claim keys.sum(key => items.sum(item => if key_of(item) == key { cents(item) } else { 0 }))
+    == items.sum(item => if keys.has(key_of(item)) { cents(item) } else { 0 })
+
+  if keys.size > 0 { sum_by_key(items, key_of, cents, keys[..keys.size - 1]) }
+}
