@@ -28,6 +28,35 @@ pub data Deposit {
 // An account is worked out from nothing but these fields, so no money can move between two.
 pub data Account { work: Text, role: Role, deposits: List<Deposit>, entries: List<Entry> }
 
+pub spec fn Account.id(self) -> AccountId { (@work, @role) }
+
+pub spec fn deposits_at(distribution: Distribution) -> [Deposit] {
+  distribution.settlements.map(settled => deposit_of(distribution.performance, settled))
+}
+
+pub spec fn deposits_to(id: AccountId, statement: Statement) -> [Deposit] {
+  statement.distributions
+    .flat_map(part => deposits_at(part))
+    .filter(deposit => deposit.account == id)
+}
+
+pub spec fn entries_of(id: AccountId, record: [Entry]) -> [Entry] {
+  record.filter(entry => (entry.work, entry.role) == id)
+}
+
+// Each account has exactly its own shares and entries, and each of those is in an account.
+pub spec fn are_accounts_of(accounts: [Account], statement: Statement, record: [Entry]) -> Bool {
+  accounts.all_distinct(account => account.id())
+    and (every account in accounts {
+      account.deposits == deposits_to(account.id(), statement)
+        and account.entries == entries_of(account.id(), record)
+    })
+    and every id: AccountId {
+      (any account in accounts { account.id() == id })
+        == (deposits_to(id, statement).size > 0 or entries_of(id, record).size > 0)
+    }
+}
+
 fn deposit_of(performance: Text, settled: Settlement) -> Deposit {
   Deposit {
     account: (settled.share.work, settled.share.role),
@@ -43,6 +72,8 @@ fn deposit_of(performance: Text, settled: Settlement) -> Deposit {
 }
 
 fn deposits_in(statement: Statement) -> List<Deposit> {
+  claim result == statement.distributions.flat_map(part => deposits_at(part))
+
   statement.distributions.flat_map(
     part => part.settlements.map(settled => deposit_of(part.performance, settled))
   )
@@ -50,9 +81,18 @@ fn deposits_in(statement: Statement) -> List<Deposit> {
 
 // Each account that has a share or an entry, sorted by work and role.
 pub fn accounts_in(statement: Statement, record: [Entry]) -> List<Account> {
+  claim are_accounts_of(result, statement, record)
+
   deposits = deposits_in(statement).group_by(deposit => deposit.account)
   entries = record.group_by(entry => (entry.work, entry.role))
   ids = Set.of(deposits.keys() + entries.keys()).keys().sorted_by(id => (id.0[..], Int(id.1)))
+  prove ids.all_distinct(id => id)
+  prove every id: AccountId { (deposits.get(id) else []) == deposits_to(id, statement) }
+  prove every id: AccountId { (entries.get(id) else []) == entries_of(id, record) }
+  prove every id: AccountId {
+    ids.has(id) == (deposits_to(id, statement).size > 0 or entries_of(id, record).size > 0)
+  }
+
   ids.map(id => Account {
     work: id.0,
     role: id.1,

@@ -1,10 +1,12 @@
 // Says what to pay now, given what has already been sent.
 
-import ./accounts { Account, Balance, accounts_in }
+part run_rules, proofs/payment_run
+
+import ./accounts { Account, AccountId, Balance, accounts_in, entries_of, pay_for, sent_in }
 import ./amounts { Money, subtotals }
 import ./claims { Role }
 import ./problems { Problem }
-import ./record { Entry, check_record, with_bookings }
+import ./record { Entry, Names, check_record, fits, sent_under, with_bookings }
 import ./royalties { Dossier, distribute }
 import ./sharing { Table }
 
@@ -24,6 +26,17 @@ pub data PaymentRun {
 
 pub fn plan_payments(dossier: Dossier, society: Table, record: [Entry]) -> PaymentRun
     fails Problem {
+  claim if succeeds {
+    distribute(dossier, society) returns statement
+      and accounts_in(statement, record) returns _
+      and settles_all(result, accounts_in(statement, record))
+  }
+
+  claim if succeeds { transfers_add_up(result.transfers, result.balances) }
+  claim if succeeds {
+    fits(record, dossier) and result.new_record.all_distinct(entry => entry.names())
+  }
+
   statement = distribute(dossier, society)
   check_record(record, dossier)
   accounts = accounts_in(statement, record)
@@ -33,25 +46,83 @@ pub fn plan_payments(dossier: Dossier, society: Table, record: [Entry]) -> Payme
     _ = checked_total(account.entries.map(entry => entry.amount))
   }
 
-  var balances = List<Balance>(), bookings = List<Entry>()
-  for account in accounts {
-    own = account.balances()
-    bookings.append(account.bookings(own))
-    balances.append(own)
+  run_for(accounts, record)
+}
+
+fn run_for(accounts: [Account], record: [Entry]) -> PaymentRun {
+  proved require accounts.all_distinct(account => account.id())
+  proved require every account in accounts { account.entries == entries_of(account.id(), record) }
+
+  claim if succeeds { settles_all(result, accounts) }
+  claim if succeeds { transfers_add_up(result.transfers, result.balances) }
+  claim if succeeds { result.new_record.all_distinct(entry => entry.names()) }
+
+  (by_account, bookings) = balances_and_bookings(accounts)
+  spec unsorted = by_account
+
+  // The sort is stable, so each claimant's balances stay in the order of the accounts.
+  balances = by_account.sorted_by(balance => balance.claimant[..])
+  new_record = with_bookings(record, bookings)
+  prove every id: AccountId {
+    is_permutation(balances_of(id, balances), balances_of(id, unsorted))
+  } by {
+    permutation_filter(balances, unsorted, balance => (balance.work, balance.role) == id)
   }
 
-  balances.sort_by(balance => balance.claimant[..])
+  prove every id: AccountId {
+    every place: (Text, Text) {
+      sent_in(entries_of(id, new_record), place)
+        == sent_in(entries_of(id, record), place) + sent_in(entries_of(id, bookings), place)
+    }
+  } by {
+    place_and_account_are_names(new_record, id, place)
+    place_and_account_are_names(record, id, place)
+    place_and_account_are_names(bookings, id, place)
+  }
+
   overdrafts = overdrafts_in(accounts)
   PaymentRun {
     transfers: transfers_for(balances),
     balances,
     overdrawn: checked_total(overdrafts.map(overdraft => overdraft.amount)),
     overdrafts,
-    new_record: with_bookings(record, bookings),
+    new_record,
   }
 }
 
+fn balances_and_bookings(accounts: [Account]) -> (List<Balance>, List<Entry>) {
+  proved require accounts.all_distinct(account => account.id())
+
+  claim every account in accounts { are_its_own(account, result.0, result.1) }
+  claim are_all_from(result.0, accounts)
+
+  var balances = List<Balance>(), bookings = List<Entry>()
+  for at, account in accounts {
+    invariant are_all_from(balances, accounts[..at])
+    invariant every booking in bookings {
+      any done in accounts[..at] { done.id() == (booking.work, booking.role) }
+    }
+
+    invariant every done in accounts[..at] { are_its_own(done, balances, bookings) }
+
+    own = account.balances()
+    booked = account.bookings(own)
+    prove balances_of(account.id(), balances) == [] and entries_of(account.id(), bookings) == []
+    prove balances_of(account.id(), own) == own and entries_of(account.id(), booked) == booked
+    prove every done in accounts[..at] { are_its_own(done, balances + own, bookings + booked) } by {
+      prove balances_of(done.id(), own) == [] and entries_of(done.id(), booked) == []
+    }
+
+    bookings.append(booked)
+    balances.append(own)
+  }
+
+  (balances, bookings)
+}
+
 fn checked_total(amounts: [Money]) -> Money {
+  claim if succeeds { result.units == amounts.sum(amount => amount.units) }
+
   var total: Money = 0
   for amount in amounts {
     total = total.checked_add(amount) else fail Problem.record_too_large
@@ -61,12 +132,20 @@ fn checked_total(amounts: [Money]) -> Money {
 }
 
 fn transfers_for(balances: [Balance]) -> List<Transfer> {
-  payable = balances.filter(balance => balance.pay > 0)
-  subtotals(payable, balance => balance.claimant, balance => balance.pay)
+  claim transfers_add_up(result, balances)
+
+  totals = subtotals(balances, balance => balance.claimant, balance => balance.pay)
+  prove every claimant, amount in totals { amount.units == pay_for(balances, claimant) }
+  prove every balance in balances { balance.pay.units <= pay_for(balances, balance.claimant) }
+  totals
     .map((claimant, amount) => Transfer { claimant, amount })
+    .filter(transfer => transfer.amount > 0)
 }
 
 fn overdrafts_in(accounts: [Account]) -> List<Overdraft> {
+  claim result.sum(overdraft => overdraft.amount.units)
+    == accounts.sum(account => max(-account.holds(), 0))
+
   accounts
     .map(account => Overdraft {
       work: account.work,

@@ -16,8 +16,21 @@ pub type Names = (Text, Text, Role, Text)
 
 pub fn Entry.names(self) -> Names { (@performance, @work, @role, @claimant) }
 
+pub spec fn fits(record: [Entry], dossier: Dossier) -> Bool {
+  record.all_distinct(entry => entry.names()) and every entry in record {
+    (any performance in dossier.performances { performance.id == entry.performance })
+      and any work in dossier.works { work.id == entry.work and work.has_role(entry.role) }
+  }
+}
+
+pub spec fn sent_under(entries: [Entry], names: Names) -> Int {
+  entries.sum(entry => if entry.names() == names { entry.amount.units } else { 0 })
+}
+
 // Claims and set lists aren't looked at, since they may have been corrected after money was sent.
 pub fn check_record(record: [Entry], dossier: Dossier) {
+  claim if succeeds { fits(record, dossier) }
+
   performances = Set<Text>.of(dossier.performances.map(performance => performance.id))
   works = Map.of(dossier.works, work => (work.id, work))
   var seen = Set<Names>()
@@ -31,6 +44,11 @@ pub fn check_record(record: [Entry], dossier: Dossier) {
 
 // Each booking raises the entry that has its names, or else is added at the end.
 pub fn with_bookings(record: [Entry], bookings: [Entry]) -> List<Entry> {
+  claim result.all_distinct(entry => entry.names())
+  claim every names: Names {
+    sent_under(result, names) == sent_under(record, names) + sent_under(bookings, names)
+  }
+
   subtotals(record + bookings, entry => entry.names(), entry => entry.amount)
     .map(((performance, work, role, claimant), amount) => Entry {
       performance,

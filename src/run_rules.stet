@@ -1,0 +1,42 @@
+// How a payment run has to follow from its accounts. Only claims use these.
+
+part of payment_run
+
+spec fn balances_of(id: AccountId, balances: [Balance]) -> [Balance] {
+  balances.filter(balance => (balance.work, balance.role) == id)
+}
+
+// The run has the account's own balances, and its new record has added the account's own bookings.
+spec fn settles(run: PaymentRun, account: Account) -> Bool {
+  account.balances() returns _
+    and is_permutation(balances_of(account.id(), run.balances), account.balances())
+    and account.bookings(account.balances()) returns _
+    and every place: (Text, Text) {
+      sent_in(entries_of(account.id(), run.new_record), place)
+        == sent_in(account.entries, place) + sent_in(account.bookings(account.balances()), place)
+    }
+}
+
+// Each account is settled from its own shares and entries, and the run has no other balance.
+spec fn settles_all(run: PaymentRun, accounts: [Account]) -> Bool {
+  (every account in accounts { settles(run, account) })
+    and are_all_from(run.balances, accounts)
+    and run.overdrawn.units == accounts.sum(account => max(-account.holds(), 0))
+}
+
+spec fn are_all_from(balances: [Balance], accounts: [Account]) -> Bool {
+  every balance in balances {
+    any account in accounts { account.id() == (balance.work, balance.role) }
+  }
+}
+
+// Each claimant who has anything to be paid has one transfer, of exactly that much.
+spec fn transfers_add_up(transfers: [Transfer], balances: [Balance]) -> Bool {
+  transfers.all_distinct(transfer => transfer.claimant)
+    and (every transfer in transfers {
+      transfer.amount > 0 and transfer.amount.units == pay_for(balances, transfer.claimant)
+    })
+    and every balance in balances {
+      balance.pay == 0 or any transfer in transfers { transfer.claimant == balance.claimant }
+    }
+}
