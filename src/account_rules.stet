@@ -40,6 +40,14 @@ pub spec fn Account.holds(self) -> Int {
   @deposits.sum(deposit => deposit.amount.units) - @entries.sum(entry => entry.amount.units)
 }
 
+pub spec fn Account.all_frozen(self) -> Int {
+  @deposits.sum(deposit => if deposit.is_frozen { deposit.amount.units } else { 0 })
+}
+
+pub spec fn Account.all_contested(self) -> Int {
+  @entries.sum(entry => if @is_frozen_at(entry.performance) { entry.amount.units } else { 0 })
+}
+
 spec fn Account.frozen_at(self, performance: Text) -> Int {
   @deposits.sum(deposit => if deposit.is_frozen and deposit.performance == performance {
     deposit.amount.units

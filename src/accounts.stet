@@ -2,13 +2,15 @@
 
 part account_rules, balances, bookings, proofs/accounts
 
+import ./allocation { Performance }
 import ./amounts {
   Money, divide, is_in_proportion, subtotals, sum_by_key, sums_agree_by_key, without_repeats,
 }
-import ./claims { Role }
+import ./claims { Role, standing }
 import ./record { Entry }
-import ./royalties { Distribution, Statement }
-import ./settlement { Settlement }
+import ./royalties { Distribution, Dossier, Statement, distribute }
+import ./settlement { Settlement, is_overclaimed }
+import ./sharing { Table }
 
 // A work and a role.
 pub type AccountId = (Text, Role)

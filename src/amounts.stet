@@ -90,8 +90,29 @@ pub proof fn sums_agree_by_key<A: Exact, B: Exact, K: Exact>(
   claim first.sum(first_cents) == second.sum(second_cents)
 
   spec keys = without_repeats(first.map(first_key) + second.map(second_key))
-  sum_by_key(first, first_key, first_cents, keys)
-  sum_by_key(second, second_key, second_cents, keys)
+  prove every key in first.map(first_key) { keys.has(key) }
+  prove every key in second.map(second_key) { keys.has(key) }
+  sum_over_all_keys(first, first_key, first_cents, keys)
+  sum_over_all_keys(second, second_key, second_cents, keys)
+  sum_same(
+    keys,
+    key => first.sum(item => if first_key(item) == key { first_cents(item) } else { 0 }),
+    key => second.sum(item => if second_key(item) == key { second_cents(item) } else { 0 }),
+  )
+}
+
+proof fn sum_over_all_keys<T: Exact, K: Exact>(
+  items: [T],
+  key_of: fn(T) -> K,
+  cents: fn(T) -> Int,
+  keys: [K],
+) {
+  require keys.all_distinct(key => key) and every item in items { keys.has(key_of(item)) }
+
+  claim keys.sum(key => items.sum(item => if key_of(item) == key { cents(item) } else { 0 }))
+    == items.sum(cents)
+
+  sum_by_key(items, key_of, cents, keys)
 }
 
 // The subtotals under some different keys add up to the total of the items that have one of them.

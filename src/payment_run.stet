@@ -1,8 +1,12 @@
 // Says what to pay now, given what has already been sent.
 
-part run_rules, proofs/payment_run
+part run_rules, run_harms, proofs/payment_run
 
-import ./accounts { Account, AccountId, Balance, accounts_in, entries_of, pay_for, sent_in }
+import ./accounts {
+  Account, AccountId, Balance, accounts_in, are_accounts_of, entries_of,
+  nothing_is_earned_where_frozen, order_is_ignored, pay_for, raised_for,
+  reserve_covers_frozen_money, sent_in, sent_to,
+}
 import ./amounts { Money, subtotals }
 import ./claims { Role }
 import ./problems { Problem }
@@ -30,6 +34,7 @@ pub fn plan_payments(dossier: Dossier, society: Table, record: [Entry]) -> Payme
     distribute(dossier, society) returns statement
       and accounts_in(statement, record) returns _
       and settles_all(result, accounts_in(statement, record))
+      and every account in accounts_in(statement, record) { account.is_consistent() }
   }
 
   claim if succeeds { transfers_add_up(result.transfers, result.balances) }
@@ -40,6 +45,9 @@ pub fn plan_payments(dossier: Dossier, society: Table, record: [Entry]) -> Payme
   statement = distribute(dossier, society)
   check_record(record, dossier)
   accounts = accounts_in(statement, record)
+  prove every account in accounts { account.is_consistent() } by {
+    nothing_is_earned_where_frozen(dossier, society, statement, account)
+  }
 
   // Each of an account's figures is a part of this total or of the fees, so none can overflow.
   for account in accounts {

@@ -59,3 +59,149 @@ proof fn room_is_enough(account: Account, room: [Due], name: Text) {
   prove places.sum(place => account.earned_in(place) - sent_in(account.entries, place))
     <= due_to(room, name)
 }
+
+pub proof fn order_is_ignored(account: Account, balances: [Balance], reordered: [Balance]) {
+  require is_permutation(reordered, balances)
+  require account.is_listed_in(balances) and account.is_paid_out_by(balances)
+
+  claim account.is_listed_in(reordered) and account.is_paid_out_by(reordered)
+
+  prove every balance in balances { reordered.has(balance) }
+  prove every balance in reordered { balances.has(balance) }
+  prove reordered.all_distinct(balance => balance.claimant)
+
+  permutation_sum(reordered, balances, balance => balance.pay.units)
+  permutation_sum(reordered, balances, balance => balance.pay.units + balance.waiting.units)
+}
+
+pub proof fn reserve_covers_frozen_money(account: Account) {
+  claim account.reserve() >= max(account.all_frozen() - account.all_contested(), 0)
+
+  spec disputed = account.disputed_performances()
+  disputed_is_frozen(account)
+  sum_by_key(
+    account.deposits,
+    deposit => deposit.performance,
+    deposit => if deposit.is_frozen { deposit.amount.units } else { 0 },
+    disputed,
+  )
+  sum_by_key(account.entries, entry => entry.performance, entry => entry.amount.units, disputed)
+  prove disputed.sum(performance => account.frozen_at(performance)) == account.all_frozen()
+  prove disputed.sum(performance => account.sent_at(performance)) == account.all_contested()
+}
+
+proof fn disputed_is_frozen(account: Account) {
+  claim every id: Text {
+    account.disputed_performances().has(id) == account.is_frozen_at(id)
+  }
+}
+
+// What holds of each performance and claimant holds of any choice of them.
+proof fn raised_wherever(
+  earlier: [Entry],
+  booked: [Entry],
+  later: [Entry],
+  is_chosen: fn((Text, Text)) -> Bool,
+) {
+  require every place: (Text, Text) {
+    sent_in(later, place) == sent_in(earlier, place) + sent_in(booked, place)
+  }
+
+  claim later.sum(entry => cents_if(entry, is_chosen))
+    == earlier.sum(entry => cents_if(entry, is_chosen))
+      + booked.sum(entry => cents_if(entry, is_chosen))
+
+  spec both = earlier + booked
+  prove every place: (Text, Text) {
+    later.sum(entry => if place_of(entry) == place { cents_if(entry, is_chosen) } else { 0 })
+      == both.sum(entry => if place_of(entry) == place { cents_if(entry, is_chosen) } else { 0 })
+  } by {
+    prove sent_in(later, place) == sent_in(both, place)
+    cases is_chosen(place)
+  }
+
+  sums_agree_by_key(
+    later,
+    place_of,
+    entry => cents_if(entry, is_chosen),
+    both,
+    place_of,
+    entry => cents_if(entry, is_chosen),
+  )
+}
+
+pub proof fn raised_for(earlier: [Entry], booked: [Entry], later: [Entry], name: Text) {
+  require every place: (Text, Text) {
+    sent_in(later, place) == sent_in(earlier, place) + sent_in(booked, place)
+  }
+
+  claim sent_to(later, name) == sent_to(earlier, name) + sent_to(booked, name)
+
+  raised_wherever(earlier, booked, later, place => place.1 == name)
+  prove sent_to(later, name) == later.sum(entry => cents_if(entry, place => place.1 == name))
+  prove sent_to(earlier, name) == earlier.sum(entry => cents_if(entry, place => place.1 == name))
+  prove sent_to(booked, name) == booked.sum(entry => cents_if(entry, place => place.1 == name))
+}
+
+spec fn place_of(entry: Entry) -> (Text, Text) { (entry.performance, entry.claimant) }
+
+spec fn cents_if(entry: Entry, is_chosen: fn((Text, Text)) -> Bool) -> Int {
+  if is_chosen(place_of(entry)) { entry.amount.units } else { 0 }
+}
+
+pub proof fn nothing_is_earned_where_frozen(
+  dossier: Dossier,
+  society: Table,
+  statement: Statement,
+  account: Account,
+) {
+  require distribute(dossier, society) returns made and identical(made, statement)
+  require account.deposits == deposits_to(account.id(), statement)
+
+  claim account.is_consistent()
+
+  prove every i, distribution in statement.distributions {
+    every deposit in deposits_at(distribution) { deposit.follows(dossier) }
+  } by {
+    deposits_follow(distribution, dossier, dossier.performances[i])
+  }
+
+  prove every deposit in account.deposits {
+    deposit.account == account.id() and deposit.follows(dossier)
+  }
+
+  prove every deposit in account.deposits {
+    every due in deposit.dues { not account.is_frozen_at(due.performance) }
+  }
+}
+
+spec fn is_in_dispute(id: AccountId, performance: Text, dossier: Dossier) -> Bool {
+  opaque
+  any night in dossier.performances {
+    night.id == performance
+      and is_overclaimed(standing(dossier.claims, id.0, id.1, night.occasion()))
+      and any work in dossier.works {
+        work.id == id.0 and work.protects_role(id.1, night.occasion())
+      }
+  }
+}
+
+spec fn Deposit.follows(self, dossier: Dossier) -> Bool {
+  @is_frozen == is_in_dispute(@account, @performance, dossier)
+    and every due in @dues { not @is_frozen and due.performance == @performance }
+}
+
+proof fn deposits_follow(distribution: Distribution, dossier: Dossier, night: Performance) {
+  require dossier.works.all_distinct(work => work.id)
+    and dossier.performances.all_distinct(other => other.id)
+  require dossier.performances.has(night) and distribution.performance == night.id
+  require distribution.honors(dossier.claims, night)
+    and distribution.heeds_expiries(dossier.works, night)
+
+  claim every deposit in deposits_at(distribution) { deposit.follows(dossier) }
+
+  prove every settled in distribution.settlements {
+    settled.colliding.is_empty()
+      != is_in_dispute((settled.share.work, settled.share.role), night.id, dossier)
+  }
+}

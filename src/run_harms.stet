@@ -1,0 +1,59 @@
+// The harms that a payment run must never do. Where one requires something of an account,
+// `plan_payments` claims that of every account.
+
+part of payment_run
+
+pub proof fn nobody_is_paid_too_much_or_kept_waiting(run: PaymentRun, account: Account) {
+  require settles(run, account)
+
+  spec own = balances_of(account.id(), run.balances)
+  spec paid = own.sum(balance => balance.pay.units)
+  spec left = account.holds() - paid
+  claim account.is_listed_in(own) and account.is_paid_out_by(own)
+  claim every balance in own {
+    balance.pay == 0
+      or account.received_by(balance.claimant) + balance.pay.units
+        <= account.earned_by(balance.claimant)
+  }
+
+  // After a payment, all frozen money is either still in the account, or out as contested entries.
+  claim paid == 0 or (left >= 0 and left + account.all_contested() >= account.all_frozen())
+
+  claim every balance in own { balance.waiting == 0 or left <= account.reserve() }
+
+  prove settles(run, account)
+  order_is_ignored(account, account.balances(), own)
+  reserve_covers_frozen_money(account)
+}
+
+// No entry is lowered, or raised above what was earned there, and each claimant's entries in an
+// account rise by just what it pays them.
+pub proof fn the_new_record_is_what_was_sent(run: PaymentRun, account: Account) {
+  require settles(run, account) and account.is_consistent()
+
+  spec own = balances_of(account.id(), run.balances)
+  spec earlier = account.entries
+  spec later = entries_of(account.id(), run.new_record)
+  claim every place: (Text, Text) {
+    sent_in(earlier, place)
+      <= sent_in(later, place)
+      <= max(sent_in(earlier, place), account.earned_in(place))
+  }
+
+  claim every name: Text {
+    sent_to(later, name) == sent_to(earlier, name) + pay_for(own, name)
+  }
+
+  spec booked = account.bookings(account.balances())
+  prove account.is_booked_by(booked, account.balances())
+  prove every name: Text {
+    sent_to(later, name) == sent_to(earlier, name) + pay_for(own, name)
+  } by {
+    raised_for(earlier, booked, later, name)
+    permutation_sum(own, account.balances(), balance => if balance.claimant == name {
+      balance.pay.units
+    } else {
+      0
+    })
+  }
+}
