@@ -4,14 +4,14 @@ part run_rules, run_harms, proofs/payment_run
 
 import ./accounts {
   Account, AccountId, Balance, accounts_in, are_accounts_of, entries_of,
-  nothing_is_earned_where_frozen, order_is_ignored, pay_for, raised_for,
+  nothing_is_earned_where_frozen, nothing_is_left_to_pay, order_is_ignored, pay_for, raised_for,
   reserve_covers_frozen_money, sent_in, sent_to,
 }
 import ./amounts { Money, subtotals }
 import ./claims { Role }
 import ./problems { Problem }
 import ./record { Entry, Names, check_record, fits, sent_under, with_bookings }
-import ./royalties { Dossier, distribute }
+import ./royalties { Dossier, Statement, distribute }
 import ./sharing { Table }
 
 // All that one claimant is to be sent now, from all of their accounts.
@@ -31,10 +31,7 @@ pub data PaymentRun {
 pub fn plan_payments(dossier: Dossier, society: Table, record: [Entry]) -> PaymentRun
     fails Problem {
   claim if succeeds {
-    distribute(dossier, society) returns statement
-      and accounts_in(statement, record) returns _
-      and settles_all(result, accounts_in(statement, record))
-      and every account in accounts_in(statement, record) { account.is_consistent() }
+    distribute(dossier, society) returns statement and follows_from(result, statement, record)
   }
 
   claim if succeeds { transfers_add_up(result.transfers, result.balances) }

@@ -57,3 +57,21 @@ pub proof fn the_new_record_is_what_was_sent(run: PaymentRun, account: Account) 
     })
   }
 }
+
+pub proof fn nothing_is_paid_twice(
+  dossier: Dossier,
+  society: Table,
+  record: [Entry],
+  statement: Statement,
+  first: PaymentRun,
+  second: PaymentRun,
+) {
+  require distribute(dossier, society) returns stated and identical(stated, statement)
+  require plan_payments(dossier, society, record) returns made and identical(made, first)
+  require plan_payments(dossier, society, first.new_record) returns remade
+    and identical(remade, second)
+
+  claim second.transfers.is_empty()
+
+  second_run_pays_nothing(statement, record, first, second)
+}

@@ -24,6 +24,12 @@ spec fn settles_all(run: PaymentRun, accounts: [Account]) -> Bool {
     and run.overdrawn.units == accounts.sum(account => max(-account.holds(), 0))
 }
 
+spec fn follows_from(run: PaymentRun, statement: Statement, record: [Entry]) -> Bool {
+  accounts_in(statement, record) returns _
+    and settles_all(run, accounts_in(statement, record))
+    and every account in accounts_in(statement, record) { account.is_consistent() }
+}
+
 spec fn are_all_from(balances: [Balance], accounts: [Account]) -> Bool {
   every balance in balances {
     any account in accounts { account.id() == (balance.work, balance.role) }

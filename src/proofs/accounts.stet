@@ -205,3 +205,100 @@ proof fn deposits_follow(distribution: Distribution, dossier: Dossier, night: Pe
       != is_in_dispute((settled.share.work, settled.share.role), night.id, dossier)
   }
 }
+
+// Once its bookings are among its entries, an account either owes nothing or can pay nothing.
+pub proof fn nothing_is_left_to_pay(
+  before: Account,
+  balances: [Balance],
+  booked: [Entry],
+  after: Account,
+) {
+  require before.is_listed_in(balances) and before.is_paid_out_by(balances)
+  require before.is_booked_by(booked, balances) and is_raised_by(before, booked, after)
+
+  claim after.can_pay() == 0 or every name: Text { after.owed_to(name) == 0 }
+
+  spec paid = balances.sum(balance => balance.pay.units)
+  if paid == before.can_pay() {
+    bookings_add_up(before, balances, booked)
+    bookings_leave_the_reserve(before, booked, after)
+  } else {
+    prove balances.sum(balance => balance.waiting.units) == 0
+    prove every balance in balances { balance.pay.units == before.owed_to(balance.claimant) }
+    prove every name: Text { after.owed_to(name) == 0 } by {
+      bookings_are_received(before, booked, after, name)
+      prove before.owed_to(name) <= pay_for(balances, name)
+    }
+  }
+}
+
+spec fn is_raised_by(before: Account, booked: [Entry], after: Account) -> Bool {
+  after.deposits == before.deposits
+    and (every booking in booked { not before.is_frozen_at(booking.performance) })
+    and every place: (Text, Text) {
+      sent_in(after.entries, place) == sent_in(before.entries, place) + sent_in(booked, place)
+    }
+}
+
+proof fn bookings_add_up(account: Account, balances: [Balance], booked: [Entry]) {
+  require account.is_booked_by(booked, balances)
+
+  claim booked.sum(entry => entry.amount.units) == balances.sum(balance => balance.pay.units)
+
+  prove every entry in booked {
+    sent_to(booked, entry.claimant) == pay_for(balances, entry.claimant)
+  }
+
+  prove every balance in balances {
+    sent_to(booked, balance.claimant) == pay_for(balances, balance.claimant)
+  }
+
+  prove every name in booked.map(entry => place_of(entry).1)
+      + balances.map(balance => balance.claimant) {
+    booked.sum(entry => if place_of(entry).1 == name { entry.amount.units } else { 0 })
+      == pay_for(balances, name)
+  } by {
+    prove sent_to(booked, name) == pay_for(balances, name)
+  }
+
+  sums_agree_by_key(
+    booked,
+    entry => place_of(entry).1,
+    entry => entry.amount.units,
+    balances,
+    balance => balance.claimant,
+    balance => balance.pay.units,
+  )
+}
+
+proof fn bookings_leave_the_reserve(before: Account, booked: [Entry], after: Account) {
+  require is_raised_by(before, booked, after)
+
+  claim after.holds() == before.holds() - booked.sum(entry => entry.amount.units) by {
+    raised_wherever(before.entries, booked, after.entries, _ => true)
+  }
+
+  claim after.reserve() == before.reserve() by {
+    disputed_is_frozen(before)
+    prove every id in before.disputed_performances() {
+      after.sent_at(id) == before.sent_at(id)
+    } by {
+      raised_wherever(before.entries, booked, after.entries, place => place.0 == id)
+      prove booked.sum(entry => cents_if(entry, place => place.0 == id)) == 0
+    }
+  }
+}
+
+proof fn bookings_are_received(before: Account, booked: [Entry], after: Account, name: Text) {
+  require is_raised_by(before, booked, after)
+
+  claim after.earned_by(name) == before.earned_by(name)
+  claim after.received_by(name) == before.received_by(name) + sent_to(booked, name)
+
+  raised_wherever(
+    before.entries,
+    booked,
+    after.entries,
+    place => place.1 == name and not before.is_frozen_at(place.0),
+  )
+}
