@@ -23,7 +23,7 @@ pub proof fn no_claim_earns_outside_its_terms(
   }
 }
 
-spec fn is_for_lyrics(role: Role) -> Bool { role is :lyricist | :lyrics_publisher }
+pub spec fn is_for_lyrics(role: Role) -> Bool { role is :lyricist | :lyrics_publisher }
 
 // Music is frozen only if it would still be overclaimed with every claim on lyrics withdrawn.
 pub proof fn lyrics_never_freeze_music(

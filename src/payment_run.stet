@@ -3,7 +3,7 @@
 part run_rules, run_harms, proofs/payment_run
 
 import ./accounts {
-  Account, AccountId, Balance, accounts_in, are_accounts_of, entries_of,
+  Account, AccountId, Balance, Deposit, accounts_in, deposits_at, deposits_to, entries_of,
   nothing_is_earned_where_frozen, nothing_is_left_to_pay, order_is_ignored, pay_for, raised_for,
   reserve_covers_frozen_money, sent_in, sent_to,
 }
@@ -11,7 +11,10 @@ import ./amounts { Money, subtotals }
 import ./claims { Role }
 import ./problems { Problem }
 import ./record { Entry, Names, check_record, fits, sent_under, with_bookings }
-import ./royalties { Dossier, Statement, distribute }
+import ./royalties {
+  Distribution, Dossier, Statement, claims_never_change_a_share, distribute, is_for_lyrics,
+  lyrics_never_touch_another_share,
+}
 import ./sharing { Table }
 
 // All that one claimant is to be sent now, from all of their accounts.

@@ -75,3 +75,35 @@ pub proof fn nothing_is_paid_twice(
 
   second_run_pays_nothing(statement, record, first, second)
 }
+
+// Two runs differ only in claims and entries for lyrics. Any other account has the same balances.
+pub proof fn lyrics_never_change_another_payment(
+  dossier: Dossier,
+  other: Dossier,
+  society: Table,
+  record: [Entry],
+  other_record: [Entry],
+  statement: Statement,
+  other_statement: Statement,
+  run: PaymentRun,
+  other_run: PaymentRun,
+  id: AccountId,
+) {
+  require dossier.works == other.works and dossier.performances == other.performances
+  require dossier.claims.filter(filed => not is_for_lyrics(filed.role))
+    == other.claims.filter(filed => not is_for_lyrics(filed.role))
+  require record.filter(entry => not is_for_lyrics(entry.role))
+    == other_record.filter(entry => not is_for_lyrics(entry.role))
+  require not is_for_lyrics(id.1)
+  require distribute(dossier, society) returns made and identical(made, statement)
+  require distribute(other, society) returns made and identical(made, other_statement)
+  require plan_payments(dossier, society, record) returns made and identical(made, run)
+  require plan_payments(other, society, other_record) returns made and identical(made, other_run)
+
+  claim is_permutation(balances_of(id, run.balances), balances_of(id, other_run.balances))
+
+  deposits_ignore_lyrics(dossier, other, society, statement, other_statement, id)
+  entries_ignore_lyrics(record, id)
+  entries_ignore_lyrics(other_record, id)
+  same_account_same_balances(statement, other_statement, record, other_record, run, other_run, id)
+}

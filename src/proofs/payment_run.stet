@@ -58,3 +58,114 @@ proof fn account_pays_once(first: PaymentRun, before: Account, second: PaymentRu
   nothing_is_left_to_pay(before, before.balances(), before.bookings(before.balances()), after)
   nobody_is_paid_too_much_or_kept_waiting(second, after)
 }
+
+proof fn entries_ignore_lyrics(record: [Entry], id: AccountId) {
+  require not is_for_lyrics(id.1)
+
+  claim entries_of(id, record)
+    == entries_of(id, record.filter(entry => not is_for_lyrics(entry.role)))
+}
+
+proof fn deposits_ignore_lyrics(
+  dossier: Dossier,
+  other: Dossier,
+  society: Table,
+  first: Statement,
+  second: Statement,
+  id: AccountId,
+) {
+  require dossier.works == other.works and dossier.performances == other.performances
+  require dossier.claims.filter(filed => not is_for_lyrics(filed.role))
+    == other.claims.filter(filed => not is_for_lyrics(filed.role))
+  require not is_for_lyrics(id.1)
+  require distribute(dossier, society) returns made and identical(made, first)
+  require distribute(other, society) returns made and identical(made, second)
+
+  claim deposits_to(id, first) == deposits_to(id, second)
+
+  claims_never_change_a_share(dossier, other, society)
+  lyrics_never_touch_another_share(dossier, other, society)
+  prove every i in 0..first.distributions.size {
+    identical(own_deposits(id, first.distributions[i]), own_deposits(id, second.distributions[i]))
+  } by {
+    settled_alike_for(id, first.distributions[i], second.distributions[i])
+  }
+
+  flat_map_same(
+    first.distributions,
+    part => own_deposits(id, part),
+    second.distributions,
+    part => own_deposits(id, part),
+  )
+  deposits_by_performance(id, first.distributions)
+  deposits_by_performance(id, second.distributions)
+}
+
+spec fn own_deposits(id: AccountId, distribution: Distribution) -> [Deposit] {
+  deposits_at(distribution).filter(deposit => deposit.account == id)
+}
+
+proof fn deposits_by_performance(id: AccountId, distributions: [Distribution]) {
+  claim distributions.flat_map(part => deposits_at(part)).filter(deposit => deposit.account == id)
+    == distributions.flat_map(part => own_deposits(id, part))
+}
+
+proof fn settled_alike_for(id: AccountId, first: Distribution, second: Distribution) {
+  require not is_for_lyrics(id.1)
+  require first.performance == second.performance and first.shares() == second.shares()
+  require every at, settled in first.settlements {
+    if not is_for_lyrics(settled.share.role) { second.settlements.get(at) == settled }
+  }
+
+  claim identical(own_deposits(id, first), own_deposits(id, second))
+
+  prove every at, settled in first.settlements {
+    settled.share == second.settlements[at].share
+  } by {
+    prove first.shares()[at] == second.shares()[at]
+  }
+
+  filtered_alike(id, deposits_at(first), deposits_at(second))
+}
+
+proof fn filtered_alike(id: AccountId, first: [Deposit], second: [Deposit]) {
+  require first.size == second.size
+  require every at, deposit in first {
+    deposit.account == second[at].account and (deposit.account != id or deposit == second[at])
+  }
+
+  claim first.filter(deposit => deposit.account == id)
+    == second.filter(deposit => deposit.account == id)
+
+  if first.size > 0 {
+    filtered_alike(id, first[..first.size - 1], second[..first.size - 1])
+  }
+}
+
+proof fn same_account_same_balances(
+  statement: Statement,
+  other_statement: Statement,
+  record: [Entry],
+  other_record: [Entry],
+  run: PaymentRun,
+  other_run: PaymentRun,
+  id: AccountId,
+) {
+  require follows_from(run, statement, record)
+    and follows_from(other_run, other_statement, other_record)
+  require deposits_to(id, statement) == deposits_to(id, other_statement)
+  require entries_of(id, record) == entries_of(id, other_record)
+
+  claim is_permutation(balances_of(id, run.balances), balances_of(id, other_run.balances))
+
+  spec accounts = accounts_in(statement, record)
+  spec others = accounts_in(other_statement, other_record)
+  if accounts.first_where(account => account.id() == id) is some(own)
+      and others.first_where(account => account.id() == id) is some(twin) {
+    prove identical(own, twin)
+    prove settles(run, own) and settles(other_run, twin)
+  } else {
+    prove deposits_to(id, statement).is_empty() and entries_of(id, record).is_empty()
+    prove balances_of(id, run.balances) == [] and balances_of(id, other_run.balances) == []
+  }
+}
