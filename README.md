@@ -212,6 +212,21 @@ These are **proved** of that statement's summary (src/summary.stet and src/summa
   performances at which it collided. At each of those, its claims are exactly the ones in force.
 - What's unclaimed is listed under its own work and role, and as expired or not.
 
+These are **proved** of every payment run that `plan_payments` returns, and each account that has a
+share or an entry (src/payment_run.stet and src/run_harms.stet):
+- Each claimant with a figure has one balance, which has just what they've earned, received, have
+  contested, are owed and are overpaid by the rules above. Their one transfer is the sum of what
+  their accounts pay them, and `overdrawn` is the total by which accounts are below zero.
+- An account pays all that it owes, or else all that remains after its frozen money is set aside, in
+  proportion and to within a cent. So nobody waits while their account could pay them.
+- No payment takes a claimant beyond what they've earned or an account beyond what it holds. After
+  one, the account's frozen money is all either still held or out as contested entries.
+- The new record lowers no entry, and raises none above what was earned there. A claimant's entries
+  in an account rise by exactly what it pays them.
+- A run with the same dossier and table and the new record has no transfers.
+- Claims and entries as `lyricist` or `lyrics_publisher` change no balance for any other role.
+- Its record has no repeated entry, and none for a performance, work or role that the dossier lacks.
+
 The proofs stop there. They say nothing of a run that's refused or panics, and they take the claims
 of Stet's own libraries as given. Two ids, claimants or territories are the same only if they're
 spelled exactly alike. "Within a cent" is for each division at each performance, so rounding can add
@@ -222,14 +237,18 @@ These are **only tested**:
   0.00 the summary has, and that a dispute names a performance only once. Beside worked examples,
   the whole statement and summary are compared with a separate plain model, on random dossiers and
   tables. That leaves out only which of two unrelated works a performance lists first.
+- Of a payment run: that a sound record is accepted, as a new record is, who gets each spare cent,
+  which performances a payment is booked to first, the order of each list, and which accounts are
+  listed as overdrawn. Beside worked examples, the whole run is compared with a separate plain model.
 - That publishing a song separately changes nothing of what reaches it, or any other work.
 - The list of territories: its size, its spelling and a few codes that it must or mustn't have.
 - Reading the files, handing them to the library, and refusing bad input.
 - Calling the library from another project, through tango.stet (test/caller.py).
-- Printing the text and the JSON, which are compared with the summary of random statements.
+- Printing the text and the JSON, which are compared with random summaries and payment runs.
 - Large input: test/large.py runs the built program on 20,000 works (across 2,000 set lists, with
   one publisher and with two, as one chain of arrangements and as one medley), and on a dispute
-  among 20,000 claims.
+  among 20,000 claims. It makes payment runs for 20,000 accounts, and for one account with 20,000
+  performances or 40,000 claimants.
 
 These are **checked at run time**: the limits on each value, such as that a percentage is at most
 100 and that a row adds up to 100, and any index or sum that the compiler couldn't prove safe.

@@ -60,6 +60,14 @@ pub spec fn are_accounts_of(accounts: [Account], statement: Statement, record: [
 }
 
 fn deposit_of(performance: Text, settled: Settlement) -> Deposit {
+  // The rules about accounts call this too, so they can't catch a slip in it.
+  claim result.account == (settled.share.work, settled.share.role)
+    and result.performance == performance
+    and result.amount == settled.share.amount
+    and result.is_frozen == (settled.colliding.size > 0)
+  claim result.dues.map(due => (due.performance, due.claimant, due.amount))
+    == settled.payments.map(payment => (performance, payment.claimant, payment.amount))
+
   Deposit {
     account: (settled.share.work, settled.share.role),
     performance,
