@@ -90,8 +90,6 @@ pub proof fn sums_agree_by_key<A: Exact, B: Exact, K: Exact>(
   claim first.sum(first_cents) == second.sum(second_cents)
 
   spec keys = without_repeats(first.map(first_key) + second.map(second_key))
-  prove every key in first.map(first_key) { keys.has(key) }
-  prove every key in second.map(second_key) { keys.has(key) }
   sum_over_all_keys(first, first_key, first_cents, keys)
   sum_over_all_keys(second, second_key, second_cents, keys)
   sum_same(

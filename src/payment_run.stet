@@ -66,16 +66,10 @@ fn run_for(accounts: [Account], record: [Entry]) -> PaymentRun {
   claim if succeeds { result.new_record.all_distinct(entry => entry.names()) }
 
   (by_account, bookings) = balances_and_bookings(accounts)
-  spec unsorted = by_account
 
   // The sort is stable, so each claimant's balances stay in the order of the accounts.
   balances = by_account.sorted_by(balance => balance.claimant[..])
   new_record = with_bookings(record, bookings)
-  prove every id: AccountId {
-    is_permutation(balances_of(id, balances), balances_of(id, unsorted))
-  } by {
-    permutation_filter(balances, unsorted, balance => (balance.work, balance.role) == id)
-  }
 
   prove every id: AccountId {
     every place: (Text, Text) {
@@ -84,8 +78,6 @@ fn run_for(accounts: [Account], record: [Entry]) -> PaymentRun {
     }
   } by {
     place_and_account_are_names(new_record, id, place)
-    place_and_account_are_names(record, id, place)
-    place_and_account_are_names(bookings, id, place)
   }
 
   overdrafts = overdrafts_in(accounts)

@@ -45,16 +45,10 @@ pub proof fn the_new_record_is_what_was_sent(run: PaymentRun, account: Account) 
   }
 
   spec booked = account.bookings(account.balances())
-  prove account.is_booked_by(booked, account.balances())
   prove every name: Text {
     sent_to(later, name) == sent_to(earlier, name) + pay_for(own, name)
   } by {
     raised_for(earlier, booked, later, name)
-    permutation_sum(own, account.balances(), balance => if balance.claimant == name {
-      balance.pay.units
-    } else {
-      0
-    })
   }
 }
 
@@ -104,6 +98,8 @@ pub proof fn lyrics_never_change_another_payment(
 
   deposits_ignore_lyrics(dossier, other, society, statement, other_statement, id)
   entries_ignore_lyrics(record, id)
+
+  // So the account has the same shares and the same entries in both runs.
   entries_ignore_lyrics(other_record, id)
   same_account_same_balances(statement, other_statement, record, other_record, run, other_run, id)
 }

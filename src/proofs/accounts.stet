@@ -5,9 +5,7 @@ part of accounts
 proof fn room_is_never_frozen(account: Account, room: [Due]) {
   require account.has_room(room) and account.is_consistent()
 
-  claim every due in room { not account.is_frozen_at(due.performance) } by {
-    prove room.map(own => (own.performance, own.claimant)).has((due.performance, due.claimant))
-  }
+  claim every due in room { not account.is_frozen_at(due.performance) }
 }
 
 proof fn pay_is_owed(account: Account, balances: [Balance], name: Text) {
@@ -20,8 +18,6 @@ proof fn room_is_earned(account: Account, room: [Due], place: (Text, Text)) {
   require account.has_room(room)
 
   claim due_in(room, place) <= max(account.earned_in(place) - sent_in(account.entries, place), 0)
-
-  prove room.all_distinct(due => (due.performance, due.claimant))
 }
 
 // The entries that take up a claimant's room are all received, so what's left covers what's owed.
@@ -65,13 +61,6 @@ pub proof fn order_is_ignored(account: Account, balances: [Balance], reordered: 
   require account.is_listed_in(balances) and account.is_paid_out_by(balances)
 
   claim account.is_listed_in(reordered) and account.is_paid_out_by(reordered)
-
-  prove every balance in balances { reordered.has(balance) }
-  prove every balance in reordered { balances.has(balance) }
-  prove reordered.all_distinct(balance => balance.claimant)
-
-  permutation_sum(reordered, balances, balance => balance.pay.units)
-  permutation_sum(reordered, balances, balance => balance.pay.units + balance.waiting.units)
 }
 
 pub proof fn reserve_covers_frozen_money(account: Account) {
@@ -115,9 +104,6 @@ proof fn raised_wherever(
   prove every place: (Text, Text) {
     later.sum(entry => if place_of(entry) == place { cents_if(entry, is_chosen) } else { 0 })
       == both.sum(entry => if place_of(entry) == place { cents_if(entry, is_chosen) } else { 0 })
-  } by {
-    prove sent_in(later, place) == sent_in(both, place)
-    cases is_chosen(place)
   }
 
   sums_agree_by_key(
@@ -138,9 +124,6 @@ pub proof fn raised_for(earlier: [Entry], booked: [Entry], later: [Entry], name:
   claim sent_to(later, name) == sent_to(earlier, name) + sent_to(booked, name)
 
   raised_wherever(earlier, booked, later, place => place.1 == name)
-  prove sent_to(later, name) == later.sum(entry => cents_if(entry, place => place.1 == name))
-  prove sent_to(earlier, name) == earlier.sum(entry => cents_if(entry, place => place.1 == name))
-  prove sent_to(booked, name) == booked.sum(entry => cents_if(entry, place => place.1 == name))
 }
 
 spec fn place_of(entry: Entry) -> (Text, Text) { (entry.performance, entry.claimant) }
@@ -169,10 +152,6 @@ pub proof fn nothing_is_earned_where_frozen(
   prove every deposit in account.deposits {
     deposit.account == account.id() and deposit.follows(dossier)
   }
-
-  prove every deposit in account.deposits {
-    every due in deposit.dues { not account.is_frozen_at(due.performance) }
-  }
 }
 
 spec fn is_in_dispute(id: AccountId, performance: Text, dossier: Dossier) -> Bool {
@@ -199,11 +178,6 @@ proof fn deposits_follow(distribution: Distribution, dossier: Dossier, night: Pe
     and distribution.heeds_expiries(dossier.works, night)
 
   claim every deposit in deposits_at(distribution) { deposit.follows(dossier) }
-
-  prove every settled in distribution.settlements {
-    settled.colliding.is_empty()
-      != is_in_dispute((settled.share.work, settled.share.role), night.id, dossier)
-  }
 }
 
 // Once its bookings are among its entries, an account either owes nothing or can pay nothing.
@@ -224,10 +198,11 @@ pub proof fn nothing_is_left_to_pay(
     bookings_leave_the_reserve(before, booked, after)
   } else {
     prove balances.sum(balance => balance.waiting.units) == 0
+
+    // Everyone was paid in full.
     prove every balance in balances { balance.pay.units == before.owed_to(balance.claimant) }
     prove every name: Text { after.owed_to(name) == 0 } by {
       bookings_are_received(before, booked, after, name)
-      prove before.owed_to(name) <= pay_for(balances, name)
     }
   }
 }
@@ -245,20 +220,10 @@ proof fn bookings_add_up(account: Account, balances: [Balance], booked: [Entry])
 
   claim booked.sum(entry => entry.amount.units) == balances.sum(balance => balance.pay.units)
 
-  prove every entry in booked {
-    sent_to(booked, entry.claimant) == pay_for(balances, entry.claimant)
-  }
-
-  prove every balance in balances {
-    sent_to(booked, balance.claimant) == pay_for(balances, balance.claimant)
-  }
-
   prove every name in booked.map(entry => place_of(entry).1)
       + balances.map(balance => balance.claimant) {
     booked.sum(entry => if place_of(entry).1 == name { entry.amount.units } else { 0 })
       == pay_for(balances, name)
-  } by {
-    prove sent_to(booked, name) == pay_for(balances, name)
   }
 
   sums_agree_by_key(

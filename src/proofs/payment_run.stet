@@ -30,6 +30,8 @@ proof fn second_run_pays_nothing(
   spec later = accounts_in(statement, first.new_record)
   prove every after in later { pays_nothing_from(second, after) } by {
     nobody_is_paid_too_much_or_kept_waiting(second, after)
+
+    // An account with no share holds nothing, and any other was in the first run too.
     prove if after.deposits.is_empty() { pays_nothing_from(second, after) }
     prove every before in earlier {
       if before.id() == after.id() { pays_nothing_from(second, after) }
@@ -39,9 +41,6 @@ proof fn second_run_pays_nothing(
   }
 
   prove every balance in second.balances { balance.pay == 0 }
-  prove if second.transfers.first() is some(transfer) {
-    pay_for(second.balances, transfer.claimant) == 0
-  }
 }
 
 spec fn pays_nothing_from(run: PaymentRun, account: Account) -> Bool {
@@ -56,7 +55,6 @@ proof fn account_pays_once(first: PaymentRun, before: Account, second: PaymentRu
   claim pays_nothing_from(second, after)
 
   nothing_is_left_to_pay(before, before.balances(), before.bookings(before.balances()), after)
-  nobody_is_paid_too_much_or_kept_waiting(second, after)
 }
 
 proof fn entries_ignore_lyrics(record: [Entry], id: AccountId) {
@@ -83,7 +81,6 @@ proof fn deposits_ignore_lyrics(
 
   claim deposits_to(id, first) == deposits_to(id, second)
 
-  claims_never_change_a_share(dossier, other, society)
   lyrics_never_touch_another_share(dossier, other, society)
   prove every i in 0..first.distributions.size {
     identical(own_deposits(id, first.distributions[i]), own_deposits(id, second.distributions[i]))
@@ -98,7 +95,6 @@ proof fn deposits_ignore_lyrics(
     part => own_deposits(id, part),
   )
   deposits_by_performance(id, first.distributions)
-  deposits_by_performance(id, second.distributions)
 }
 
 spec fn own_deposits(id: AccountId, distribution: Distribution) -> [Deposit] {
@@ -118,12 +114,6 @@ proof fn settled_alike_for(id: AccountId, first: Distribution, second: Distribut
   }
 
   claim identical(own_deposits(id, first), own_deposits(id, second))
-
-  prove every at, settled in first.settlements {
-    settled.share == second.settlements[at].share
-  } by {
-    prove first.shares()[at] == second.shares()[at]
-  }
 
   filtered_alike(id, deposits_at(first), deposits_at(second))
 }
@@ -157,15 +147,4 @@ proof fn same_account_same_balances(
   require entries_of(id, record) == entries_of(id, other_record)
 
   claim is_permutation(balances_of(id, run.balances), balances_of(id, other_run.balances))
-
-  spec accounts = accounts_in(statement, record)
-  spec others = accounts_in(other_statement, other_record)
-  if accounts.first_where(account => account.id() == id) is some(own)
-      and others.first_where(account => account.id() == id) is some(twin) {
-    prove identical(own, twin)
-    prove settles(run, own) and settles(other_run, twin)
-  } else {
-    prove deposits_to(id, statement).is_empty() and entries_of(id, record).is_empty()
-    prove balances_of(id, run.balances) == [] and balances_of(id, other_run.balances) == []
-  }
 }
