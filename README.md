@@ -83,8 +83,8 @@ A `publisher`'s claim on such a song is refused. So is either of the two roles o
 and `true` on a work that isn't a song.
 
 ## Payment runs
-A statement calls everything that's been earned "paid", whether or not you've sent it. To see what to
-send now, add `--paid RECORD`, where the record lists what you've sent so far.
+A statement calls everything that's been earned "paid", whether or not you've sent it. To see what
+to send now, add `--paid RECORD`, where the record lists what you've sent so far.
 
 **The first run.** In [March](example/runs/march.json), Farol earns 375.00 for each of its writers,
 and [the record](example/runs/paid-0.json) is `[]`:
@@ -127,16 +127,16 @@ lyrics, and another performance has added 150.00 to the composer's and the lyric
     Overpaid
       Ana  Farol  lyricist  112.50
 
-Later earnings will wear Ana's overpayment down. **When money is returned, lower its entry, or remove
-the entry if it all came back.** If Ana returns 112.50, lower hers to 262.50, and the next run pays
-Muñoz the rest.
+Later earnings will wear Ana's overpayment down. **When money is returned, lower its entry, or
+remove the entry if it all came back.** If Ana returns 112.50, lower hers to 262.50, and the next
+run pays Muñoz the rest.
 
 ### The record
 It's a JSON list, and is read as strictly as the dossier. An entry has a `performance`, `work`,
-`role`, `claimant`, and an `amount` above 0, written like a fee. The performance and the work have to
-be in the dossier, the work has to have the role, and no two entries may be alike in all four names.
-The claimant needn't still have a claim, nor the work still be in that set list. If you respell a
-claimant, or come to publish a song separately, change its entries to match.
+`role`, `claimant`, and an `amount` above 0, written like a fee. The performance and the work have
+to be in the dossier, the work has to have the role, and no two entries may be alike in all four
+names. The claimant needn't still have a claim, nor the work still be in that set list. If you
+respell a claimant, or come to publish a song separately, change its entries to match.
 
 ### Accounts
 Each work and role is one account, over all performances, and money never moves between accounts.
@@ -164,10 +164,10 @@ With `--json`, a run has three fields:
 ## Using the library
 `distribute` returns a `Statement`, or fails with a `Problem`, such as an unknown territory.
 `summarize` adds a statement up into payouts, disputes and unclaimed shares.
-`plan_payments(dossier, table, record)` returns a `PaymentRun`, or fails with a `Problem`. Beside the
-three fields above, it has each account's `overdrafts` and the `new_record`. None of them reads or
-prints anything. [tango.stet](tango.stet) lists the types. In your own project, run
-`stet add DIR me/tango` with this folder as DIR, and then:
+`plan_payments(dossier, table, record)` returns a `PaymentRun`, or fails with a `Problem`. Beside
+the three fields above, it has each account's `overdrafts` and the `new_record`. None of them reads
+or prints anything. [tango.stet](tango.stet) lists the types. In your own project, run `stet add DIR
+me/tango` with this folder as DIR, and then:
 
 ```stet
 import me/tango { Dossier, Row, Table, distribute, summarize }
@@ -239,7 +239,8 @@ These are **only tested**:
   tables. That leaves out only which of two unrelated works a performance lists first.
 - Of a payment run: that a sound record is accepted, as a new record is, who gets each spare cent,
   which performances a payment is booked to first, the order of each list, and which accounts are
-  listed as overdrawn. Beside worked examples, the whole run is compared with a separate plain model.
+  listed as overdrawn. Beside worked examples, the whole run is compared with a separate plain
+  model.
 - That publishing a song separately changes nothing of what reaches it, or any other work.
 - The list of territories: its size, its spelling and a few codes that it must or mustn't have.
 - Reading the files, handing them to the library, and refusing bad input.

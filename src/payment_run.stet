@@ -12,8 +12,7 @@ import ./claims { Role }
 import ./problems { Problem }
 import ./record { Entry, Names, check_record, fits, sent_under, with_bookings }
 import ./royalties {
-  Distribution, Dossier, Statement, claims_never_change_a_share, distribute, is_for_lyrics,
-  lyrics_never_touch_another_share,
+  Distribution, Dossier, Statement, distribute, is_for_lyrics, lyrics_never_touch_another_share,
 }
 import ./sharing { Table }
 
@@ -50,6 +49,7 @@ pub fn plan_payments(dossier: Dossier, society: Table, record: [Entry]) -> Payme
   }
 
   // Each of an account's figures is a part of this total or of the fees, so none can overflow.
+  // The record's grand total isn't checked, since a run could take that past the limit.
   for account in accounts {
     _ = checked_total(account.entries.map(entry => entry.amount))
   }
