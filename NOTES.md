@@ -1,10 +1,12 @@
 # Notes
 
 ## Open questions about the spec
-- **Is an entry contested if its share is overclaimed, but worth 0.00,** as when a fee is corrected
-  to nothing? It is, since the statement still lists that dispute. The account may be overdrawn.
-- **May the money of an expired right stand in for an overpayment?** It's unclaimed, so the account
-  holds it, and it can pay what someone earned at a performance where the right was protected.
+- **May money for lyrics lift a claimant's music over the minimum?** The minimum adds up a
+  claimant's accounts, but then a dispute over lyrics could hold back music, against rule 12. That
+  rule is kept: a debt to a lyricist or lyrics publisher is carried if all that they're owed is
+  below the minimum, and any other debt if what they're owed *apart from lyrics* is. So with a
+  minimum of 5.00, someone who's owed 3.00 as composer and 3.00 as lyricist is sent the lyricist's
+  3.00, and the composer's is carried. Sending all 6.00 would mean giving up rule 12.
 
 ## Rules that must always hold
 1. Paid, frozen and unclaimed amounts equal the royalties to the cent.
@@ -22,9 +24,12 @@
 9. No statement is made from a dossier that names an unknown territory.
 10. No transfer takes a claimant beyond what they've earned or an account beyond what it holds, or
     spends frozen money. Nobody waits while their account could pay them.
-11. Nothing is paid twice: with the same dossier and table, the new record leaves nothing to pay.
+11. Nothing is paid twice: with the same dossier, table and minimum, the new record leaves nothing
+    to pay.
 12. No claim or entry for a lyricist or lyrics publisher changes a cent of what's paid for any other
     role.
+13. Nobody who's owed less than the minimum gets a transfer.
+14. No cent is lost: what each account owes a claimant is exactly what's paid, waiting and carried.
 
 ## Other rules
 The owner has settled these:
@@ -37,6 +42,9 @@ The owner has settled these:
 - Ids and claimants are compared exactly as they're spelled, even if two spellings look the same.
 - Protected lyrics in a source keep `sources_expired` false, even when they aren't sung.
 - An `except` list of all 250 territories is accepted, though it applies nowhere.
+- An entry is contested if its share is overclaimed, even if that share is now worth 0.00.
+- The money of an expired right is unclaimed, so its account can use it to pay what someone earned
+  at a performance where the right was protected.
 
 The rest are the program's own choices:
 - Money is rounded to cents at each division: by time, by the table and among claims. Spare cents go
@@ -71,6 +79,8 @@ The rest are the program's own choices:
   lacks, or has no row for a situation that comes up. No other row is used in its place.
 - A payment run's balances are sorted by claimant, work and role, and its overdrawn accounts by work
   and role. Roles are in the same order as a work's shares.
+- A debt below the minimum is carried, and doesn't wait, even if its account couldn't have paid it.
+  So what's left of a debt that was cut short may be waiting in one run, and carried in the next.
 - A new record has the old entries in their places, and then the added ones, by work, role and the
   dossier's order of performances and claims. `--json` makes no difference to it.
 - A record is refused for a blank claimant, or if one account's entries, or all that's overdrawn,
