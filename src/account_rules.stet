@@ -80,7 +80,8 @@ pub spec fn Account.agrees_with(self, balance: Balance) -> Bool {
     and balance.earned.units == @earned_by(balance.claimant)
     and balance.received.units == @received_by(balance.claimant)
     and balance.contested.units == @contested_by(balance.claimant)
-    and balance.pay.units + balance.waiting.units == @owed_to(balance.claimant)
+    and balance.pay.units + balance.waiting.units + balance.carried.units
+      == @owed_to(balance.claimant)
     and balance.overpaid.units == max(balance.received.units - balance.earned.units, 0)
 }
 
@@ -95,7 +96,7 @@ pub spec fn Account.is_listed_in(self, balances: [Balance]) -> Bool {
     }
 }
 
-// The account pays all that it owes, or else all that it can, in proportion.
+// The account pays all that it owes and doesn't carry, or else all that it can, in proportion.
 pub spec fn Account.is_paid_out_by(self, balances: [Balance]) -> Bool {
   owed = balances.sum(balance => balance.pay.units + balance.waiting.units)
   balances.sum(balance => balance.pay.units) == min(owed, @can_pay())

@@ -11,7 +11,7 @@ fn lyrics(claims: [Claim], performances: [Performance], record: [Entry]) -> Acco
 
 // Each claimant's name, and then what's earned, received, contested, to pay, waiting and overpaid.
 fn figures(account: Account) -> List<Text> {
-  account.balances().map(balance => {
+  account.balances(Set()).map(balance => {
     Balance { claimant, earned, received, contested, pay, waiting, overpaid, .. } = balance
     "{claimant} {earned} {received} {contested} {pay} {waiting} {overpaid}".replace(".00", "")
   })
@@ -29,12 +29,14 @@ test "unclaimed money makes up for an overpayment" {
 
 test "a spare cent goes to the largest remainder, and on a tie to the lowest code point" {
   tied = ["😀", "ana", "Ángel", "ｚ", "Zoe"].map(name => claim_by(name, :lyricist, 20))
-  balances = lyrics(tied, [march()], [sent("Otro", 299.96)]).balances()
+  balances = lyrics(tied, [march()], [sent("Otro", 299.96)]).balances(Set())
   expect balances.filter(balance => balance.pay > 0).map(balance => balance.claimant)
     == ["Zoe", "ana", "Ángel", "ｚ"]
 
   unequal = [claim_by("Ana", :lyricist, 40), claim_by("Bea", :lyricist, 60)]
-  expect lyrics(unequal, [march()], [sent("Otro", 299.99)]).balances().map(balance => balance.pay)
+  expect lyrics(unequal, [march()], [sent("Otro", 299.99)])
+      .balances(Set())
+      .map(balance => balance.pay)
     == [0, 0.01, 0]
 }
 

@@ -11,7 +11,8 @@ pub data Balance {
   received: Money,
   contested: Money,
   pay: Money,
-  waiting: Money,
+  waiting: Money,  // owed, but the account has too little
+  carried: Money,  // owed, but below the minimum for a transfer
   overpaid: Money,
 }
 
@@ -69,9 +70,9 @@ fn by_claimant(entries: [Entry]) -> Map<Text, Money> {
 
 // The balances if nothing were paid, so that all that's owed is waiting. They're sorted by name,
 // which decides who gets a spare cent on a tie.
-fn Account.opening_balances(self) -> List<Balance> {
+pub fn Account.opening_balances(self) -> List<Balance> {
   claim @is_listed_in(result)
-  claim every balance in result { balance.pay == 0 }
+  claim every balance in result { balance.pay == 0 and balance.carried == 0 }
 
   frozen = @frozen()
   earned =
@@ -126,6 +127,7 @@ fn Account.opening_balance(
     contested,
     pay: 0,
     waiting: excess(earned, received),
+    carried: 0,
     overpaid: excess(received, earned),
   }
 }
@@ -143,16 +145,20 @@ fn ration(available: Money, debts: [Money]) -> List<Money> {
   divide(available, debts.map(debt => debt.units))
 }
 
-// A balance for each claimant who has a figure that isn't 0.
-pub fn Account.balances(self) -> List<Balance> {
+// A balance for each claimant who has a figure that isn't 0. Whatever is owed to those in
+// `carried_for` is carried forward, and no money is kept back for it.
+pub fn Account.balances(self, carried_for: Set<Text>) -> List<Balance> {
   claim @is_listed_in(result)
   claim @is_paid_out_by(result)
 
   opening = @opening_balances()
-  paid = ration(@available(), opening.map(balance => balance.waiting))
+  debts: List<Money> =
+    opening.map(balance => if carried_for.has(balance.claimant) { 0 } else { balance.waiting })
+  paid = ration(@available(), debts)
   List.filled_by(opening.size, at => Balance {
     ..opening[at],
     pay: paid[at],
-    waiting: opening[at].waiting - paid[at],
+    waiting: debts[at] - paid[at],
+    carried: opening[at].waiting - debts[at],
   })
 }

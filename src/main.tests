@@ -409,9 +409,10 @@ test "a payment run in JSON, after a fee is corrected" with scenarios {
     + `"amount": 375}]`
   expected = `{"transfers":[{"claimant":"Ana","amount":300.00}],"balances":[`
     + `{"claimant":"Ana","work":"Farol","role":"lyricist","earned":300.00,"received":0.00,`
-    + `"contested":0.00,"pay":300.00,"waiting":0.00,"overpaid":0.00},`
+    + `"contested":0.00,"pay":300.00,"waiting":0.00,"carried":0.00,"overpaid":0.00},`
     + `{"claimant":"Carlos","work":"Farol","role":"composer","earned":300.00,"received":375.00,`
-    + `"contested":0.00,"pay":0.00,"waiting":0.00,"overpaid":75.00}],"overdrawn":75.00}`
+    + `"contested":0.00,"pay":0.00,"waiting":0.00,"carried":0.00,"overpaid":75.00}],`
+    + `"overdrawn":75.00}`
   with_example(() => {
     output = pay(march_dossier.replace("1000.00", "800.00"), record, "--json")
     expect output.exit_code == 0 and output.stderr == ""

@@ -79,6 +79,7 @@ fn Books.balances(self) -> List<Balance> {
     contested: Money.units(disputed.sum(night => @sent_at(night, writers[at]))),
     pay: Money.units(paid[at]),
     waiting: Money.units(owed[at] - paid[at]),
+    carried: 0,
     overpaid: Money.units(max(received[at] - earned[at], 0)),
   })
 }

@@ -9,6 +9,7 @@ import ./accounts {
 }
 import ./amounts { Money, subtotals }
 import ./claims { Role }
+import ./minimum { BelowMinimum, below_minimum }
 import ./problems { Problem }
 import ./record { Entry, Names, check_record, fits, sent_under, with_bookings }
 import ./royalties {
@@ -30,10 +31,15 @@ pub data PaymentRun {
   new_record: List<Entry>,      // the record once the transfers have been sent
 }
 
-pub fn plan_payments(dossier: Dossier, society: Table, record: [Entry]) -> PaymentRun
-    fails Problem {
+pub fn plan_payments(
+  dossier: Dossier,
+  society: Table,
+  record: [Entry],
+  minimum: Money = 0,
+) -> PaymentRun fails Problem {
   claim if succeeds {
-    distribute(dossier, society) returns statement and follows_from(result, statement, record)
+    distribute(dossier, society) returns statement
+      and follows_from(result, statement, record, minimum)
   }
 
   claim if succeeds { transfers_add_up(result.transfers, result.balances) }
@@ -54,18 +60,18 @@ pub fn plan_payments(dossier: Dossier, society: Table, record: [Entry]) -> Payme
     _ = checked_total(account.entries.map(entry => entry.amount))
   }
 
-  run_for(accounts, record)
+  run_for(accounts, record, below_minimum(accounts, minimum))
 }
 
-fn run_for(accounts: [Account], record: [Entry]) -> PaymentRun {
+fn run_for(accounts: [Account], record: [Entry], below: BelowMinimum) -> PaymentRun {
   proved require accounts.all_distinct(account => account.id())
   proved require every account in accounts { account.entries == entries_of(account.id(), record) }
 
-  claim if succeeds { settles_all(result, accounts) }
+  claim if succeeds { settles_all(result, accounts, below) }
   claim if succeeds { transfers_add_up(result.transfers, result.balances) }
   claim if succeeds { result.new_record.all_distinct(entry => entry.names()) }
 
-  (by_account, bookings) = balances_and_bookings(accounts)
+  (by_account, bookings) = balances_and_bookings(accounts, below)
 
   // The sort is stable, so each claimant's balances stay in the order of the accounts.
   balances = by_account.sorted_by(balance => balance.claimant[..])
@@ -90,10 +96,10 @@ fn run_for(accounts: [Account], record: [Entry]) -> PaymentRun {
   }
 }
 
-fn balances_and_bookings(accounts: [Account]) -> (List<Balance>, List<Entry>) {
+fn balances_and_bookings(accounts: [Account], below: BelowMinimum) -> (List<Balance>, List<Entry>) {
   proved require accounts.all_distinct(account => account.id())
 
-  claim every account in accounts { are_its_own(account, result.0, result.1) }
+  claim every account in accounts { are_its_own(account, below, result.0, result.1) }
   claim are_all_from(result.0, accounts)
 
   var balances = List<Balance>(), bookings = List<Entry>()
@@ -103,13 +109,15 @@ fn balances_and_bookings(accounts: [Account]) -> (List<Balance>, List<Entry>) {
       any done in accounts[..at] { done.id() == (booking.work, booking.role) }
     }
 
-    invariant every done in accounts[..at] { are_its_own(done, balances, bookings) }
+    invariant every done in accounts[..at] { are_its_own(done, below, balances, bookings) }
 
-    own = account.balances()
+    own = account.balances(below.carried_for(account.role))
     booked = account.bookings(own)
     prove balances_of(account.id(), balances) == [] and entries_of(account.id(), bookings) == []
     prove balances_of(account.id(), own) == own and entries_of(account.id(), booked) == booked
-    prove every done in accounts[..at] { are_its_own(done, balances + own, bookings + booked) } by {
+    prove every done in accounts[..at] {
+      are_its_own(done, below, balances + own, bookings + booked)
+    } by {
       prove balances_of(done.id(), own) == [] and entries_of(done.id(), booked) == []
     }
 

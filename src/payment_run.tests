@@ -7,8 +7,8 @@ import ./sharing { Row }
 const example_table: Str = embed "../example/table.json"
 
 // With this table, Farol's composer and lyricist each have 375.00 of a fee of 1,000.00.
-fn plan(dossier: Dossier, record: [Entry]) -> PaymentRun {
-  plan_payments(dossier, Table.new(json.decode_strict<List<Row>>(example_table)), record)
+fn plan(dossier: Dossier, record: [Entry], minimum: Money = 0) -> PaymentRun {
+  plan_payments(dossier, Table.new(json.decode_strict<List<Row>>(example_table)), record, minimum)
 }
 
 fn PaymentRun.transfer_lines(self) -> List<Text> {
@@ -24,6 +24,7 @@ fn PaymentRun.balance_lines(self) -> List<Text> {
       ("contested", balance.contested),
       ("pay", balance.pay),
       ("waiting", balance.waiting),
+      ("carried", balance.carried),
       ("overpaid", balance.overpaid),
     ]
 
@@ -157,4 +158,112 @@ test "a new record is accepted even if its grand total overflows" {
   run = plan(dossier, [sent("Ana", Money.units(Int.max_value()))])
   expect run.transfer_lines() == ["Carlos 375.00"]
   expect plan(dossier, run.new_record).transfers == []
+}
+
+// Of a fee of 20.00, Carlos earns 7.50, and Ana and Muñoz 3.75 each.
+fn three_writers() -> List<Claim> {
+  [
+    claim_by("Carlos", :composer, 100),
+    claim_by("Ana", :lyricist, 50),
+    claim_by("Muñoz", :lyricist, 50),
+  ]
+}
+
+test "small amounts are carried until they're worth a transfer" {
+  dossier = season(three_writers(), [march(20)])
+  carried: List<Text> = [
+    "Ana lyricist earned 3.75 carried 3.75",
+    "Muñoz lyricist earned 3.75 carried 3.75",
+  ]
+  first = plan(dossier, [], minimum: 5)
+  expect first.transfer_lines() == ["Carlos 7.50"]
+  expect first.new_record == [sent("Carlos", 7.50, role: :composer)]
+  expect first.balance_lines() == [carried[0], "Carlos composer earned 7.50 pay 7.50", carried[1]]
+
+  again = plan(dossier, first.new_record, minimum: 5)
+  expect again.transfers == [] and again.new_record == first.new_record
+  expect again.balance_lines()
+    == [carried[0], "Carlos composer earned 7.50 received 7.50", carried[1]]
+
+  longer = season(three_writers(), [march(20), Performance { ..june(), fee: 20 }])
+  second = plan(longer, first.new_record, minimum: 5)
+  expect second.transfer_lines() == ["Ana 7.50", "Carlos 7.50", "Muñoz 7.50"]
+  expect second.balances.all(balance => balance.carried == 0)
+  expect second.new_record
+    == first.new_record + [
+      sent("Carlos", 7.50, "June", :composer),
+      sent("Ana", 3.75),
+      sent("Muñoz", 3.75),
+      sent("Ana", 3.75, "June"),
+      sent("Muñoz", 3.75, "June"),
+    ]
+}
+
+test "exactly the minimum is enough, and 0 holds nothing back" {
+  dossier = season(three_writers(), [march(20)])
+  expect plan(dossier, [], minimum: 7.50).transfer_lines() == ["Carlos 7.50"]
+
+  held = plan(dossier, [], minimum: 7.51)
+  expect held.transfers == [] and held.new_record == []
+  expect held.balances.map(balance => balance.carried) == [3.75, 7.50, 3.75]
+
+  unheld = plan(dossier, [], minimum: 0)
+  expect unheld.transfer_lines() == ["Ana 3.75", "Carlos 7.50", "Muñoz 3.75"]
+  expect unheld.balances.all(balance => balance.carried == 0)
+}
+
+fn his_own_publisher() -> Dossier {
+  season([claim_by("Carlos", :composer, 100), claim_by("Carlos", :publisher, 100)], [march(20)])
+}
+
+test "a claimant's accounts are added up to meet the minimum" {
+  expect plan(his_own_publisher(), [], minimum: 12.50).transfer_lines() == ["Carlos 12.50"]
+  held = plan(his_own_publisher(), [], minimum: 12.51)
+  expect held.transfers == []
+  expect held.balance_lines()
+    == ["Carlos composer earned 7.50 carried 7.50", "Carlos publisher earned 5.00 carried 5.00"]
+}
+
+test "an overpayment in one account isn't taken off what another owes" {
+  run = plan(his_own_publisher(), [sent("Carlos", 9, role: :publisher)], minimum: 5)
+  expect run.transfer_lines() == ["Carlos 7.50"] and run.overdrawn == 4
+  expect run.balance_lines() == [
+    "Carlos composer earned 7.50 pay 7.50",
+    "Carlos publisher earned 5.00 received 9.00 overpaid 4.00",
+  ]
+}
+
+test "too little is divided among the debts that aren't carried, even below the minimum" {
+  (to_zoe, pay, waiting) = each(("275.00", "100.00", "271.25"), ("373.00", "2.00", "369.25"))
+  dossier = season([claim_by("Ana", :lyricist, 99), claim_by("Muñoz", :lyricist, 1)])
+  run = plan(dossier, [sent("Zoe", json.decode_strict<Money>(to_zoe))], minimum: 5)
+  expect run.transfer_lines() == ["Ana {pay}"]
+  expect run.balance_lines() == [
+    "Ana lyricist earned 371.25 pay {pay} waiting {waiting}",
+    "Muñoz lyricist earned 3.75 carried 3.75",
+    "Zoe lyricist received {to_zoe} overpaid {to_zoe}",
+  ]
+}
+
+test "what's left of a debt that was cut short is carried next time, if it's small" {
+  dossier = season([claim_by("Ana", :lyricist, 100)], [march(20)])
+  first = plan(dossier, [sent("Zoe", 1)], minimum: 5)
+  expect first.balance_lines()[0] == "Ana lyricist earned 7.50 pay 6.50 waiting 1.00"
+  expect plan(dossier, first.new_record, minimum: 5).balance_lines()[0]
+    == "Ana lyricist earned 7.50 received 6.50 carried 1.00"
+}
+
+test "music counts toward the minimum for lyrics" {
+  claims = [claim_by("Ana", :composer, 100), claim_by("Ana", :lyricist, 10)]
+  expect plan(season(claims, [march(20)]), [], minimum: 5).transfer_lines() == ["Ana 8.25"]
+}
+
+test "lyrics don't count toward the minimum for music, so a dispute over them can't hold it back" {
+  claims: List<Claim> = [claim_by("Ana", :composer, 100), claim_by("Ana", :lyricist, 100)]
+  music = "Ana composer earned 3.00 carried 3.00"
+  expect plan(season(claims, [march(8)]), [], minimum: 5).balance_lines()
+    == [music, "Ana lyricist earned 3.00 pay 3.00"]
+
+  disputed = season(claims + [claim_by("Muñoz", :lyricist, 50)], [march(8)])
+  expect plan(disputed, [], minimum: 5).balance_lines() == [music]
 }

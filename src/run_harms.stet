@@ -3,8 +3,12 @@
 
 part of payment_run
 
-pub proof fn nobody_is_paid_too_much_or_kept_waiting(run: PaymentRun, account: Account) {
-  require settles(run, account)
+pub proof fn nobody_is_paid_too_much_or_kept_waiting(
+  run: PaymentRun,
+  account: Account,
+  carried_for: Set<Text>,
+) {
+  require settles(run, account, carried_for)
 
   spec own = balances_of(account.id(), run.balances)
   spec paid = own.sum(balance => balance.pay.units)
@@ -21,15 +25,19 @@ pub proof fn nobody_is_paid_too_much_or_kept_waiting(run: PaymentRun, account: A
 
   claim every balance in own { balance.waiting == 0 or left <= account.reserve() }
 
-  prove settles(run, account)
-  order_is_ignored(account, account.balances(), own)
+  prove settles(run, account, carried_for)
+  order_is_ignored(account, account.balances(carried_for), own)
   reserve_covers_frozen_money(account)
 }
 
 // No entry is lowered, or raised above what was earned there, and each claimant's entries in an
 // account rise by just what it pays them.
-pub proof fn the_new_record_is_what_was_sent(run: PaymentRun, account: Account) {
-  require settles(run, account) and account.is_consistent()
+pub proof fn the_new_record_is_what_was_sent(
+  run: PaymentRun,
+  account: Account,
+  carried_for: Set<Text>,
+) {
+  require settles(run, account, carried_for) and account.is_consistent()
 
   spec own = balances_of(account.id(), run.balances)
   spec earlier = account.entries
@@ -44,7 +52,7 @@ pub proof fn the_new_record_is_what_was_sent(run: PaymentRun, account: Account) 
     sent_to(later, name) == sent_to(earlier, name) + pay_for(own, name)
   }
 
-  spec booked = account.bookings(account.balances())
+  spec booked = account.bookings(account.balances(carried_for))
   prove every name: Text {
     sent_to(later, name) == sent_to(earlier, name) + pay_for(own, name)
   } by {
@@ -56,18 +64,19 @@ pub proof fn nothing_is_paid_twice(
   dossier: Dossier,
   society: Table,
   record: [Entry],
+  minimum: Money,
   statement: Statement,
   first: PaymentRun,
   second: PaymentRun,
 ) {
   require distribute(dossier, society) returns stated and identical(stated, statement)
-  require plan_payments(dossier, society, record) returns made and identical(made, first)
-  require plan_payments(dossier, society, first.new_record) returns remade
+  require plan_payments(dossier, society, record, minimum) returns made and identical(made, first)
+  require plan_payments(dossier, society, first.new_record, minimum) returns remade
     and identical(remade, second)
 
   claim second.transfers.is_empty()
 
-  second_run_pays_nothing(statement, record, first, second)
+  second_run_pays_nothing(statement, record, minimum, first, second)
 }
 
 // Two runs differ only in claims and entries for lyrics. Any other account has the same balances.
@@ -77,6 +86,7 @@ pub proof fn lyrics_never_change_another_payment(
   society: Table,
   record: [Entry],
   other_record: [Entry],
+  minimum: Money,
   statement: Statement,
   other_statement: Statement,
   run: PaymentRun,
@@ -91,8 +101,9 @@ pub proof fn lyrics_never_change_another_payment(
   require not is_for_lyrics(id.1)
   require distribute(dossier, society) returns made and identical(made, statement)
   require distribute(other, society) returns made and identical(made, other_statement)
-  require plan_payments(dossier, society, record) returns made and identical(made, run)
-  require plan_payments(other, society, other_record) returns made and identical(made, other_run)
+  require plan_payments(dossier, society, record, minimum) returns made and identical(made, run)
+  require plan_payments(other, society, other_record, minimum) returns made
+    and identical(made, other_run)
 
   claim is_permutation(balances_of(id, run.balances), balances_of(id, other_run.balances))
 
@@ -101,5 +112,7 @@ pub proof fn lyrics_never_change_another_payment(
 
   // So the account has the same shares and the same entries in both runs.
   entries_ignore_lyrics(other_record, id)
-  same_account_same_balances(statement, other_statement, record, other_record, run, other_run, id)
+  same_account_same_balances(
+    statement, other_statement, record, other_record, minimum, run, other_run, id,
+  )
 }

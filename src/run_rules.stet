@@ -7,26 +7,37 @@ spec fn balances_of(id: AccountId, balances: [Balance]) -> [Balance] {
 }
 
 // The run has the account's own balances, and its new record has added the account's own bookings.
-spec fn settles(run: PaymentRun, account: Account) -> Bool {
-  account.balances() returns _
-    and is_permutation(balances_of(account.id(), run.balances), account.balances())
-    and account.bookings(account.balances()) returns _
+spec fn settles(run: PaymentRun, account: Account, carried_for: Set<Text>) -> Bool {
+  account.balances(carried_for) returns _
+    and is_permutation(balances_of(account.id(), run.balances), account.balances(carried_for))
+    and account.bookings(account.balances(carried_for)) returns _
     and every place: (Text, Text) {
       sent_in(entries_of(account.id(), run.new_record), place)
-        == sent_in(account.entries, place) + sent_in(account.bookings(account.balances()), place)
+        == sent_in(account.entries, place)
+          + sent_in(account.bookings(account.balances(carried_for)), place)
     }
 }
 
 // Each account is settled from its own shares and entries, and the run has no other balance.
-spec fn settles_all(run: PaymentRun, accounts: [Account]) -> Bool {
-  (every account in accounts { settles(run, account) })
+spec fn settles_all(run: PaymentRun, accounts: [Account], below: BelowMinimum) -> Bool {
+  (every account in accounts { settles(run, account, below.carried_for(account.role)) })
     and are_all_from(run.balances, accounts)
     and run.overdrawn.units == accounts.sum(account => max(-account.holds(), 0))
 }
 
-spec fn follows_from(run: PaymentRun, statement: Statement, record: [Entry]) -> Bool {
+spec fn follows_from(
+  run: PaymentRun,
+  statement: Statement,
+  record: [Entry],
+  minimum: Money,
+) -> Bool {
   accounts_in(statement, record) returns _
-    and settles_all(run, accounts_in(statement, record))
+    and below_minimum(accounts_in(statement, record), minimum) returns _
+    and settles_all(
+      run,
+      accounts_in(statement, record),
+      below_minimum(accounts_in(statement, record), minimum),
+    )
     and every account in accounts_in(statement, record) { account.is_consistent() }
 }
 

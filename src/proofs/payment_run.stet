@@ -7,36 +7,52 @@ proof fn place_and_account_are_names(entries: [Entry], id: AccountId, place: (Te
     == sent_under(entries, (place.0, id.0, id.1, place.1))
 }
 
-spec fn are_its_own(account: Account, balances: [Balance], bookings: [Entry]) -> Bool {
-  account.balances() returns _
-    and balances_of(account.id(), balances) == account.balances()
-    and account.bookings(account.balances()) returns _
-    and entries_of(account.id(), bookings) == account.bookings(account.balances())
+spec fn are_its_own(
+  account: Account,
+  below: BelowMinimum,
+  balances: [Balance],
+  bookings: [Entry],
+) -> Bool {
+  carried_for = below.carried_for(account.role)
+  account.balances(carried_for) returns _
+    and balances_of(account.id(), balances) == account.balances(carried_for)
+    and account.bookings(account.balances(carried_for)) returns _
+    and entries_of(account.id(), bookings) == account.bookings(account.balances(carried_for))
 }
 
 proof fn second_run_pays_nothing(
   statement: Statement,
   record: [Entry],
+  minimum: Money,
   first: PaymentRun,
   second: PaymentRun,
 ) {
-  require follows_from(first, statement, record)
-    and follows_from(second, statement, first.new_record)
+  require follows_from(first, statement, record, minimum)
+    and follows_from(second, statement, first.new_record, minimum)
   require transfers_add_up(second.transfers, second.balances)
 
   claim second.transfers.is_empty()
 
   spec earlier = accounts_in(statement, record)
   spec later = accounts_in(statement, first.new_record)
+  spec was_below = below_minimum(earlier, minimum)
+  spec is_below = below_minimum(later, minimum)
   prove every after in later { pays_nothing_from(second, after) } by {
-    nobody_is_paid_too_much_or_kept_waiting(second, after)
+    nobody_is_paid_too_much_or_kept_waiting(second, after, is_below.carried_for(after.role))
 
     // An account with no share holds nothing, and any other was in the first run too.
     prove if after.deposits.is_empty() { pays_nothing_from(second, after) }
     prove every before in earlier {
       if before.id() == after.id() { pays_nothing_from(second, after) }
     } by {
-      account_pays_once(first, before, second, after)
+      account_pays_once(
+        first,
+        before,
+        was_below.carried_for(after.role),
+        second,
+        after,
+        is_below.carried_for(after.role),
+      )
     }
   }
 
@@ -47,14 +63,28 @@ spec fn pays_nothing_from(run: PaymentRun, account: Account) -> Bool {
   every balance in balances_of(account.id(), run.balances) { balance.pay == 0 }
 }
 
-proof fn account_pays_once(first: PaymentRun, before: Account, second: PaymentRun, after: Account) {
-  require settles(first, before) and before.is_consistent() and settles(second, after)
+proof fn account_pays_once(
+  first: PaymentRun,
+  before: Account,
+  carried_before: Set<Text>,
+  second: PaymentRun,
+  after: Account,
+  carried_after: Set<Text>,
+) {
+  require settles(first, before, carried_before)
+    and before.is_consistent()
+    and settles(second, after, carried_after)
   require after.deposits == before.deposits
     and after.entries == entries_of(before.id(), first.new_record)
 
   claim pays_nothing_from(second, after)
 
-  nothing_is_left_to_pay(before, before.balances(), before.bookings(before.balances()), after)
+  nothing_is_left_to_pay(
+    before,
+    before.balances(carried_before),
+    before.bookings(before.balances(carried_before)),
+    after,
+  )
 }
 
 proof fn entries_ignore_lyrics(record: [Entry], id: AccountId) {
@@ -137,12 +167,13 @@ proof fn same_account_same_balances(
   other_statement: Statement,
   record: [Entry],
   other_record: [Entry],
+  minimum: Money,
   run: PaymentRun,
   other_run: PaymentRun,
   id: AccountId,
 ) {
-  require follows_from(run, statement, record)
-    and follows_from(other_run, other_statement, other_record)
+  require follows_from(run, statement, record, minimum)
+    and follows_from(other_run, other_statement, other_record, minimum)
   require deposits_to(id, statement) == deposits_to(id, other_statement)
   require entries_of(id, record) == entries_of(id, other_record)
 
