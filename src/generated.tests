@@ -1,11 +1,12 @@
-// Random dossiers, tables and records. They use few dates, places and percentages, so that these
-// often meet.
+// Random dossiers, tables, records and minimums. They use few dates, places and percentages, so
+// that these often meet.
 
 import random { Rng }
 import time
 import ./allocation { Performance }
 import ./amounts { Money, Percent }
 import ./claims { Claim, Role }
+import ./payment_run { PaymentRun }
 import ./places { Region, Territory }
 import ./record { Entry }
 import ./royalties { Dossier }
@@ -165,4 +166,13 @@ pub fn some_record(edit rng: Rng, dossier: Dossier) -> List<Entry> {
   }
 
   record
+}
+
+// It's often within a cent of what someone would be paid with no minimum, in all or in one account.
+pub fn some_minimum(edit rng: Rng, unheld: PaymentRun) -> Money {
+  amounts = unheld.transfers.map(transfer => transfer.amount.units)
+    + unheld.balances.map(balance => balance.pay.units + balance.waiting.units)
+  if amounts.is_empty() { return Money.units(rng.below(3)) }
+  near = pick(edit rng, amounts)
+  Money.units(pick(edit rng, [0, max(near - 1, 0), near, near + 1]))
 }

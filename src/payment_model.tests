@@ -5,7 +5,7 @@ import random
 import ./accounts { Balance }
 import ./amounts { Money }
 import ./claims { Claim, Role }
-import ./generated { some_dossier, some_record, some_rows }
+import ./generated { some_dossier, some_minimum, some_record, some_rows }
 import ./model { apportion }
 import ./payment_run { Overdraft, PaymentRun, Transfer, plan_payments }
 import ./record { Entry }
@@ -15,7 +15,14 @@ import ./sharing { Table }
 
 const writers: List<Text> = ["writer 0", "writer 1", "writer 2", "writer 3", "writer 4"]
 
-data Books { statement: Statement, record: List<Entry>, work: Text, role: Role }
+data Books {
+  statement: Statement,
+  record: List<Entry>,
+  minimum: Money,
+  works: List<Text>,
+  work: Text,
+  role: Role,
+}
 
 fn Books.shares_at(self, night: Distribution) -> List<Settlement> {
   night.settlements.filter(settled => settled.share.work == @work and settled.share.role == @role)
@@ -48,13 +55,35 @@ fn Books.holds(self) -> Int {
   })
 }
 
+fn Books.owed_to(self, name: Str) -> Int {
+  peaceful = @statement.distributions.filter(night => not @is_disputed(night))
+  max(peaceful.sum(night => @earned_at(night, name) - @sent_at(night, name)), 0)
+}
+
+fn is_music(role: Role) -> Bool { role is not :lyricist | :lyrics_publisher }
+
+// All of a claimant's accounts are added up, but those for lyrics may have no say over music.
+fn Books.carries(self, name: Str) -> Bool {
+  var total = 0
+  for work in @works {
+    for role in Role.all {
+      if is_music(@role) and not is_music(role) { continue }
+      total += Books { ..self, work, role }.owed_to(name)
+    }
+  }
+
+  total < @minimum.units
+}
+
 fn Books.balances(self) -> List<Balance> {
   nights = @statement.distributions
   disputed = nights.filter(night => @is_disputed(night))
   peaceful = nights.filter(night => not @is_disputed(night))
   earned = writers.map(name => nights.sum(night => @earned_at(night, name)))
   received = writers.map(name => peaceful.sum(night => @sent_at(night, name)))
-  owed = List.filled_by(writers.size, at => max(earned[at] - received[at], 0))
+  carried =
+    writers.map(name => if @owed_to(name) > 0 and @carries(name) { @owed_to(name) } else { 0 })
+  owed = List.filled_by(writers.size, at => max(earned[at] - received[at], 0) - carried[at])
 
   var remains = @holds()
   for night in disputed {
@@ -79,7 +108,7 @@ fn Books.balances(self) -> List<Balance> {
     contested: Money.units(disputed.sum(night => @sent_at(night, writers[at]))),
     pay: Money.units(paid[at]),
     waiting: Money.units(owed[at] - paid[at]),
-    carried: 0,
+    carried: Money.units(carried[at]),
     overpaid: Money.units(max(received[at] - earned[at], 0)),
   })
 }
@@ -108,7 +137,7 @@ fn Books.book(self, edit record: List<Entry>) {
   }
 }
 
-fn modeled_run(dossier: Dossier, society: Table, record: [Entry]) -> PaymentRun {
+fn modeled_run(dossier: Dossier, society: Table, record: [Entry], minimum: Money) -> PaymentRun {
   statement = distribute(dossier, society)
   var run = PaymentRun {
     transfers: [],
@@ -119,9 +148,10 @@ fn modeled_run(dossier: Dossier, society: Table, record: [Entry]) -> PaymentRun 
   }
 
   var balances = List<Balance>()
-  for work in dossier.works.map(listed => Text(listed.id)).sorted() {
+  works = dossier.works.map(listed => Text(listed.id)).sorted()
+  for work in works {
     for role in Role.all {
-      books = Books { statement, record, work, role }
+      books = Books { statement, record, minimum, works, work, role }
       balances.append(books.balances())
       books.book(edit run.new_record)
       if books.holds() < 0 {
@@ -159,9 +189,22 @@ fn some_input(seed: u64) -> (Dossier, Table, List<Entry>) {
   (dossier, society, plan_payments(earlier, society, []).new_record)
 }
 
+// No minimum, and a few that are likely to matter.
+fn minimums_for(seed: u64) -> List<Money> {
+  (dossier, society, record) = some_input(seed)
+  unheld = plan_payments(dossier, society, record)
+  var rng = random.new(seed)
+  var minimums: List<Money> = [0]
+  for _ in 0..3 { minimums.push_unique(some_minimum(edit rng, unheld)) }
+  minimums
+}
+
 test "a payment run matches the model" (seed: u64) {
   (dossier, society, record) = some_input(seed)
-  expect plan_payments(dossier, society, record) == modeled_run(dossier, society, record)
+  for minimum in minimums_for(seed) {
+    expect plan_payments(dossier, society, record, minimum)
+      == modeled_run(dossier, society, record, minimum)
+  }
 }
 
 test "a first run pays just what the statement calls paid" (seed: u64) {
@@ -172,18 +215,30 @@ test "a first run pays just what the statement calls paid" (seed: u64) {
 
 test "the new record leaves nothing to pay" (seed: u64) {
   (dossier, society, record) = some_input(seed)
-  first = plan_payments(dossier, society, record)
-  second = plan_payments(dossier, society, first.new_record)
-  expect second.transfers == [] and second.new_record == first.new_record
-  expect second.overdrafts == first.overdrafts
+  for minimum in minimums_for(seed) {
+    first = plan_payments(dossier, society, record, minimum)
+    second = plan_payments(dossier, society, first.new_record, minimum)
+    expect second.transfers == [] and second.new_record == first.new_record
+    expect second.overdrafts == first.overdrafts
+  }
 }
 
-fn is_music(role: Role) -> Bool { role is not :lyricist | :lyrics_publisher }
+test "what a first run carries is paid once there's no minimum" (seed: u64) {
+  (dossier, society, _) = some_input(seed)
+  for minimum in minimums_for(seed) {
+    first = plan_payments(dossier, society, [], minimum)
+    second = plan_payments(dossier, society, first.new_record)
+    expect second.balances.map(balance => balance.pay)
+      == first.balances.map(balance => balance.carried)
+  }
+}
 
 test "claims and entries for lyrics change no other role's balance" (seed: u64) {
   (dossier, society, record) = some_input(seed)
   music = Dossier { ..dossier, claims: dossier.claims.filter(filed => is_music(filed.role)) }
-  alone = plan_payments(music, society, record.filter(entry => is_music(entry.role)))
-  expect plan_payments(dossier, society, record).balances.filter(balance => is_music(balance.role))
-    == alone.balances
+  for minimum in minimums_for(seed) {
+    alone = plan_payments(music, society, record.filter(entry => is_music(entry.role)), minimum)
+    run = plan_payments(dossier, society, record, minimum)
+    expect run.balances.filter(balance => is_music(balance.role)) == alone.balances
+  }
 }
