@@ -4,6 +4,7 @@ import cli
 import io
 import json { Json }
 import system
+import ./amounts { Money }
 import ./payment_run { plan_payments }
 import ./problems { Problem }
 import ./record { Entry }
@@ -18,14 +19,18 @@ data Options {
   wants_json: Bool,         // print JSON, which for a statement has every performance's shares
   record: cli.File?,        // print what to pay now, given this record of what's been sent
   wants_new_record: Bool,   // with --paid, print only the record as it will be after paying
-} where record is not none or not wants_new_record, "--new-record needs --paid"
+  minimum: Money?,          // with --paid, carry forward what's owed to anyone who's owed less
+}
+  where record is not none or not wants_new_record, "--new-record needs --paid",
+    record is not none or minimum is none, "--minimum needs --paid"
 
 Options is cli.Cli {
   sharing_table as "TABLE",
   dossier as "DOSSIER",
   wants_json as "--json",
   record as "--paid RECORD",
-  wants_new_record as "--new-record"
+  wants_new_record as "--new-record",
+  minimum as "--minimum AMOUNT"
 }
 
 const exit_refused: u8 = 1
@@ -43,7 +48,7 @@ fn output_for(options: Options) -> Text {
   society = Table.new(read_json<List<Row>>(options.sharing_table))
   dossier = read_json<Dossier>(options.dossier)
   if options.record is some(file) {
-    run = plan_payments(dossier, society, read_json<List<Entry>>(file))
+    run = plan_payments(dossier, society, read_json<List<Entry>>(file), options.minimum else 0)
     if options.wants_new_record { return report.record_as_json(run.new_record) }
     return if options.wants_json { report.run_as_json(run) } else { report.run_as_text(run) }
   }

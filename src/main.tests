@@ -470,3 +470,62 @@ test "a missing record, or --new-record without --paid, exits with 2" with scena
     expect output.stderr.contains("--new-record needs --paid")
   })
 }
+
+const small_dossier: Str = embed "../example/runs/small.json"
+
+test "the example's run with a minimum, after which the same amounts are carried" with scenarios {
+  transfers = """
+    To pay now  7.50
+
+    Transfers
+      Carlos                   7.50
+        Farol  composer  7.50
+    """
+  carried = """
+    Carried forward
+      Ana    Farol  lyricist  3.75
+      Muñoz  Farol  lyricist  3.75
+    """
+  with_example(() => {
+    expect pay(small_dossier, empty_record, "--minimum 5")
+      == CommandResult { stdout: "{transfers}\n\n{carried}\n" }
+    record = pay(small_dossier, empty_record, "--minimum 5 --new-record").stdout
+    expect pay(small_dossier, record, "--minimum 5")
+      == CommandResult { stdout: "To pay now  0.00\n\nThere's nothing to pay.\n\n{carried}\n" }
+  })
+}
+
+test "each balance in the JSON says what's carried, even without a minimum" with scenarios {
+  (flags, carried) = each(
+    ("", "0.00 0.00 0.00"),
+    ("--minimum 0", "0.00 0.00 0.00"),
+    ("--minimum 7.50", "3.75 0.00 3.75"),
+    ("--minimum 7.51", "3.75 7.50 3.75"),
+  )
+
+  with_example(() => {
+    document = json.parse(pay(small_dossier, empty_record, "--json {flags}").stdout)
+    expect document.at("balances")
+        .items()
+        .map(balance => Text(balance.at("carried").json()))
+        .join(" ")
+      == carried
+  })
+}
+
+test "a bad minimum, or one without --paid, exits with 2" with scenarios {
+  not_money = "--minimum has to be a number with at most 2 decimal places"
+  (flags, message) = each(
+    ("--minimum 5", "--minimum needs --paid"),
+    ("--minimum 0", "--minimum needs --paid"),
+    ("--paid record --minimum -1", "--minimum must be at least 0"),
+    ("--paid record --minimum 5.001", not_money),
+    ("--paid record --minimum five", not_money),
+  )
+
+  with_example(() => {
+    write_file("record", empty_record)
+    expect run_command("table dossier {flags}")
+      == CommandResult { exit_code: 2, stderr: "tango: {message} (see --help)\n" }
+  })
+}

@@ -1,7 +1,7 @@
 import random
 import ./allocation { Performance }
 import ./claims { Role }
-import ./generated { some_dossier, some_record, some_rows }
+import ./generated { some_dossier, some_minimum, some_record, some_rows }
 import ./payment_run { plan_payments }
 import ./royalties { Dossier, distribute }
 import ./samples { claim_by, day, milonga, played, sent, song, statement_for, table_rows }
@@ -147,7 +147,9 @@ fn some_run(seed: u64) -> PaymentRun {
   var rng = random.new(seed)
   dossier = some_dossier(edit rng)
   record = some_record(edit rng, dossier)
-  plan_payments(dossier, Table.new(some_rows(edit rng)), record)
+  society = Table.new(some_rows(edit rng))
+  minimum = some_minimum(edit rng, plan_payments(dossier, society, record))
+  plan_payments(dossier, society, record, minimum)
 }
 
 test "a run's JSON and its new record read back" (seed: u64) {
@@ -183,6 +185,12 @@ fn expected_run_lines(run: PaymentRun) -> List<Text> {
 
   if run.overdrawn > 0 { lines.push("Overdrawn") }
   for item in run.overdrafts { lines.push("{item.work} {spoken(item.role)} {item.amount}") }
+  for item in run.balances {
+    if item.carried == 0 { continue }
+    lines.push_unique("Carried forward")
+    lines.push("{item.claimant} {item.work} {spoken(item.role)} {item.carried}")
+  }
+
   lines
 }
 

@@ -19,6 +19,7 @@ pub fn run_as_text(run: PaymentRun) -> Text {
     figure_section("Overpaid", run.balances, balance => balance.overpaid),
     figure_section("Contested", run.balances, balance => balance.contested),
     overdrawn_section(run.overdrafts),
+    figure_section("Carried forward", run.balances, balance => balance.carried),
   ]
 
   sections.filter(section => not section.is_empty()).join("\n")
