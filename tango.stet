@@ -75,6 +75,12 @@ pub fn distribute(dossier: Dossier, society: Table) -> Statement fails Problem {
 pub fn summarize(statement: Statement) -> Summary { summary.summarize(statement) }
 
 // Says what to pay now, given the record of what has been sent, and what that record will then be.
-pub fn plan_payments(dossier: Dossier, society: Table, sent: [Entry]) -> PaymentRun fails Problem {
-  payment_run.plan_payments(dossier, society, sent)
+// A claimant who's owed less than `minimum` gets no transfer, and their money is carried forward.
+pub fn plan_payments(
+  dossier: Dossier,
+  society: Table,
+  sent: [Entry],
+  minimum: Money = 0,
+) -> PaymentRun fails Problem {
+  payment_run.plan_payments(dossier, society, sent, minimum)
 }

@@ -29,6 +29,8 @@ fn main() {
   run = plan_payments(dossier, society, [entry])
   Console.print("{run.transfers[0].claimant} {run.transfers[0].amount}")
   Console.print("{plan_payments(dossier, society, run.new_record).transfers.size} left")
+  held = plan_payments(dossier, society, [entry], minimum: 5).balances
+  Console.print("{held.filter(balance => balance.carried > 0).map(balance => balance.carried)}")
   _ = plan_payments(dossier, society, [entry, entry]) catch :repeated_entry(repeated) {
     Console.print("twice at {repeated.performance}")
   }
@@ -61,6 +63,7 @@ assert output == """\
 177.00 c2 c3
 Ana Quiroga 4.17
 0 left
+[4.17]
 twice at Madrid
 two claims have the id 'c1'
 c1 UK

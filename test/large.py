@@ -110,9 +110,9 @@ def total(items):
     return sum(item["amount"] for item in items)
 
 
-def pay(works, claims, set_lists, record):
+def pay(works, claims, set_lists, record, flags=()):
     """Returns a payment run, after checking that its new record leaves nothing to pay."""
-    command = write_input(works, claims, set_lists) + ["--paid", "record.json"]
+    command = write_input(works, claims, set_lists) + ["--paid", "record.json", *flags]
     with open("record.json", "w") as file:
         json.dump(record, file)
     run = json.loads(subprocess.check_output(command + ["--json"]), parse_float=Decimal)
@@ -149,6 +149,18 @@ def crowded_account():
     assert sum(balance["waiting"] for balance in run["balances"]) == SIZE - 1
 
 
+def many_small_debts():
+    """Each heir has one song, and Sur has a ten-thousandth of every song's music."""
+    claims = [claim(f"heir {n}", n, "lyricist") | {"percent": 1 + n % 2} for n in range(SIZE)]
+    claims += [claim("Sur", n, "composer") | {"percent": 0.01} for n in range(SIZE)]
+    set_lists = [range(first, first + 10) for first in range(0, SIZE, 10)]
+    run = pay([song(n) for n in range(SIZE)], claims, set_lists, [], ["--minimum", "500"])
+    assert any(balance["carried"] for balance in run["balances"])
+    for balance in run["balances"]:
+        is_carried = balance["claimant"] != "Sur" and balance["earned"] < 500
+        assert balance["carried" if is_carried else "pay"] == balance["earned"]
+
+
 many_performances()
 separate_publishers()
 long_chain_of_arrangements()
@@ -157,3 +169,4 @@ crowded_dispute()
 many_accounts()
 long_season()
 crowded_account()
+many_small_debts()
