@@ -96,6 +96,14 @@ pub spec fn Account.is_listed_in(self, balances: [Balance]) -> Bool {
     }
 }
 
+// All that's owed to these claimants is carried, and nothing that's owed to any other.
+pub spec fn Account.carries_just(self, claimants: Set<Text>, balances: [Balance]) -> Bool {
+  every balance in balances {
+    balance.carried.units
+      == if claimants.has(balance.claimant) { @owed_to(balance.claimant) } else { 0 }
+  }
+}
+
 // The account pays all that it owes and doesn't carry, or else all that it can, in proportion.
 pub spec fn Account.is_paid_out_by(self, balances: [Balance]) -> Bool {
   owed = balances.sum(balance => balance.pay.units + balance.waiting.units)

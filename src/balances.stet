@@ -149,6 +149,7 @@ fn ration(available: Money, debts: [Money]) -> List<Money> {
 // `carried_for` is carried forward, and no money is kept back for it.
 pub fn Account.balances(self, carried_for: Set<Text>) -> List<Balance> {
   claim @is_listed_in(result)
+  claim @carries_just(carried_for, result)
   claim @is_paid_out_by(result)
 
   opening = @opening_balances()

@@ -3,13 +3,14 @@
 part run_rules, run_harms, proofs/payment_run
 
 import ./accounts {
-  Account, AccountId, Balance, Deposit, accounts_in, deposits_at, deposits_to, entries_of,
-  nothing_is_earned_where_frozen, nothing_is_left_to_pay, order_is_ignored, pay_for, raised_for,
-  reserve_covers_frozen_money, sent_in, sent_to,
+  Account, AccountId, Balance, Deposit, accounts_in, bookings_are_received,
+  same_names_same_balances, deposits_at, deposits_to, entries_of, nothing_is_earned_where_frozen,
+  nothing_is_left_to_pay, order_is_ignored, pay_for, raised_for, reserve_covers_frozen_money,
+  sent_in, sent_to,
 }
 import ./amounts { Money, subtotals }
 import ./claims { Role }
-import ./minimum { BelowMinimum, below_minimum }
+import ./minimum { BelowMinimum, below_minimum, owed_in_all, owed_no_more, owed_toward }
 import ./problems { Problem }
 import ./record { Entry, Names, check_record, fits, sent_under, with_bookings }
 import ./royalties {

@@ -30,6 +30,68 @@ pub proof fn nobody_is_paid_too_much_or_kept_waiting(
   reserve_covers_frozen_money(account)
 }
 
+// A debt is carried whole if its claimant is below the minimum, and otherwise not at all.
+pub proof fn just_small_debts_are_carried_and_none_is_lost(
+  run: PaymentRun,
+  accounts: [Account],
+  minimum: Money,
+  below: BelowMinimum,
+  account: Account,
+) {
+  require below.is_true_of(accounts, minimum) and settles_all(run, accounts, below)
+  require accounts.has(account)
+
+  claim every balance in balances_of(account.id(), run.balances) {
+    owed = account.owed_to(balance.claimant)
+    is_small = owed_toward(account.role, accounts, balance.claimant) < minimum.units
+    balance.pay.units + balance.waiting.units + balance.carried.units == owed
+      and balance.carried.units == if is_small { owed } else { 0 }
+  }
+
+  spec carried_for = below.carried_for(account.role)
+  spec own = balances_of(account.id(), run.balances)
+  prove settles(run, account, carried_for)
+  prove every balance in own { account.balances(carried_for).has(balance) }
+  prove account.carries_just(carried_for, own)
+    and every balance in own { account.agrees_with(balance) }
+  prove every name: Text {
+    account.owed_to(name) <= owed_toward(account.role, accounts, name)
+  }
+}
+
+pub proof fn nobody_below_the_minimum_gets_a_transfer(
+  dossier: Dossier,
+  society: Table,
+  record: [Entry],
+  minimum: Money,
+  statement: Statement,
+  run: PaymentRun,
+) {
+  require distribute(dossier, society) returns stated and identical(stated, statement)
+  require plan_payments(dossier, society, record, minimum) returns made and identical(made, run)
+
+  claim every transfer in run.transfers {
+    owed_in_all(accounts_in(statement, record), transfer.claimant) >= minimum.units
+  }
+
+  spec accounts = accounts_in(statement, record)
+  spec below = below_minimum(accounts, minimum)
+  prove every account in accounts {
+    every balance in balances_of(account.id(), run.balances) {
+      balance.pay == 0 or owed_in_all(accounts, balance.claimant) >= minimum.units
+    }
+  } by {
+    just_small_debts_are_carried_and_none_is_lost(run, accounts, minimum, below, account)
+    prove every name: Text {
+      owed_toward(account.role, accounts, name) <= owed_in_all(accounts, name)
+    }
+  }
+
+  prove every balance in run.balances {
+    balance.pay == 0 or owed_in_all(accounts, balance.claimant) >= minimum.units
+  }
+}
+
 // No entry is lowered, or raised above what was earned there, and each claimant's entries in an
 // account rise by just what it pays them.
 pub proof fn the_new_record_is_what_was_sent(
@@ -107,11 +169,18 @@ pub proof fn lyrics_never_change_another_payment(
 
   claim is_permutation(balances_of(id, run.balances), balances_of(id, other_run.balances))
 
-  deposits_ignore_lyrics(dossier, other, society, statement, other_statement, id)
-  entries_ignore_lyrics(record, id)
+  // Every account that counts toward this one's minimum is the same in both runs.
+  prove every music: AccountId {
+    if not is_for_lyrics(music.1) {
+      deposits_to(music, statement) == deposits_to(music, other_statement)
+        and entries_of(music, record) == entries_of(music, other_record)
+    }
+  } by {
+    deposits_ignore_lyrics(dossier, other, society, statement, other_statement, music)
+    entries_ignore_lyrics(record, music)
+    entries_ignore_lyrics(other_record, music)
+  }
 
-  // So the account has the same shares and the same entries in both runs.
-  entries_ignore_lyrics(other_record, id)
   same_account_same_balances(
     statement, other_statement, record, other_record, minimum, run, other_run, id,
   )

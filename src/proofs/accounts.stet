@@ -180,17 +180,21 @@ proof fn deposits_follow(distribution: Distribution, dossier: Dossier, night: Pe
   claim every deposit in deposits_at(distribution) { deposit.follows(dossier) }
 }
 
-// Once its bookings are among its entries, an account either owes nothing or can pay nothing.
+// Once its bookings are among its entries, an account either can pay nothing, or owes only what it
+// carried.
 pub proof fn nothing_is_left_to_pay(
   before: Account,
+  carried_for: Set<Text>,
   balances: [Balance],
   booked: [Entry],
   after: Account,
 ) {
   require before.is_listed_in(balances) and before.is_paid_out_by(balances)
+  require before.carries_just(carried_for, balances)
   require before.is_booked_by(booked, balances) and is_raised_by(before, booked, after)
 
-  claim after.can_pay() == 0 or every name: Text { after.owed_to(name) == 0 }
+  claim after.can_pay() == 0
+    or every name: Text { after.owed_to(name) == 0 or carried_for.has(name) }
 
   spec paid = balances.sum(balance => balance.pay.units)
   if paid == before.can_pay() {
@@ -199,15 +203,18 @@ pub proof fn nothing_is_left_to_pay(
   } else {
     prove balances.sum(balance => balance.waiting.units) == 0
 
-    // Everyone was paid in full.
-    prove every balance in balances { balance.pay.units == before.owed_to(balance.claimant) }
-    prove every name: Text { after.owed_to(name) == 0 } by {
+    // Everyone else was paid in full.
+    prove every balance in balances {
+      carried_for.has(balance.claimant) or balance.pay.units == before.owed_to(balance.claimant)
+    }
+
+    prove every name: Text { after.owed_to(name) == 0 or carried_for.has(name) } by {
       bookings_are_received(before, booked, after, name)
     }
   }
 }
 
-spec fn is_raised_by(before: Account, booked: [Entry], after: Account) -> Bool {
+pub spec fn is_raised_by(before: Account, booked: [Entry], after: Account) -> Bool {
   after.deposits == before.deposits
     and (every booking in booked { not before.is_frozen_at(booking.performance) })
     and every place: (Text, Text) {
@@ -254,7 +261,7 @@ proof fn bookings_leave_the_reserve(before: Account, booked: [Entry], after: Acc
   }
 }
 
-proof fn bookings_are_received(before: Account, booked: [Entry], after: Account, name: Text) {
+pub proof fn bookings_are_received(before: Account, booked: [Entry], after: Account, name: Text) {
   require is_raised_by(before, booked, after)
 
   claim after.earned_by(name) == before.earned_by(name)
@@ -266,4 +273,11 @@ proof fn bookings_are_received(before: Account, booked: [Entry], after: Account,
     after.entries,
     place => place.1 == name and not before.is_frozen_at(place.0),
   )
+}
+
+// Only the names in the set matter, and not their order.
+pub proof fn same_names_same_balances(account: Account, carried_for: Set<Text>, same: Set<Text>) {
+  require every name: Text { carried_for.has(name) == same.has(name) }
+
+  claim account.balances(carried_for) == account.balances(same)
 }

@@ -37,26 +37,72 @@ proof fn second_run_pays_nothing(
   spec later = accounts_in(statement, first.new_record)
   spec was_below = below_minimum(earlier, minimum)
   spec is_below = below_minimum(later, minimum)
+
+  // Nobody is owed more than before, so whoever was below the minimum still is.
+  prove every role: Role {
+    every name: Text {
+      owed_toward(role, later, name) <= owed_toward(role, earlier, name)
+    }
+  } by {
+    debts_only_shrink(statement, record, minimum, first, role, name)
+  }
+
   prove every after in later { pays_nothing_from(second, after) } by {
-    nobody_is_paid_too_much_or_kept_waiting(second, after, is_below.carried_for(after.role))
+    spec carried_before = was_below.carried_for(after.role)
+    spec carried_after = is_below.carried_for(after.role)
+    nobody_is_paid_too_much_or_kept_waiting(second, after, carried_after)
+    prove every name: Text { after.owed_to(name) <= owed_toward(after.role, later, name) }
+    prove every name: Text {
+      if carried_before.has(name) and after.owed_to(name) > 0 { carried_after.has(name) }
+    }
 
     // An account with no share holds nothing, and any other was in the first run too.
     prove if after.deposits.is_empty() { pays_nothing_from(second, after) }
     prove every before in earlier {
       if before.id() == after.id() { pays_nothing_from(second, after) }
     } by {
-      account_pays_once(
-        first,
-        before,
-        was_below.carried_for(after.role),
-        second,
-        after,
-        is_below.carried_for(after.role),
-      )
+      account_pays_once(first, before, carried_before, second, after, carried_after)
     }
   }
 
   prove every balance in second.balances { balance.pay == 0 }
+}
+
+proof fn debts_only_shrink(
+  statement: Statement,
+  record: [Entry],
+  minimum: Money,
+  run: PaymentRun,
+  role: Role,
+  name: Text,
+) {
+  require follows_from(run, statement, record, minimum)
+  require accounts_in(statement, run.new_record) returns _
+
+  spec earlier = accounts_in(statement, record)
+  spec later = accounts_in(statement, run.new_record)
+  claim owed_toward(role, later, name) <= owed_toward(role, earlier, name)
+
+  spec below = below_minimum(earlier, minimum)
+  prove every after in later {
+    after.owed_to(name) == 0 or any before in earlier {
+      before.id() == after.id() and after.owed_to(name) <= before.owed_to(name)
+    }
+  } by {
+    prove if after.deposits.is_empty() { after.owed_to(name) == 0 }
+    prove every before in earlier {
+      if before.id() == after.id() { after.owed_to(name) <= before.owed_to(name) }
+    } by {
+      bookings_are_received(
+        before,
+        before.bookings(before.balances(below.carried_for(before.role))),
+        after,
+        name,
+      )
+    }
+  }
+
+  owed_no_more(role, later, earlier, name)
 }
 
 spec fn pays_nothing_from(run: PaymentRun, account: Account) -> Bool {
@@ -76,11 +122,15 @@ proof fn account_pays_once(
     and settles(second, after, carried_after)
   require after.deposits == before.deposits
     and after.entries == entries_of(before.id(), first.new_record)
+  require every name: Text {
+    if carried_before.has(name) and after.owed_to(name) > 0 { carried_after.has(name) }
+  }
 
   claim pays_nothing_from(second, after)
 
   nothing_is_left_to_pay(
     before,
+    carried_before,
     before.balances(carried_before),
     before.bookings(before.balances(carried_before)),
     after,
@@ -162,6 +212,20 @@ proof fn filtered_alike(id: AccountId, first: [Deposit], second: [Deposit]) {
   }
 }
 
+spec fn differ_only_in_lyrics(
+  statement: Statement,
+  other_statement: Statement,
+  record: [Entry],
+  other_record: [Entry],
+) -> Bool {
+  every id: AccountId {
+    if not is_for_lyrics(id.1) {
+      deposits_to(id, statement) == deposits_to(id, other_statement)
+        and entries_of(id, record) == entries_of(id, other_record)
+    }
+  }
+}
+
 proof fn same_account_same_balances(
   statement: Statement,
   other_statement: Statement,
@@ -174,8 +238,28 @@ proof fn same_account_same_balances(
 ) {
   require follows_from(run, statement, record, minimum)
     and follows_from(other_run, other_statement, other_record, minimum)
-  require deposits_to(id, statement) == deposits_to(id, other_statement)
-  require entries_of(id, record) == entries_of(id, other_record)
+  require differ_only_in_lyrics(statement, other_statement, record, other_record)
+  require not is_for_lyrics(id.1)
 
   claim is_permutation(balances_of(id, run.balances), balances_of(id, other_run.balances))
+
+  spec accounts = accounts_in(statement, record)
+  spec others = accounts_in(other_statement, other_record)
+  prove every account in accounts { is_for_lyrics(account.role) or others.has(account) }
+  prove every other in others { is_for_lyrics(other.role) or accounts.has(other) }
+  prove every name: Text {
+    owed_toward(id.1, accounts, name) == owed_toward(id.1, others, name)
+  } by {
+    owed_no_more(id.1, accounts, others, name)
+    owed_no_more(id.1, others, accounts, name)
+  }
+
+  spec carried_for = below_minimum(accounts, minimum).carried_for(id.1)
+  spec same = below_minimum(others, minimum).carried_for(id.1)
+  prove every name: Text { carried_for.has(name) == same.has(name) }
+  prove every account in accounts {
+    if account.id() == id { account.balances(carried_for) == account.balances(same) }
+  } by {
+    same_names_same_balances(account, carried_for, same)
+  }
 }
