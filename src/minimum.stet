@@ -53,10 +53,6 @@ pub fn below_minimum(accounts: [Account], minimum: Money) -> BelowMinimum {
     waiting_for(lyrics + music, name) == owed_in_all(accounts, name)
   }
 
-  prove every name: Text {
-    waiting_for(music, name) == owed_toward(:composer, accounts, name)
-  }
-
   BelowMinimum {
     apart_from_lyrics: owed_less_than(minimum, music),
     in_all: owed_less_than(minimum, lyrics + music),

@@ -51,12 +51,8 @@ pub proof fn just_small_debts_are_carried_and_none_is_lost(
   spec carried_for = below.carried_for(account.role)
   spec own = balances_of(account.id(), run.balances)
   prove settles(run, account, carried_for)
-  prove every balance in own { account.balances(carried_for).has(balance) }
   prove account.carries_just(carried_for, own)
     and every balance in own { account.agrees_with(balance) }
-  prove every name: Text {
-    account.owed_to(name) <= owed_toward(account.role, accounts, name)
-  }
 }
 
 pub proof fn nobody_below_the_minimum_gets_a_transfer(
@@ -178,7 +174,7 @@ pub proof fn lyrics_never_change_another_payment(
   } by {
     deposits_ignore_lyrics(dossier, other, society, statement, other_statement, music)
     entries_ignore_lyrics(record, music)
-    entries_ignore_lyrics(other_record, music)
+    entries_ignore_lyrics(other_record, music)  // The records are alike once lyrics are left out.
   }
 
   same_account_same_balances(

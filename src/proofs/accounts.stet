@@ -201,8 +201,6 @@ pub proof fn nothing_is_left_to_pay(
     bookings_add_up(before, balances, booked)
     bookings_leave_the_reserve(before, booked, after)
   } else {
-    prove balances.sum(balance => balance.waiting.units) == 0
-
     // Everyone else was paid in full.
     prove every balance in balances {
       carried_for.has(balance.claimant) or balance.pay.units == before.owed_to(balance.claimant)

@@ -52,9 +52,6 @@ proof fn second_run_pays_nothing(
     spec carried_after = is_below.carried_for(after.role)
     nobody_is_paid_too_much_or_kept_waiting(second, after, carried_after)
     prove every name: Text { after.owed_to(name) <= owed_toward(after.role, later, name) }
-    prove every name: Text {
-      if carried_before.has(name) and after.owed_to(name) > 0 { carried_after.has(name) }
-    }
 
     // An account with no share holds nothing, and any other was in the first run too.
     prove if after.deposits.is_empty() { pays_nothing_from(second, after) }
@@ -89,7 +86,6 @@ proof fn debts_only_shrink(
       before.id() == after.id() and after.owed_to(name) <= before.owed_to(name)
     }
   } by {
-    prove if after.deposits.is_empty() { after.owed_to(name) == 0 }
     prove every before in earlier {
       if before.id() == after.id() { after.owed_to(name) <= before.owed_to(name) }
     } by {
@@ -245,6 +241,8 @@ proof fn same_account_same_balances(
 
   spec accounts = accounts_in(statement, record)
   spec others = accounts_in(other_statement, other_record)
+
+  // The runs have the same accounts for music, so the same claimants are below the minimum there.
   prove every account in accounts { is_for_lyrics(account.role) or others.has(account) }
   prove every other in others { is_for_lyrics(other.role) or accounts.has(other) }
   prove every name: Text {
@@ -256,7 +254,6 @@ proof fn same_account_same_balances(
 
   spec carried_for = below_minimum(accounts, minimum).carried_for(id.1)
   spec same = below_minimum(others, minimum).carried_for(id.1)
-  prove every name: Text { carried_for.has(name) == same.has(name) }
   prove every account in accounts {
     if account.id() == id { account.balances(carried_for) == account.balances(same) }
   } by {
