@@ -131,6 +131,32 @@ Later earnings will wear Ana's overpayment down. **When money is returned, lower
 remove the entry if it all came back.** If Ana returns 112.50, lower hers to 262.50, and the next
 run pays Muñoz the rest.
 
+### Carrying small amounts forward
+Add `--minimum AMOUNT`, written like a fee, to make no transfer to anyone who's owed less. It needs
+`--paid`, and the default is 0. In [this example](example/runs/small.json) the fee is only 20.00:
+
+    tmp/main example/table.json example/runs/small.json --paid example/runs/paid-0.json --minimum 5
+
+    To pay now  7.50
+
+    Transfers
+      Carlos                   7.50
+        Farol  composer  7.50
+
+    Carried forward
+      Ana    Farol  lyricist  3.75
+      Muñoz  Farol  lyricist  3.75
+
+What's *carried* isn't waiting, and adds nothing to the new record, so a later run finds it still
+owed. **Give the same minimum with `--new-record`,** or it won't record what you really sent.
+- What a claimant is owed is added up over their accounts, and exactly the minimum is enough. An
+  overpayment in one account isn't taken off what another owes.
+- **Lyrics don't count toward the minimum for any other role,** so that a dispute over them can't
+  hold back music. Everything counts toward the minimum for a `lyricist` or a `lyrics_publisher`. So
+  with a minimum of 5.00, someone who's owed 3.00 as composer and 3.00 as lyricist is sent the
+  lyricist's 3.00, and the composer's is carried.
+- A transfer can also be below the minimum if an account has too little to pay all that it owes.
+
 ### The record
 It's a JSON list, and is read as strictly as the dossier. An entry has a `performance`, `work`,
 `role`, `claimant`, and an `amount` above 0, written like a fee. The performance and the work have
@@ -147,9 +173,9 @@ Each work and role is one account, over all performances, and money never moves 
   below zero, the account is *overdrawn*, which you cover yourself.
 - Each performance's frozen money is set aside first, less that performance's contested entries, but
   never less than 0.
-- What remains pays those who are owed. If it's too little, it's divided in proportion to what
-  they're owed, and the rest is *waiting*. Spare cents go to the largest remainders, and on a tie to
-  the name that sorts first by code point.
+- What remains pays the debts that aren't carried. If it's too little, it's divided in proportion to
+  them, and the rest is *waiting*. Spare cents go to the largest remainders, and on a tie to the
+  name that sorts first by code point.
 - In the new record, a payment is booked to its claimant's performances in the dossier's order. Each
   entry is raised or added to at most what they earned there, and none is lowered or dropped.
 
@@ -158,16 +184,16 @@ With `--json`, a run has three fields:
 | Field | Contents |
 |-|-|
 | `transfers` | a `claimant` and an `amount` above 0, sorted by name |
-| `balances` | `claimant`, `work`, `role`, `earned`, `received`, `contested`, `pay`, `waiting` and `overpaid`, for each claimant and account with a figure that isn't 0 |
+| `balances` | `claimant`, `work`, `role`, `earned`, `received`, `contested`, `pay`, `waiting`, `carried` and `overpaid`, for each claimant and account with a figure that isn't 0 |
 | `overdrawn` | the total over all accounts |
 
 ## Using the library
 `distribute` returns a `Statement`, or fails with a `Problem`, such as an unknown territory.
 `summarize` adds a statement up into payouts, disputes and unclaimed shares.
-`plan_payments(dossier, table, record)` returns a `PaymentRun`, or fails with a `Problem`. Beside
-the three fields above, it has each account's `overdrafts` and the `new_record`. None of them reads
-or prints anything. [tango.stet](tango.stet) lists the types. In your own project, run `stet add DIR
-me/tango` with this folder as DIR, and then:
+`plan_payments(dossier, table, record)`, to which you may add `minimum: 5`, returns a `PaymentRun`,
+or fails with a `Problem`. Beside the three fields above, it has each account's `overdrafts` and the
+`new_record`. None of them reads or prints anything. [tango.stet](tango.stet) lists the types. In
+your own project, run `stet add DIR me/tango` with this folder as DIR, and then:
 
 ```stet
 import me/tango { Dossier, Row, Table, distribute, summarize }
@@ -217,14 +243,19 @@ share or an entry (src/payment_run.stet and src/run_harms.stet):
 - Each claimant with a figure has one balance, which has just what they've earned, received, have
   contested, are owed and are overpaid by the rules above. Their one transfer is the sum of what
   their accounts pay them, and `overdrawn` is the total by which accounts are below zero.
-- An account pays all that it owes, or else all that remains after its frozen money is set aside, in
-  proportion and to within a cent. So nobody waits while their account could pay them.
+- Nobody who's owed less than the minimum, over all their accounts, gets a transfer.
+- What an account owes a claimant is exactly what's paid, waiting and carried. It's all carried if
+  they're below the minimum, counting lyrics only toward lyrics, and otherwise none of it is.
+- An account pays all that it owes and doesn't carry, or else all that remains after its frozen
+  money is set aside, in proportion and to within a cent. So nobody waits while their account could
+  pay them.
 - No payment takes a claimant beyond what they've earned or an account beyond what it holds. After
   one, the account's frozen money is all either still held or out as contested entries.
 - The new record lowers no entry, and raises none above what was earned there. A claimant's entries
   in an account rise by exactly what it pays them.
-- A run with the same dossier and table and the new record has no transfers.
-- Claims and entries as `lyricist` or `lyrics_publisher` change no balance for any other role.
+- A run with the same dossier, table and minimum and the new record has no transfers.
+- Claims and entries as `lyricist` or `lyrics_publisher` change no balance for any other role,
+  whatever the minimum.
 - Its record has no repeated entry, and none for a performance, work or role that the dossier lacks.
 
 The proofs stop there. They say nothing of a run that's refused or panics, and they take the claims
@@ -243,13 +274,13 @@ These are **only tested**:
   model.
 - That publishing a song separately changes nothing of what reaches it, or any other work.
 - The list of territories: its size, its spelling and a few codes that it must or mustn't have.
-- Reading the files, handing them to the library, and refusing bad input.
+- Reading the files and the minimum, handing them to the library, and refusing bad input.
 - Calling the library from another project, through tango.stet (test/caller.py).
 - Printing the text and the JSON, which are compared with random summaries and payment runs.
 - Large input: test/large.py runs the built program on 20,000 works (across 2,000 set lists, with
   one publisher and with two, as one chain of arrangements and as one medley), and on a dispute
   among 20,000 claims. It makes payment runs for 20,000 accounts, and for one account with 20,000
-  performances or 40,000 claimants.
+  performances or 40,000 claimants, and one with a minimum for 40,000 accounts.
 
 These are **checked at run time**: the limits on each value, such as that a percentage is at most
 100 and that a row adds up to 100, and any index or sum that the compiler couldn't prove safe.
