@@ -212,7 +212,7 @@ pub proof fn nothing_is_left_to_pay(
   }
 }
 
-pub spec fn is_raised_by(before: Account, booked: [Entry], after: Account) -> Bool {
+spec fn is_raised_by(before: Account, booked: [Entry], after: Account) -> Bool {
   after.deposits == before.deposits
     and (every booking in booked { not before.is_frozen_at(booking.performance) })
     and every place: (Text, Text) {
