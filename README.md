@@ -209,10 +209,9 @@ These are **proved** of every statement that `distribute` returns (src/royalties
 src/harms.stet):
 - Paid, frozen and unclaimed amounts equal the fees to the cent, for each performance and over all,
   and the payments add up to what's called paid.
-- Each fee is divided by playing time. All that reaches a work, sung or as an instrumental, is
-  divided once by the table's row for its form, its expired rights and whether its sources have
-  expired. The sources' part is divided by playing time again. Each division loses nothing, and each
-  of its parts is within a cent of exact (src/trail.stet).
+- Each fee is divided by playing time. What a work earns is divided by the table's row for its
+  situation, with sung and instrumental earnings kept apart. The sources' part is divided by playing
+  time again. No division loses a cent, and each part is within a cent of exact (src/trail.stet).
 - A work has no share unless it was played, or something that was played is made from it.
 - A song that's published separately has its publishers' amount divided as above, each share to
   within a cent. Whatever the song earns, those shares add up to exactly what one publisher would
@@ -221,7 +220,7 @@ src/harms.stet):
   a cent of what's paid, frozen or unclaimed for any role but those two.
 - A share is frozen only if the claims in force on that same work and role exceed 100%.
 - No claim earns anything outside its dates or territory.
-- Its dossier names only territories on the program's list, and has no empty `only` list.
+- The dossier names only territories on the program's list, and has no empty `only` list.
 - A share is called expired exactly if its work's expiries say so for that date and territory. It's
   then unclaimed, and pays nobody.
 - An overclaimed share that hasn't expired is frozen whole, pays nobody, and lists exactly the
@@ -240,38 +239,49 @@ These are **proved** of that statement's summary (src/summary.stet and src/summa
 
 These are **proved** of every payment run that `plan_payments` returns, and each account that has a
 share or an entry (src/payment_run.stet and src/run_harms.stet):
-- Each claimant with a figure has one balance, which has just what they've earned, received, have
-  contested, are owed and are overpaid by the rules above. Their one transfer is the sum of what
-  their accounts pay them, and `overdrawn` is the total by which accounts are below zero.
+- Each claimant who has earned or been sent anything in an account has one balance there, whose
+  figures follow [the rules for accounts](#accounts).
+- A claimant's one transfer is the sum of what their accounts pay them. `overdrawn` is the total by
+  which accounts are below zero.
 - Nobody who's owed less than the minimum, over all their accounts, gets a transfer.
-- What an account owes a claimant is exactly what's paid, waiting and carried. It's all carried if
-  they're below the minimum, counting lyrics only toward lyrics, and otherwise none of it is.
-- An account pays all that it owes and doesn't carry, or else all that remains after its frozen
-  money is set aside, in proportion and to within a cent. So nobody waits while their account could
-  pay them.
-- No payment takes a claimant beyond what they've earned or an account beyond what it holds. After
-  one, the account's frozen money is all either still held or out as contested entries.
-- The new record lowers no entry, and raises none above what was earned there. A claimant's entries
-  in an account rise by exactly what it pays them.
+- What an account owes a claimant is exactly what's paid, waiting and carried.
+- A debt is carried whole if its claimant is owed less than the minimum, and otherwise not at all.
+  Money for lyrics counts toward the minimum only for debts on lyrics. So someone who's owed the
+  minimum in all may still have their music carried, and be sent less than the minimum.
+- An account pays in full the debts that it doesn't carry. If it has too little once its frozen
+  money is set aside, it divides what it has among them, in proportion and to within a cent. So
+  nobody waits while their account could pay them.
+- No account pays a claimant more than they've earned there and not yet received. Their contested
+  entries, and what another account has overpaid them, aren't taken off.
+- No account pays more than it holds, or spends frozen money: after a payment, that money is either
+  still held or was already sent, as contested entries.
+- The new record lowers no entry, repeats none, and raises none above what was earned there. A
+  claimant's entries in an account rise by exactly what it pays them.
 - A run with the same dossier, table and minimum and the new record has no transfers.
 - Claims and entries as `lyricist` or `lyrics_publisher` change no balance for any other role,
   whatever the minimum.
-- Its record has no repeated entry, and none for a performance, work or role that the dossier lacks.
+- The record that you gave has no repeated entry, and none for a performance, work or role that the
+  dossier lacks. Which roles a work has is only tested.
 
-The proofs stop there. They say nothing of a run that's refused or panics, and they take the claims
-of Stet's own libraries as given. Two ids, claimants or territories are the same only if they're
-spelled exactly alike. "Within a cent" is for each division at each performance, so rounding can add
-up along a chain of sources, over repeats in a set list, and over many performances in one payout.
+The proofs stop there:
+- They say nothing of input that's refused or causes a panic, and they take the claims of Stet's own
+  libraries as given.
+- "Lyrics" means the roles `lyricist` and `lyrics_publisher`. A dispute among `publisher` claims
+  freezes that whole share, even if it's over the lyrics. It can also leave a claimant below the
+  minimum, so that their other money is carried.
+- Two ids, claimants or territories are the same only if they're spelled exactly alike.
+- "Within a cent" is for each division at each performance. So rounding can add up along a chain of
+  sources, over repeats in a set list, and over many performances in one payout.
 
 These are **only tested**:
 - That sound input is accepted, who gets each spare cent, the order of each list, which entries of
   0.00 the summary has, and that a dispute names a performance only once. Beside worked examples,
   the whole statement and summary are compared with a separate plain model, on random dossiers and
   tables. That leaves out only which of two unrelated works a performance lists first.
-- Of a payment run: that a sound record is accepted, as a new record is, who gets each spare cent,
-  which performances a payment is booked to first, the order of each list, and which accounts are
-  listed as overdrawn. Beside worked examples, the whole run is compared with a separate plain
-  model.
+- Of a payment run: that a sound record is accepted, that the next run accepts the new record, who
+  gets each spare cent, which performances a payment is booked to first, the order of each list, and
+  the list of overdrawn accounts. Beside worked examples, the whole run is compared with a separate
+  plain model.
 - That publishing a song separately changes nothing of what reaches it, or any other work.
 - The list of territories: its size, its spelling and a few codes that it must or mustn't have.
 - Reading the files and the minimum, handing them to the library, and refusing bad input.
