@@ -46,3 +46,58 @@ alone, claims are for 100 and the record is empty.
 - Large input: 10,000 set lists of 20 songs, 20,000 dated claims on one share, 100,000 tied claims,
   100,000 accounts of one claimant, 50,000 nested medleys, and a dispute at 200,000 performances.
   The slowest was the first, whose second run read a record of 143 MB, in 3.4 s and 1.1 GB.
+
+## 2027-01-08, at 20866bb (a second look, where the first didn't)
+**No bug found.** The five cases above are still open.
+
+### For the owner to decide
+Worst first. Each follows README.md or NOTES.md, but could hurt someone. They use the example table
+and the song Farol, sung alone unless said otherwise. March is in AR and June in ES, and each has a
+fee of 1,000.00 unless said otherwise. Claims and entries are as lyricist.
+
+1. **A claim of 0.0001% turns an overpayment into a second payment.** Beto claims 100 in AR and Zoe
+   100 in ES, and Zoe was sent March's 375.00 by mistake. The run puts that right, by sending 375.00
+   to Beto and nothing to Zoe. But if Zoe first files for 0.0001 in AR, her entry is contested, and
+   the run sends **her** another 375.00. Once she withdraws that claim, Beto waits for 375.00 and
+   the account is empty. Holding someone's transfer, up to their contested entries, would stop this.
+2. **A contested entry is protected even beyond the share that's in dispute.** Ana was sent 375.00
+   for March, whose fee is then corrected to 100.00. She claims 100 and Muñoz 50 in AR, and she and
+   Beto claim 50 each in ES. Even if she wins, she earns only 225.00 in all. Yet she isn't listed as
+   overpaid, and is sent 18.75 more, while Beto gets 18.75 and waits for 168.75.
+3. **The new record is worked out afresh, so it can record money that was never sent.** This is
+   wider than case 2 above. If June is added to example/runs/small.json, for 20.00, between the run
+   and `--new-record`, June's 15.00 is recorded as sent, and no later run owes it. README.md does
+   say "with the same files", but the transfers may take days, and nothing checks it.
+4. **Starting a new season's files drops what's carried, without a word.** After small.json is run
+   with `--minimum 5`, Ana and Muñoz each have 3.75 carried. A dossier of June alone, for 20.00, is
+   refused with that record, since March isn't listed. With `[]` instead, each has 3.75 carried, and
+   not 7.50 paid. README.md doesn't say that old performances have to stay while anything is owed.
+5. **Rounding always favors the same people, which matters if fees are small.** Ana and Muñoz claim
+   50 each. Over 1,000 performances at 1.00 she earns 190.00 and he 180.00. If their two claims then
+   swap places in the dossier, she's overpaid by 10.00 and he waits. Over 10,000 at 0.01, the
+   composer gets all 100.00, and the lyricist and publisher nothing. With 20 equally long songs at
+   0.10, the last ten never earn. README.md says that rounding can add up, but not that it's
+   one-sided.
+6. **A claim that's entered twice takes a missing co-writer's half.** Ana's claim for 50, repeated
+   under a new id, has her sent all 375.00, with no warning.
+7. **A payment run doesn't mention frozen money,** unless an entry is contested. With Ana's 100 and
+   Muñoz's 50 and an empty record, it says only that there's nothing to pay. Nor does it say when
+   frozen money is gone. Add June for 100.00, limit those claims to AR, and record 375.00 for June
+   to Beto, who claims 100 in ES. He's listed as overpaid, but nothing is overdrawn, though the
+   account holds only 37.50 of the 375.00 that's frozen.
+
+### What I tried
+- 1,000 random dossiers with nested medleys, expiries and disputes. Shuffling the works,
+  performances or record, or multiplying a set list's times by 10^16, changed no amount. Paying one
+  performance at a time with changing minimums, and then with none, sent just the statement's
+  payouts, and left the same entries as one run.
+- About 100 odd pieces of JSON: exponents, quoted and overlong numbers, nulls, two cases in one
+  region, escaped field names, half a surrogate pair, Latin-1, UTF-16 and deep nesting. Each was
+  read rightly or refused. Names with quotes, NUL or emoji sorted by code point and survived a new
+  record.
+- Piping the program into itself, also after a failure or with `--json`, a reader that stalled for
+  130 s, a record that took 100 s to arrive, and closed and non-blocking output. In 400 runs while
+  the record was being replaced or rewritten, each read one whole version or refused an empty file.
+- Other large shapes: 500 expiries on each of 1,000 songs, a publisher for each territory on 200
+  songs, 20,000 different disputes on one share, 300 medleys that each use the two before, a set
+  list of 500,000 segments, and 100 heirs at 10,000 performances. The slowest took 3.5 s.
