@@ -1,6 +1,8 @@
 import json
 import ./allocation { Performance }
+import ./amounts { Percent }
 import ./claims { Claim }
+import ./places { Territory }
 import ./samples { claim_by, disputed_at_home, june, march, played, season, sent, song }
 import ./sharing { Row }
 
@@ -86,6 +88,62 @@ test "an entry on a frozen share is contested, and holds nobody else up" {
   expect run.transfer_lines() == ["Beto 375.00"]
   expect run.balance_lines()
     == ["Ana lyricist contested 375.00", "Beto lyricist earned 375.00 pay 375.00"]
+}
+
+fn lyrics_in(territory: Territory, claimant: Str, percent: Percent) -> Claim {
+  Claim { ..claim_by(claimant, :lyricist, percent), region: :only([territory]) }
+}
+
+// Beto has the lyrics in Argentina, and Zoe has them in Spain.
+fn one_country_each(more: [Claim] = []) -> Dossier {
+  season([lyrics_in("AR", "Beto", 100), lyrics_in("ES", "Zoe", 100)] + more, [march(), june()])
+}
+
+test "a token claim doesn't turn an overpayment into a second payment" {
+  first = plan(one_country_each([lyrics_in("AR", "Zoe", 0.0001)]), [sent("Zoe", 375)])
+  expect first.transfer_lines() == ["Zoe 0.01"]
+  expect first.balance_lines()
+    == ["Zoe lyricist earned 375.00 received 374.99 contested 0.01 pay 0.01"]
+
+  expect plan(one_country_each(), first.new_record).balance_lines() == [
+    "Beto lyricist earned 375.00 pay 374.99 waiting 0.01",
+    "Zoe lyricist earned 375.00 received 375.01 overpaid 0.01",
+  ]
+}
+
+test "a claim for the whole share protects a whole entry" {
+  run = plan(one_country_each([lyrics_in("AR", "Zoe", 100)]), [sent("Zoe", 375)])
+  expect run.balance_lines() == ["Zoe lyricist earned 375.00 contested 375.00 pay 375.00"]
+}
+
+test "once a disputed fee is lowered, an entry is contested only up to the new share" {
+  claims = [
+    lyrics_in("AR", "Ana", 100),
+    lyrics_in("AR", "Muñoz", 50),
+    lyrics_in("ES", "Ana", 50),
+    lyrics_in("ES", "Beto", 50),
+  ]
+  run = plan(season(claims, [march(100), june()]), [sent("Ana", 375)])
+  expect run.transfer_lines() == ["Beto 37.50"]
+  expect run.balance_lines() == [
+    "Ana lyricist earned 187.50 received 337.50 contested 37.50 overpaid 150.00",
+    "Beto lyricist earned 187.50 pay 37.50 waiting 150.00",
+  ]
+}
+
+test "only the contested part of an entry lessens the frozen money that's set aside" {
+  dossier = season(
+    [lyrics_in("AR", "Ana", 50), lyrics_in("AR", "Muñoz", 100), lyrics_in("ES", "Beto", 100)],
+    [march(), june()],
+  )
+  expect plan(dossier, [sent("Ana", 375)]).balance_lines() == [
+    "Ana lyricist received 187.50 contested 187.50 overpaid 187.50",
+    "Beto lyricist earned 375.00 pay 187.50 waiting 187.50",
+  ]
+  expect plan(dossier, [sent("Zoe", 375)]).balance_lines() == [
+    "Beto lyricist earned 375.00 waiting 375.00",
+    "Zoe lyricist received 375.00 overpaid 375.00",
+  ]
 }
 
 test "frozen money doesn't make up for an overpayment" {
