@@ -12,6 +12,18 @@ pub spec fn Account.earned_by(self, claimant: Text) -> Int {
   @dues().sum(due => if due.claimant == claimant { due.amount.units } else { 0 })
 }
 
+// Each of the claimant's colliding claims asks for its percentage, rounded up to the cent, and
+// together they ask for no more than the share.
+pub spec fn Deposit.asked_by(self, claimant: Text) -> Int {
+  asked = @demands.sum(demand => if demand.claimant == claimant {
+    (@amount.units * demand.percent.units).ceil_div(whole.units)
+  } else {
+    0
+  })
+
+  min(asked, @amount.units)
+}
+
 pub spec fn Account.received_by(self, claimant: Text) -> Int {
   @entries.sum(entry => if entry.claimant == claimant and not @is_frozen_at(entry.performance) {
     entry.amount.units

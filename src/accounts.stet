@@ -4,7 +4,8 @@ part account_rules, balances, bookings, proofs/accounts
 
 import ./allocation { Performance }
 import ./amounts {
-  Money, divide, is_in_proportion, subtotals, sum_by_key, sums_agree_by_key, without_repeats,
+  Money, Percent, whole, divide, is_in_proportion, subtotals, sum_by_key, sums_agree_by_key,
+  without_repeats,
 }
 import ./claims { Role, standing }
 import ./record { Entry }
@@ -18,6 +19,9 @@ pub type AccountId = (Text, Role)
 // What one claim earned from a share.
 pub data Due { performance: Text, claimant: Text, amount: Money }
 
+// What one of the claims that collide on a share asks for.
+pub data Demand { claimant: Text, percent: Percent }
+
 // One of a statement's shares. A work that's both sung and not at a performance has two for a role.
 pub data Deposit {
   account: AccountId,
@@ -25,6 +29,7 @@ pub data Deposit {
   amount: Money,
   is_frozen: Bool,
   dues: List<Due>,
+  demands: List<Demand>,
 }
 
 // An account is worked out from nothing but these fields, so no money can move between two.
@@ -67,6 +72,8 @@ fn deposit_of(performance: Text, settled: Settlement) -> Deposit {
     and result.is_frozen == (settled.colliding.size > 0)
   claim result.dues.map(due => (due.performance, due.claimant, due.amount))
     == settled.payments.map(payment => (performance, payment.claimant, payment.amount))
+  claim result.demands.map(demand => (demand.claimant, demand.percent))
+    == settled.colliding.map(filed => (Text(filed.claimant), filed.percent))
 
   Deposit {
     account: (settled.share.work, settled.share.role),
@@ -77,6 +84,10 @@ fn deposit_of(performance: Text, settled: Settlement) -> Deposit {
       performance,
       claimant: payment.claimant,
       amount: payment.amount,
+    }),
+    demands: settled.colliding.map(filed => Demand {
+      claimant: filed.claimant,
+      percent: filed.percent,
     }),
   }
 }

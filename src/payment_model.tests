@@ -28,10 +28,6 @@ fn Books.shares_at(self, night: Distribution) -> List<Settlement> {
   night.settlements.filter(settled => settled.share.work == @work and settled.share.role == @role)
 }
 
-fn Books.is_disputed(self, night: Distribution) -> Bool {
-  @shares_at(night).any(settled => settled.colliding.size > 0)
-}
-
 fn Books.earned_at(self, night: Distribution, name: Str) -> Int {
   payments = @shares_at(night).flat_map(settled => settled.payments)
   payments.filter(payment => payment.claimant == name).sum(payment => payment.amount.units)
@@ -48,6 +44,24 @@ fn Books.sent_at(self, night: Distribution, name: Str) -> Int {
   @record.filter(entry => @is_entry_for(entry, night, name)).sum(entry => entry.amount.units)
 }
 
+// An entry is contested up to what its claimant's own colliding claims ask for.
+fn Books.contested_at(self, night: Distribution, name: Str) -> Int {
+  var asked = 0
+  for settled in @shares_at(night) {
+    frozen = i128(settled.totals.frozen.units)
+    own = settled.colliding.filter(filed => filed.claimant == name)
+    asked += Int(
+      min(own.sum(filed => (frozen * filed.percent.units + 999_999) / 1_000_000), frozen)
+    )
+  }
+
+  min(@sent_at(night, name), asked)
+}
+
+fn Books.received_by(self, name: Str) -> Int {
+  @statement.distributions.sum(night => @sent_at(night, name) - @contested_at(night, name))
+}
+
 fn Books.holds(self) -> Int {
   @statement.distributions.sum(night => {
     @shares_at(night).sum(settled => settled.share.amount.units)
@@ -56,8 +70,7 @@ fn Books.holds(self) -> Int {
 }
 
 fn Books.owed_to(self, name: Str) -> Int {
-  peaceful = @statement.distributions.filter(night => not @is_disputed(night))
-  max(peaceful.sum(night => @earned_at(night, name) - @sent_at(night, name)), 0)
+  max(@statement.distributions.sum(night => @earned_at(night, name)) - @received_by(name), 0)
 }
 
 fn is_music(role: Role) -> Bool { role is not :lyricist | :lyrics_publisher }
@@ -77,18 +90,16 @@ fn Books.carries(self, name: Str) -> Bool {
 
 fn Books.balances(self) -> List<Balance> {
   nights = @statement.distributions
-  disputed = nights.filter(night => @is_disputed(night))
-  peaceful = nights.filter(night => not @is_disputed(night))
   earned = writers.map(name => nights.sum(night => @earned_at(night, name)))
-  received = writers.map(name => peaceful.sum(night => @sent_at(night, name)))
+  received = writers.map(name => @received_by(name))
   carried =
     writers.map(name => if @owed_to(name) > 0 and @carries(name) { @owed_to(name) } else { 0 })
   owed = List.filled_by(writers.size, at => max(earned[at] - received[at], 0) - carried[at])
 
   var remains = @holds()
-  for night in disputed {
+  for night in nights {
     frozen = @shares_at(night).sum(settled => settled.totals.frozen.units)
-    remains -= max(frozen - writers.sum(name => @sent_at(night, name)), 0)
+    remains -= max(frozen - writers.sum(name => @contested_at(night, name)), 0)
   }
 
   paid = if remains <= 0 {
@@ -105,7 +116,7 @@ fn Books.balances(self) -> List<Balance> {
     role: @role,
     earned: Money.units(earned[at]),
     received: Money.units(received[at]),
-    contested: Money.units(disputed.sum(night => @sent_at(night, writers[at]))),
+    contested: Money.units(nights.sum(night => @contested_at(night, writers[at]))),
     pay: Money.units(paid[at]),
     waiting: Money.units(owed[at] - paid[at]),
     carried: Money.units(carried[at]),

@@ -30,6 +30,23 @@ pub proof fn nobody_is_paid_too_much_or_kept_waiting(
   reserve_covers_frozen_money(account)
 }
 
+// No dispute protects more of a claimant's money than they ask for in it. So nobody is sent more
+// once they've had all that they'd earn by winning every dispute.
+pub proof fn a_dispute_protects_no_more_than_is_asked(
+  run: PaymentRun,
+  account: Account,
+  carried_for: Set<Text>,
+) {
+  require settles(run, account, carried_for) and account.is_consistent()
+
+  claim every balance in balances_of(account.id(), run.balances) {
+    asked = account.deposits.sum(deposit => deposit.asked_by(balance.claimant))
+    in_all = sent_to(account.entries, balance.claimant) + balance.pay.units
+    balance.contested.units <= asked
+      and (balance.pay == 0 or in_all <= account.earned_by(balance.claimant) + asked)
+  }
+}
+
 // A debt is carried whole if its claimant is below the minimum, and otherwise not at all.
 pub proof fn just_small_debts_are_carried_and_none_is_lost(
   run: PaymentRun,
