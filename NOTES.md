@@ -30,6 +30,7 @@
     role.
 13. Nobody who's owed less than the minimum gets a transfer.
 14. No cent is lost: what each account owes a claimant is exactly what's paid, waiting and carried.
+15. No more of an entry is contested than its claimant's own colliding claims ask for.
 
 ## Other rules
 The owner has settled these:
@@ -42,7 +43,6 @@ The owner has settled these:
 - Ids and claimants are compared exactly as they're spelled, even if two spellings look the same.
 - Protected lyrics in a source keep `sources_expired` false, even when they aren't sung.
 - An `except` list of all 250 territories is accepted, though it applies nowhere.
-- An entry is contested if its share is overclaimed, even if that share is now worth 0.00.
 - The money of an expired right is unclaimed, so its account can use it to pay what someone earned
   at a performance where the right was protected.
 

@@ -166,13 +166,18 @@ respell a claimant, or come to publish a song separately, change its entries to 
 
 ### Accounts
 Each work and role is one account, over all performances, and money never moves between accounts.
-- An entry is *contested* if its share is now frozen at its performance, and isn't recovered while
-  the dispute lasts. Any other entry is *received*.
+- If an entry's share is now frozen at its performance, the entry is *contested* up to what its
+  claimant's own colliding claims ask for there, and that part isn't recovered while the dispute
+  lasts. Each claim asks for its percentage of each frozen share, rounded up to the cent, and a
+  claimant's claims never ask for more than that share in all. **A false claim for 100% still
+  protects a whole entry,** up to the size of the share.
+- The rest of an entry is *received*. That's all of it if its share isn't frozen or is worth 0.00,
+  or if its claimant has no claim there.
 - A claimant is owed what they've *earned* beyond what they've received, or else is *overpaid*.
 - An account holds its shares, whether paid, frozen or unclaimed, less all its entries. If that's
   below zero, the account is *overdrawn*, which you cover yourself.
-- Each performance's frozen money is set aside first, less that performance's contested entries, but
-  never less than 0.
+- Each performance's frozen money is set aside first, less what's contested of that performance's
+  entries, but never less than 0.
 - What remains pays the debts that aren't carried. If it's too little, it's divided in proportion to
   them, and the rest is *waiting*. Spare cents go to the largest remainders, and on a tie to the
   name that sorts first by code point.
@@ -251,10 +256,12 @@ share or an entry (src/payment_run.stet and src/run_harms.stet):
 - An account pays in full the debts that it doesn't carry. If it has too little once its frozen
   money is set aside, it divides what it has among them, in proportion and to within a cent. So
   nobody waits while their account could pay them.
-- No account pays a claimant more than they've earned there and not yet received. Their contested
-  entries, and what another account has overpaid them, aren't taken off.
+- No account pays a claimant more than they've earned there and not yet received. What's contested,
+  and what another account has overpaid them, aren't taken off.
+- No more is contested than its claimant's own colliding claims ask for. So an account sends nobody
+  more once they've had all that those ask for and all that they've earned there.
 - No account pays more than it holds, or spends frozen money: after a payment, that money is either
-  still held or was already sent, as contested entries.
+  still held or was already sent, as the contested part of an entry.
 - The new record lowers no entry, repeats none, and raises none above what was earned there. A
   claimant's entries in an account rise by exactly what it pays them.
 - A run with the same dossier, table and minimum and the new record has no transfers.
@@ -290,7 +297,8 @@ These are **only tested**:
 - Large input: test/large.py runs the built program on 20,000 works (across 2,000 set lists, with
   one publisher and with two, as one chain of arrangements and as one medley), and on a dispute
   among 20,000 claims. It makes payment runs for 20,000 accounts, and for one account with 20,000
-  performances or 40,000 claimants, and one with a minimum for 40,000 accounts.
+  performances, 40,000 claimants or 20,000 contested entries, and one with a minimum for 40,000
+  accounts.
 
 These are **checked at run time**: the limits on each value, such as that a percentage is at most
 100 and that a row adds up to 100, and any index or sum that the compiler couldn't prove safe.

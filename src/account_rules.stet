@@ -3,7 +3,7 @@
 part of accounts
 
 pub spec fn Account.is_frozen_at(self, performance: Text) -> Bool {
-  any deposit in @deposits { deposit.performance == performance and deposit.is_frozen }
+  any deposit in @deposits { deposit.performance == performance and deposit.is_frozen() }
 }
 
 pub spec fn Account.dues(self) -> [Due] { @deposits.flat_map(deposit => deposit.dues) }
@@ -15,6 +15,9 @@ pub spec fn Account.earned_by(self, claimant: Text) -> Int {
 // Each of the claimant's colliding claims asks for its percentage, rounded up to the cent, and
 // together they ask for no more than the share.
 pub spec fn Deposit.asked_by(self, claimant: Text) -> Int {
+  claim result >= 0
+  claim @is_frozen() or result == 0
+
   asked = @demands.sum(demand => if demand.claimant == claimant {
     (@amount.units * demand.percent.units).ceil_div(whole.units)
   } else {
@@ -24,20 +27,29 @@ pub spec fn Deposit.asked_by(self, claimant: Text) -> Int {
   min(asked, @amount.units)
 }
 
+// `place` is a performance and a claimant.
+spec fn asked_in(deposits: [Deposit], place: (Text, Text)) -> Int {
+  deposits.sum(deposit => if deposit.performance == place.0 {
+    deposit.asked_by(place.1)
+  } else {
+    0
+  })
+}
+
+spec fn Account.contested_of(self, entry: Entry) -> Int {
+  min(entry.amount.units, asked_in(@deposits, (entry.performance, entry.claimant)))
+}
+
 pub spec fn Account.received_by(self, claimant: Text) -> Int {
-  @entries.sum(entry => if entry.claimant == claimant and not @is_frozen_at(entry.performance) {
-    entry.amount.units
+  @entries.sum(entry => if entry.claimant == claimant {
+    entry.amount.units - @contested_of(entry)
   } else {
     0
   })
 }
 
 pub spec fn Account.contested_by(self, claimant: Text) -> Int {
-  @entries.sum(entry => if entry.claimant == claimant and @is_frozen_at(entry.performance) {
-    entry.amount.units
-  } else {
-    0
-  })
+  @entries.sum(entry => if entry.claimant == claimant { @contested_of(entry) } else { 0 })
 }
 
 pub spec fn Account.owed_to(self, claimant: Text) -> Int {
@@ -53,35 +65,33 @@ pub spec fn Account.holds(self) -> Int {
 }
 
 pub spec fn Account.all_frozen(self) -> Int {
-  @deposits.sum(deposit => if deposit.is_frozen { deposit.amount.units } else { 0 })
+  @deposits.sum(deposit => if deposit.is_frozen() { deposit.amount.units } else { 0 })
 }
 
-pub spec fn Account.all_contested(self) -> Int {
-  @entries.sum(entry => if @is_frozen_at(entry.performance) { entry.amount.units } else { 0 })
-}
+pub spec fn Account.all_contested(self) -> Int { @entries.sum(entry => @contested_of(entry)) }
 
 spec fn Account.frozen_at(self, performance: Text) -> Int {
-  @deposits.sum(deposit => if deposit.is_frozen and deposit.performance == performance {
+  @deposits.sum(deposit => if deposit.is_frozen() and deposit.performance == performance {
     deposit.amount.units
   } else {
     0
   })
 }
 
-spec fn Account.sent_at(self, performance: Text) -> Int {
-  @entries.sum(entry => if entry.performance == performance { entry.amount.units } else { 0 })
+spec fn Account.contested_at(self, performance: Text) -> Int {
+  @entries.sum(entry => if entry.performance == performance { @contested_of(entry) } else { 0 })
 }
 
 spec fn Account.disputed_performances(self) -> [Text] {
   without_repeats(
-    @deposits.filter(deposit => deposit.is_frozen).map(deposit => deposit.performance)
+    @deposits.filter(deposit => deposit.is_frozen()).map(deposit => deposit.performance)
   )
 }
 
-// The frozen money that hasn't gone out as contested entries.
+// The frozen money that hasn't gone out as the contested part of an entry.
 pub spec fn Account.reserve(self) -> Int {
   @disputed_performances()
-    .sum(performance => max(@frozen_at(performance) - @sent_at(performance), 0))
+    .sum(performance => max(@frozen_at(performance) - @contested_at(performance), 0))
 }
 
 pub spec fn Account.can_pay(self) -> Int { max(@holds() - @reserve(), 0) }
@@ -130,12 +140,12 @@ pub spec fn Account.is_paid_out_by(self, balances: [Balance]) -> Bool {
     })
 }
 
-// Nothing is earned at a performance where the account's share is frozen.
+// No entry is repeated, and nothing is earned at a performance where the account's share is frozen.
 pub spec fn Account.is_consistent(self) -> Bool {
-  every due in @dues() { not @is_frozen_at(due.performance) }
+  @entries.all_distinct(entry => place_of(entry))
+    and every due in @dues() { not @is_frozen_at(due.performance) }
 }
 
-// `place` is a performance and a claimant.
 pub spec fn Account.earned_in(self, place: (Text, Text)) -> Int {
   @dues().sum(due => if (due.performance, due.claimant) == place { due.amount.units } else { 0 })
 }

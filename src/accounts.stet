@@ -27,10 +27,11 @@ pub data Deposit {
   account: AccountId,
   performance: Text,
   amount: Money,
-  is_frozen: Bool,
   dues: List<Due>,
   demands: List<Demand>,
 }
+
+fn Deposit.is_frozen(self) -> Bool { not @demands.is_empty() }
 
 // An account is worked out from nothing but these fields, so no money can move between two.
 pub data Account { work: Text, role: Role, deposits: List<Deposit>, entries: List<Entry> }
@@ -69,7 +70,6 @@ fn deposit_of(performance: Text, settled: Settlement) -> Deposit {
   claim result.account == (settled.share.work, settled.share.role)
     and result.performance == performance
     and result.amount == settled.share.amount
-    and result.is_frozen == (settled.colliding.size > 0)
   claim result.dues.map(due => (due.performance, due.claimant, due.amount))
     == settled.payments.map(payment => (performance, payment.claimant, payment.amount))
   claim result.demands.map(demand => (demand.claimant, demand.percent))
@@ -79,7 +79,6 @@ fn deposit_of(performance: Text, settled: Settlement) -> Deposit {
     account: (settled.share.work, settled.share.role),
     performance,
     amount: settled.share.amount,
-    is_frozen: not settled.colliding.is_empty(),
     dues: settled.payments.map(payment => Due {
       performance,
       claimant: payment.claimant,

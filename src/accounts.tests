@@ -53,14 +53,33 @@ test "a contested entry counts once against a song's sung and instrumental share
 
 test "too much that's contested at one performance doesn't free another's frozen money" {
   april = Performance { ..march(), id: "April" }
-  account = lyrics(disputed_at_home(), [march(), april, june()], [sent("Ana", 400)])
-  expect figures(account) == ["Ana 0 0 400 0 0 0", "Beto 300 0 0 200 100 0"]
+  record = [sent("Ana", 300), sent("Muñoz", 100)]
+  account = lyrics(disputed_at_home(), [march(), april, june()], record)
+  expect figures(account) == ["Ana 0 0 300 0 0 0", "Beto 300 0 0 200 100 0", "Muñoz 0 0 100 0 0 0"]
   expect account.overdrawn() == 0
 }
 
-test "an entry stays contested when its disputed share is worth nothing" {
+test "an entry is received when its disputed share is worth nothing" {
   account = lyrics(disputed_at_home(), [march(0)], [sent("Ana", 300)])
-  expect figures(account) == ["Ana 0 0 300 0 0 0"] and account.overdrawn() == 300
+  expect figures(account) == ["Ana 0 300 0 0 0 300"] and account.overdrawn() == 300
+}
+
+test "each claim's part of each frozen share is rounded up" {
+  both = Performance {
+    ..march(),
+    set_list: [played("Farol"), played("Farol", is_instrumental: true)],
+  }
+
+  token = claim_by("Zoe", :lyricist, 0.0001)
+  account = lyrics(disputed_at_home() + [token, token], [both], [sent("Zoe", 1)])
+  expect figures(account) == ["Zoe 0 0.96 0.04 0 0 0.96"]
+}
+
+test "a claimant's claims together ask for no more than the share, however large it is" {
+  fee = each<Money>(1000, Money.units(Int.max_value()))
+  claims = List.filled(5, claim_by("Ana", :lyricist, 100))
+  account = lyrics(claims, [march(fee)], [sent("Ana", fee)])
+  expect account.balances(Set()).map(balance => balance.contested) == [account.shares_total()]
 }
 
 test "a claimant whose figures are all 0 has no balance" {

@@ -38,19 +38,71 @@ fn Account.frozen(self) -> Map<Text, Money> {
   claim every performance, amount in result { amount.units == @frozen_at(performance) }
 
   subtotals(
-    @deposits.filter(deposit => deposit.is_frozen),
+    @deposits.filter(deposit => deposit.is_frozen()),
     deposit => deposit.performance,
     deposit => deposit.amount,
   )
 }
 
-// One performance's contested entries never count against another's frozen money.
+// What the colliding claims of each of these claimants ask for of this share.
+fn Deposit.asked(self, claimants: Set<Text>) -> Map<Text, Money> {
+  claim every name in claimants { (result.get(name) else 0).units == @asked_by(name) }
+
+  var asked = Map<Text, Money>()
+  for demand in @demands {
+    if not claimants.has(demand.claimant) { continue }
+    part = @amount.mul_div(demand.percent.units, whole.units, :ceiling) else never
+    so_far = asked.get(demand.claimant) else 0
+    asked[demand.claimant] = so_far + min(part, @amount - so_far)
+  }
+
+  asked
+}
+
+// The most of each entry that can be contested, by its performance and claimant. Claimants who have
+// no entry are left out, since a long dispute may have very many.
+fn Account.asked(self) -> Map<(Text, Text), Money> {
+  claim every entry in @entries { contested_part(entry, result).units == @contested_of(entry) }
+
+  claimants = Set.of(@entries.map(entry => Text(entry.claimant)))
+  var asked = Map<(Text, Text), Money>()
+  for at, deposit in @deposits {
+    invariant every place: (Text, Text) {
+      if claimants.has(place.1) {
+        (asked.get(place) else 0).units == asked_in(@deposits[..at], place)
+      }
+    }
+
+    here = deposit.asked(claimants)
+    spec earlier = asked
+    for claimant, amount in here {
+      invariant every place: (Text, Text) {
+        is_added = place.0 == deposit.performance and not _rest.has(place.1)
+        (asked.get(place) else 0).units
+          == (earlier.get(place) else 0).units
+            + if is_added { (here.get(place.1) else 0).units } else { 0 }
+      }
+
+      asked.get_or_insert((deposit.performance, claimant), 0) += amount
+    }
+  }
+
+  asked
+}
+
+// The rest of the entry is received, or a token claim could shield any overpayment.
+fn contested_part(entry: Entry, asked: Map<(Text, Text), Money>) -> Money {
+  min(entry.amount, asked.get((entry.performance, entry.claimant)) else 0)
+}
+
+// What's contested at one performance never counts against another's frozen money.
 fn Account.set_aside(self) -> Money {
   claim result.units == @reserve()
 
-  sent = subtotals(@entries, entry => entry.performance, entry => entry.amount)
+  asked = @asked()
+  contested = subtotals(@entries, entry => entry.performance, entry => contested_part(entry, asked))
   frozen = @frozen()
-  frozen.keys().sum(performance => excess(frozen[performance], sent.get(performance) else 0))
+  frozen.keys().sum(performance => excess(frozen[performance], contested.get(performance) else 0))
 }
 
 fn Account.available(self) -> Money {
@@ -59,30 +111,26 @@ fn Account.available(self) -> Money {
   excess(excess(@shares_total(), @entries_total()), @set_aside())
 }
 
-fn by_claimant(entries: [Entry]) -> Map<Text, Money> {
-  claim every name: Text {
-    (result.get(name) else 0).units
-      == entries.sum(entry => if entry.claimant == name { entry.amount.units } else { 0 })
-  }
-
-  subtotals(entries, entry => Text(entry.claimant), entry => entry.amount)
-}
-
 // The balances if nothing were paid, so that all that's owed is waiting. They're sorted by name,
 // which decides who gets a spare cent on a tie.
 pub fn Account.opening_balances(self) -> List<Balance> {
   claim @is_listed_in(result)
   claim every balance in result { balance.pay == 0 and balance.carried == 0 }
 
-  frozen = @frozen()
+  asked = @asked()
   earned =
     subtotals(@deposits.flat_map(deposit => deposit.dues), due => due.claimant, due => due.amount)
-  received = by_claimant(@entries.filter(entry => not frozen.has(entry.performance)))
-  contested = by_claimant(@entries.filter(entry => frozen.has(entry.performance)))
+  received = subtotals(
+    @entries,
+    entry => Text(entry.claimant),
+    entry => entry.amount - contested_part(entry, asked),
+  )
+  contested =
+    subtotals(@entries, entry => Text(entry.claimant), entry => contested_part(entry, asked))
   prove every name: Text { (earned.get(name) else 0).units == @earned_by(name) }
   prove every name: Text { (received.get(name) else 0).units == @received_by(name) }
   prove every name: Text { (contested.get(name) else 0).units == @contested_by(name) }
-  claimants = in_order(earned.keys() + received.keys() + contested.keys())
+  claimants = in_order(earned.keys() + received.keys())
   prove every name: Text {
     if @has_figure_for(name) { claimants.has(name) }
   }

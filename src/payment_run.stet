@@ -6,7 +6,7 @@ import ./accounts {
   Account, AccountId, Balance, Deposit, accounts_in, bookings_are_received,
   same_names_same_balances, deposits_at, deposits_to, entries_of, nothing_is_earned_where_frozen,
   nothing_is_left_to_pay, order_is_ignored, pay_for, raised_for, reserve_covers_frozen_money,
-  sent_in, sent_to,
+  sent_in, sent_to, no_more_is_contested_than_asked, entries_are_received_or_contested,
 }
 import ./amounts { Money, subtotals }
 import ./claims { Role }

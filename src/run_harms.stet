@@ -20,7 +20,7 @@ pub proof fn nobody_is_paid_too_much_or_kept_waiting(
         <= account.earned_by(balance.claimant)
   }
 
-  // After a payment, all frozen money is either still in the account, or out as contested entries.
+  // After a payment, all frozen money is either still in the account, or sent and contested.
   claim paid == 0 or (left >= 0 and left + account.all_contested() >= account.all_frozen())
 
   claim every balance in own { balance.waiting == 0 or left <= account.reserve() }
@@ -44,6 +44,9 @@ pub proof fn a_dispute_protects_no_more_than_is_asked(
     in_all = sent_to(account.entries, balance.claimant) + balance.pay.units
     balance.contested.units <= asked
       and (balance.pay == 0 or in_all <= account.earned_by(balance.claimant) + asked)
+  } by {
+    no_more_is_contested_than_asked(account, balance.claimant)
+    entries_are_received_or_contested(account, balance.claimant)
   }
 }
 

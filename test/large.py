@@ -3,7 +3,7 @@
 import json
 import os
 import subprocess
-from decimal import Decimal
+from decimal import ROUND_CEILING, Decimal
 
 SIZE = int(os.environ.get("SIZE", 20_000))
 FEE = 1_000_003
@@ -149,6 +149,17 @@ def crowded_account():
     assert sum(balance["waiting"] for balance in run["balances"]) == SIZE - 1
 
 
+def crowded_contest():
+    """Every heir claims twice their part, and was sent more than that asks for."""
+    claims = [claim(f"heir {n}", 0, "lyricist") | {"percent": 200 / SIZE} for n in range(SIZE)]
+    record = [entry(f"heir {n}", 0, 0, FEE) for n in range(SIZE)]
+    run = pay([song(0)], claims, [[0]], record)
+    share = FEE * Decimal("0.375")
+    asked = (share * 2 / SIZE).quantize(Decimal("0.01"), ROUND_CEILING)
+    figures = [(balance["contested"], balance["overpaid"]) for balance in run["balances"]]
+    assert figures == [(asked, FEE - asked)] * SIZE
+
+
 def many_small_debts():
     """Each heir has one song, and Sur has a ten-thousandth of every song's music."""
     claims = [claim(f"heir {n}", n, "lyricist") | {"percent": 1 + n % 2} for n in range(SIZE)]
@@ -169,4 +180,5 @@ crowded_dispute()
 many_accounts()
 long_season()
 crowded_account()
+crowded_contest()
 many_small_debts()

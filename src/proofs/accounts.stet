@@ -50,6 +50,11 @@ proof fn room_is_enough(account: Account, room: [Due], name: Text) {
       places,
     )
     prove every place in places { place.1 == name and not account.is_frozen_at(place.0) }
+    prove every entry in account.entries {
+      account.is_frozen_at(entry.performance) or account.contested_of(entry) == 0
+    } by {
+      nothing_is_asked_unless_frozen(account, place_of(entry))
+    }
   }
 
   prove places.sum(place => account.earned_in(place) - sent_in(account.entries, place))
@@ -71,12 +76,17 @@ pub proof fn reserve_covers_frozen_money(account: Account) {
   sum_by_key(
     account.deposits,
     deposit => deposit.performance,
-    deposit => if deposit.is_frozen { deposit.amount.units } else { 0 },
+    deposit => if deposit.is_frozen() { deposit.amount.units } else { 0 },
     disputed,
   )
-  sum_by_key(account.entries, entry => entry.performance, entry => entry.amount.units, disputed)
+  sum_by_key(
+    account.entries,
+    entry => entry.performance,
+    entry => account.contested_of(entry),
+    disputed,
+  )
   prove disputed.sum(performance => account.frozen_at(performance)) == account.all_frozen()
-  prove disputed.sum(performance => account.sent_at(performance)) == account.all_contested()
+  prove disputed.sum(performance => account.contested_at(performance)) == account.all_contested()
 }
 
 proof fn disputed_is_frozen(account: Account) {
@@ -141,7 +151,7 @@ pub proof fn nothing_is_earned_where_frozen(
   require distribute(dossier, society) returns made and identical(made, statement)
   require account.deposits == deposits_to(account.id(), statement)
 
-  claim account.is_consistent()
+  claim every due in account.dues() { not account.is_frozen_at(due.performance) }
 
   prove every i, distribution in statement.distributions {
     every deposit in deposits_at(distribution) { deposit.follows(dossier) }
@@ -166,8 +176,8 @@ spec fn is_in_dispute(id: AccountId, performance: Text, dossier: Dossier) -> Boo
 }
 
 spec fn Deposit.follows(self, dossier: Dossier) -> Bool {
-  @is_frozen == is_in_dispute(@account, @performance, dossier)
-    and every due in @dues { not @is_frozen and due.performance == @performance }
+  @is_frozen() == is_in_dispute(@account, @performance, dossier)
+    and every due in @dues { not @is_frozen() and due.performance == @performance }
 }
 
 proof fn deposits_follow(distribution: Distribution, dossier: Dossier, night: Performance) {
@@ -214,6 +224,8 @@ pub proof fn nothing_is_left_to_pay(
 
 spec fn is_raised_by(before: Account, booked: [Entry], after: Account) -> Bool {
   after.deposits == before.deposits
+    and before.is_consistent()
+    and after.is_consistent()
     and (every booking in booked { not before.is_frozen_at(booking.performance) })
     and every place: (Text, Text) {
       sent_in(after.entries, place) == sent_in(before.entries, place) + sent_in(booked, place)
@@ -249,12 +261,10 @@ proof fn bookings_leave_the_reserve(before: Account, booked: [Entry], after: Acc
   }
 
   claim after.reserve() == before.reserve() by {
-    disputed_is_frozen(before)
     prove every id in before.disputed_performances() {
-      after.sent_at(id) == before.sent_at(id)
+      after.contested_at(id) == before.contested_at(id)
     } by {
-      raised_wherever(before.entries, booked, after.entries, place => place.0 == id)
-      prove booked.sum(entry => cents_if(entry, place => place.0 == id)) == 0
+      bookings_are_never_contested(before, booked, after, place => place.0 == id)
     }
   }
 }
@@ -265,12 +275,91 @@ pub proof fn bookings_are_received(before: Account, booked: [Entry], after: Acco
   claim after.earned_by(name) == before.earned_by(name)
   claim after.received_by(name) == before.received_by(name) + sent_to(booked, name)
 
-  raised_wherever(
-    before.entries,
-    booked,
+  raised_for(before.entries, booked, after.entries, name)
+  bookings_are_never_contested(before, booked, after, place => place.1 == name)
+  entries_are_received_or_contested(before, name)
+  entries_are_received_or_contested(after, name)
+}
+
+pub proof fn entries_are_received_or_contested(account: Account, name: Text) {
+  claim account.received_by(name) + account.contested_by(name) == sent_to(account.entries, name)
+}
+
+spec fn Account.contested_if(self, entry: Entry, is_chosen: fn((Text, Text)) -> Bool) -> Int {
+  if is_chosen(place_of(entry)) { @contested_of(entry) } else { 0 }
+}
+
+proof fn bookings_are_never_contested(
+  before: Account,
+  booked: [Entry],
+  after: Account,
+  is_chosen: fn((Text, Text)) -> Bool,
+) {
+  require is_raised_by(before, booked, after)
+
+  claim after.entries.sum(entry => after.contested_if(entry, is_chosen))
+    == before.entries.sum(entry => before.contested_if(entry, is_chosen))
+
+  prove every place: (Text, Text) {
+    after.entries.sum(entry => if place_of(entry) == place {
+      after.contested_if(entry, is_chosen)
+    } else {
+      0
+    })
+      == before.entries.sum(entry => if place_of(entry) == place {
+        before.contested_if(entry, is_chosen)
+      } else {
+        0
+      })
+  } by {
+    one_entry_is_contested(before, place)
+    one_entry_is_contested(after, place)
+    nothing_is_asked_unless_frozen(before, place)
+    prove asked_in(after.deposits, place) == asked_in(before.deposits, place)
+    prove before.is_frozen_at(place.0) or sent_in(booked, place) >= 0
+    prove if before.is_frozen_at(place.0) { sent_in(booked, place) == 0 }
+    cases is_chosen(place)
+  }
+
+  sums_agree_by_key(
     after.entries,
-    place => place.1 == name and not before.is_frozen_at(place.0),
+    place_of,
+    entry => after.contested_if(entry, is_chosen),
+    before.entries,
+    place_of,
+    entry => before.contested_if(entry, is_chosen),
   )
+}
+
+proof fn one_entry_is_contested(account: Account, place: (Text, Text)) {
+  require account.is_consistent()
+
+  claim account.entries.sum(entry => if place_of(entry) == place {
+    account.contested_of(entry)
+  } else {
+    0
+  }) == min(sent_in(account.entries, place), asked_in(account.deposits, place))
+}
+
+proof fn nothing_is_asked_unless_frozen(account: Account, place: (Text, Text)) {
+  claim account.is_frozen_at(place.0) or asked_in(account.deposits, place) == 0
+}
+
+pub proof fn no_more_is_contested_than_asked(account: Account, name: Text) {
+  require account.is_consistent()
+
+  claim account.contested_by(name) <= account.deposits.sum(deposit => deposit.asked_by(name))
+
+  spec own = account.entries.filter(entry => entry.claimant == name)
+  spec performances = own.map(entry => entry.performance)
+  prove performances.all_distinct(id => id)
+  sum_by_key(
+    account.deposits,
+    deposit => deposit.performance,
+    deposit => deposit.asked_by(name),
+    performances,
+  )
+  prove account.contested_by(name) <= performances.sum(id => asked_in(account.deposits, (id, name)))
 }
 
 // Only the names in the set matter, and not their order.

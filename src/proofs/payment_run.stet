@@ -75,6 +75,7 @@ proof fn debts_only_shrink(
 ) {
   require follows_from(run, statement, record, minimum)
   require accounts_in(statement, run.new_record) returns _
+    and every account in accounts_in(statement, run.new_record) { account.is_consistent() }
 
   spec earlier = accounts_in(statement, record)
   spec later = accounts_in(statement, run.new_record)
@@ -116,6 +117,7 @@ proof fn account_pays_once(
   require settles(first, before, carried_before)
     and before.is_consistent()
     and settles(second, after, carried_after)
+    and after.is_consistent()
   require after.deposits == before.deposits
     and after.entries == entries_of(before.id(), first.new_record)
   require every name: Text {
