@@ -1,6 +1,8 @@
 // These tests run the real main on a simulated machine, with the files in example/.
 
 import server/scenarios { CommandResult, run_command, write_file }
+import ./allocation { Performance }
+import ./samples { june, sent }
 
 const example_table: Str = embed "../example/table.json"
 const example_dossier: Str = embed "../example/orchestra.json"
@@ -526,6 +528,52 @@ test "a bad minimum, or one without --paid, exits with 2" with scenarios {
   with_example(() => {
     write_file("record", empty_record)
     expect run_command("table dossier {flags}")
+      == CommandResult { exit_code: 2, stderr: "tango: {message} (see --help)\n" }
+  })
+}
+
+fn small_dossier_with_june() -> Text {
+  var dossier = json.decode_strict<Dossier>(small_dossier)
+  dossier.performances.push(Performance { ..june(), fee: 20 })
+  json.encode(dossier)
+}
+
+test "a new record is printed if it adds just what was sent" with scenarios {
+  with_example(() => {
+    output = pay(small_dossier, empty_record, "--minimum 5 --new-record --sent 7.50")
+    expect output.exit_code == 0 and output.stderr == ""
+    expect json.decode_strict<List<Entry>>(output.stdout) == [sent("Carlos", 7.50, role: :composer)]
+    expect pay(small_dossier, empty_record, "--minimum 8 --new-record --sent 0")
+      == CommandResult { stdout: "[]\n" }
+  })
+}
+
+test "a new record is refused if the run isn't what was sent" with scenarios {
+  (dossier, flags, total) = each(
+    (Text(small_dossier), "", "15.00"),
+    (small_dossier_with_june(), "--minimum 5", "30.00"),
+    (Text(small_dossier), "--minimum 8", "0.00"),
+  )
+
+  with_example(() => {
+    expect pay(dossier, empty_record, "{flags} --new-record --sent 7.50") == refusal(
+      "you sent 7.50, but this run pays {total}. Use the files and the minimum that you paid from"
+    )
+  })
+}
+
+test "--new-record and --sent need each other, and a bad amount exits with 2" with scenarios {
+  not_money = "--sent has to be a number with at most 2 decimal places"
+  (flags, message) = each(
+    ("--new-record", "--new-record needs --sent"),
+    ("--sent 15", "--sent needs --new-record"),
+    ("--new-record --sent five", not_money),
+    ("--new-record --sent 15.001", not_money),
+    ("--new-record --sent -15", "--sent must be at least 0"),
+  )
+
+  with_example(() => {
+    expect pay(small_dossier, empty_record, flags)
       == CommandResult { exit_code: 2, stderr: "tango: {message} (see --help)\n" }
   })
 }
