@@ -7,7 +7,7 @@ import system
 import ./amounts { Money }
 import ./payment_run { plan_payments }
 import ./problems { Problem }
-import ./record { Entry }
+import ./record { Entry, cents_in }
 import ./report
 import ./royalties { Dossier, distribute }
 import ./sharing { Row, Table }
@@ -20,6 +20,7 @@ data Options {
   record: cli.File?,        // print what to pay now, given this record of what's been sent
   wants_new_record: Bool,   // with --paid, print only the record as it will be after paying
   minimum: Money?,          // with --paid, carry forward what's owed to anyone who's owed less
+  sent: Money?,             // with --new-record, what your transfers came to
 }
   where record is not none or not wants_new_record, "--new-record needs --paid",
     record is not none or minimum is none, "--minimum needs --paid"
@@ -30,7 +31,19 @@ Options is cli.Cli {
   wants_json as "--json",
   record as "--paid RECORD",
   wants_new_record as "--new-record",
-  minimum as "--minimum AMOUNT"
+  minimum as "--minimum AMOUNT",
+  sent as "--sent TOTAL"
+}
+
+// No new record is written out that adds more or less than the user says was sent.
+claim before report.record_as_json(later) {
+  any cli.read<Options>(_, _, _, _, _) returned options {
+    any read_json<List<Entry>>(file) returned earlier {
+      options.record == file
+        and options.sent is some(total)
+        and cents_in(later) == cents_in(earlier) + total.units
+    }
+  }
 }
 
 const exit_refused: u8 = 1

@@ -23,6 +23,8 @@ pub spec fn fits(record: [Entry], dossier: Dossier) -> Bool {
   }
 }
 
+pub spec fn cents_in(entries: [Entry]) -> Int { entries.sum(entry => entry.amount.units) }
+
 pub spec fn sent_under(entries: [Entry], names: Names) -> Int {
   entries.sum(entry => if entry.names() == names { entry.amount.units } else { 0 })
 }
