@@ -31,6 +31,7 @@
 13. Nobody who's owed less than the minimum gets a transfer.
 14. No cent is lost: what each account owes a claimant is exactly what's paid, waiting and carried.
 15. No more of an entry is contested than its claimant's own colliding claims ask for.
+16. The command never prints a new record that adds more or less than I said I sent.
 
 ## Other rules
 The owner has settled these:

@@ -99,11 +99,16 @@ and [the record](example/runs/paid-0.json) is `[]`:
       Carlos                     375.00
         Farol  composer  375.00
 
-Send those transfers. Then, with the same files, add `--new-record` to print
+Send those transfers. Then, with the same files, add `--new-record` and `--sent TOTAL` to print
 [the record as it now stands](example/runs/paid-1.json):
 
     tmp/main example/table.json example/runs/march.json --paid example/runs/paid-0.json \
-      --new-record > tmp/paid-1.json
+      --new-record --sent 750 > tmp/paid-1.json
+
+Each of those two options needs the other. The total is what your transfers came to, written like a
+fee, with no commas. The run is worked out afresh, and is refused if its total isn't exactly that,
+as when the dossier has gained a performance since you paid. **A change that keeps the total isn't
+caught,** such as a claim that has passed to someone else.
 
 The program writes no file. **Save the new record under a new name,** since `>` would empty the old
 one before it's read.
@@ -148,7 +153,7 @@ Add `--minimum AMOUNT`, written like a fee, to make no transfer to anyone who's 
       Muñoz  Farol  lyricist  3.75
 
 What's *carried* isn't waiting, and adds nothing to the new record, so a later run finds it still
-owed. **Give the same minimum with `--new-record`,** or it won't record what you really sent.
+owed. Give the same minimum with `--new-record`, so that the run is the one that you paid.
 - What a claimant is owed is added up over their accounts, and exactly the minimum is enough. An
   overpayment in one account isn't taken off what another owes.
 - **Lyrics don't count toward the minimum for any other role,** so that a dispute over them can't
@@ -269,6 +274,10 @@ share or an entry (src/payment_run.stet and src/run_harms.stet):
   whatever the minimum.
 - The record that you gave has no repeated entry, and none for a performance, work or role that the
   dossier lacks. Which roles a work has is only tested.
+
+This is **proved** of the command (src/main.stet):
+- It makes the JSON of a new record only if that record's total is exactly `--sent` above that of
+  the one that it read. The JSON itself is only tested.
 
 The proofs stop there:
 - They say nothing of input that's refused or causes a panic, and they take the claims of Stet's own

@@ -18,12 +18,14 @@ data Options {
   dossier: cli.File,        // the works, claims and performances, in JSON
   wants_json: Bool,         // print JSON, which for a statement has every performance's shares
   record: cli.File?,        // print what to pay now, given this record of what's been sent
-  wants_new_record: Bool,   // with --paid, print only the record as it will be after paying
+  wants_new_record: Bool,   // with --paid and --sent, print only the record as it now stands
   minimum: Money?,          // with --paid, carry forward what's owed to anyone who's owed less
   sent: Money?,             // with --new-record, what your transfers came to
 }
   where record is not none or not wants_new_record, "--new-record needs --paid",
-    record is not none or minimum is none, "--minimum needs --paid"
+    record is not none or minimum is none, "--minimum needs --paid",
+    sent is not none or not wants_new_record, "--new-record needs --sent",
+    sent is none or wants_new_record, "--sent needs --new-record"
 
 Options is cli.Cli {
   sharing_table as "TABLE",
@@ -51,6 +53,14 @@ const exit_io_failed: u8 = 2
 
 type Malformed { message: Text }
 
+type NotWhatWasSent { sent: Money, total: Money }
+
+NotWhatWasSent is Shown {
+  fn text(self) -> Text {
+    "you sent {@sent}, but this run pays {@total}. Use the files and the minimum that you paid from"
+  }
+}
+
 // This is strict, since a misspelled "until" would otherwise let a claim earn forever.
 fn read_json<T: Json + Owned>(file: cli.File) -> T {
   source = io.read(file.path())
@@ -62,7 +72,13 @@ fn output_for(options: Options) -> Text {
   dossier = read_json<Dossier>(options.dossier)
   if options.record is some(file) {
     run = plan_payments(dossier, society, read_json<List<Entry>>(file), options.minimum else 0)
-    if options.wants_new_record { return report.record_as_json(run.new_record) }
+    if options.sent is some(sent) {
+      // The run is worked out afresh, so it may not be the one that was paid.
+      total = run.transfers.sum(transfer => transfer.amount)
+      if total != sent { fail NotWhatWasSent { sent, total } }
+      return report.record_as_json(run.new_record)
+    }
+
     return if options.wants_json { report.run_as_json(run) } else { report.run_as_text(run) }
   }
 
@@ -79,6 +95,7 @@ fn main() -> u8 {
   io.write_stdout(output_for(options)) catch e {
     return match e {
       Malformed(malformed) => complain(exit_refused, malformed.message)
+      NotWhatWasSent(mismatch) => complain(exit_refused, "{mismatch}")
       Problem(problem) => complain(exit_refused, "{problem}")
       io.Error(failure) => complain(exit_io_failed, "{failure}")
     }

@@ -375,7 +375,7 @@ test "the example's first payment run, and its new record" with scenarios {
     """
   with_example(() => {
     expect pay(march_dossier, empty_record) == CommandResult { stdout: expected }
-    for flags in ["--new-record", "--new-record --json"] {
+    for flags in ["--new-record --sent 750", "--new-record --sent 750.00 --json"] {
       expect pay(march_dossier, empty_record, flags) == CommandResult { stdout: march_record }
     }
   })
@@ -400,7 +400,7 @@ test "the example's second payment run, after which there's nothing to pay" with
     """
   with_example(() => {
     expect pay(june_dossier, march_record) == CommandResult { stdout: "{transfers}\n\n{rest}\n" }
-    june_record = pay(june_dossier, march_record, "--new-record").stdout
+    june_record = pay(june_dossier, march_record, "--new-record --sent 300").stdout
     expect pay(june_dossier, june_record)
       == CommandResult { stdout: "To pay now  0.00\n\nThere's nothing to pay.\n\n{rest}\n" }
   })
@@ -449,7 +449,7 @@ test "a slip in the record is refused, and its entry is named" with scenarios {
   )
 
   with_example(() => {
-    for flags in ["", "--json", "--new-record"] {
+    for flags in ["", "--json", "--new-record --sent 0"] {
       expect pay(march_dossier, march_record.replace(right, wrong), flags) == refusal(message)
     }
   })
@@ -491,7 +491,7 @@ test "the example's run with a minimum, after which the same amounts are carried
   with_example(() => {
     expect pay(small_dossier, empty_record, "--minimum 5")
       == CommandResult { stdout: "{transfers}\n\n{carried}\n" }
-    record = pay(small_dossier, empty_record, "--minimum 5 --new-record").stdout
+    record = pay(small_dossier, empty_record, "--minimum 5 --new-record --sent 7.50").stdout
     expect pay(small_dossier, record, "--minimum 5")
       == CommandResult { stdout: "To pay now  0.00\n\nThere's nothing to pay.\n\n{carried}\n" }
   })

@@ -3,16 +3,16 @@
 part run_rules, run_harms, proofs/payment_run
 
 import ./accounts {
-  Account, AccountId, Balance, Deposit, accounts_in, bookings_are_received,
+  Account, AccountId, Balance, Deposit, accounts_in, bookings_add_up, bookings_are_received,
   same_names_same_balances, deposits_at, deposits_to, entries_of, nothing_is_earned_where_frozen,
   nothing_is_left_to_pay, order_is_ignored, pay_for, raised_for, reserve_covers_frozen_money,
   sent_in, sent_to, no_more_is_contested_than_asked, entries_are_received_or_contested,
 }
-import ./amounts { Money, subtotals }
+import ./amounts { Money, subtotals, sums_agree_by_key }
 import ./claims { Role }
 import ./minimum { BelowMinimum, below_minimum, owed_in_all, owed_no_more, owed_toward }
 import ./problems { Problem }
-import ./record { Entry, Names, check_record, fits, sent_under, with_bookings }
+import ./record { Entry, Names, cents_in, check_record, fits, sent_under, with_bookings }
 import ./royalties {
   Distribution, Dossier, Statement, distribute, is_for_lyrics, lyrics_never_touch_another_share,
 }
@@ -48,6 +48,11 @@ pub fn plan_payments(
     fits(record, dossier) and result.new_record.all_distinct(entry => entry.names())
   }
 
+  claim if succeeds {
+    cents_in(result.new_record)
+      == cents_in(record) + result.transfers.sum(transfer => transfer.amount.units)
+  }
+
   statement = distribute(dossier, society)
   check_record(record, dossier)
   accounts = accounts_in(statement, record)
@@ -67,10 +72,15 @@ pub fn plan_payments(
 fn run_for(accounts: [Account], record: [Entry], below: BelowMinimum) -> PaymentRun {
   proved require accounts.all_distinct(account => account.id())
   proved require every account in accounts { account.entries == entries_of(account.id(), record) }
+  proved require every account in accounts { account.is_consistent() }
 
   claim if succeeds { settles_all(result, accounts, below) }
   claim if succeeds { transfers_add_up(result.transfers, result.balances) }
   claim if succeeds { result.new_record.all_distinct(entry => entry.names()) }
+  claim if succeeds {
+    cents_in(result.new_record)
+      == cents_in(record) + result.transfers.sum(transfer => transfer.amount.units)
+  }
 
   (by_account, bookings) = balances_and_bookings(accounts, below)
 
@@ -99,13 +109,16 @@ fn run_for(accounts: [Account], record: [Entry], below: BelowMinimum) -> Payment
 
 fn balances_and_bookings(accounts: [Account], below: BelowMinimum) -> (List<Balance>, List<Entry>) {
   proved require accounts.all_distinct(account => account.id())
+  proved require every account in accounts { account.is_consistent() }
 
   claim every account in accounts { are_its_own(account, below, result.0, result.1) }
   claim are_all_from(result.0, accounts)
+  claim cents_in(result.1) == result.0.sum(balance => balance.pay.units)
 
   var balances = List<Balance>(), bookings = List<Entry>()
   for at, account in accounts {
     invariant are_all_from(balances, accounts[..at])
+    invariant cents_in(bookings) == balances.sum(balance => balance.pay.units)
     invariant every booking in bookings {
       any done in accounts[..at] { done.id() == (booking.work, booking.role) }
     }
@@ -114,6 +127,7 @@ fn balances_and_bookings(accounts: [Account], below: BelowMinimum) -> (List<Bala
 
     own = account.balances(below.carried_for(account.role))
     booked = account.bookings(own)
+    proof bookings_add_up(account, own, booked)
     prove balances_of(account.id(), balances) == [] and entries_of(account.id(), bookings) == []
     prove balances_of(account.id(), own) == own and entries_of(account.id(), booked) == booked
     prove every done in accounts[..at] {
@@ -142,6 +156,10 @@ fn checked_total(amounts: [Money]) -> Money {
 
 fn transfers_for(balances: [Balance]) -> List<Transfer> {
   claim transfers_add_up(result, balances)
+  claim result.sum(transfer => transfer.amount.units)
+      == balances.sum(balance => balance.pay.units) by {
+    transfers_have_the_same_total(result, balances)
+  }
 
   totals = subtotals(balances, balance => balance.claimant, balance => balance.pay)
   prove every claimant, amount in totals { amount.units == pay_for(balances, claimant) }

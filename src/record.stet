@@ -1,7 +1,7 @@
 // The record of what has already been sent.
 
 import json { Json }
-import ./amounts { Money, subtotals }
+import ./amounts { Money, subtotals, sums_agree_by_key }
 import ./claims { Role }
 import ./names { Name }
 import ./problems { Problem }
@@ -49,6 +49,17 @@ pub fn with_bookings(record: [Entry], bookings: [Entry]) -> List<Entry> {
   claim result.all_distinct(entry => entry.names())
   claim every names: Names {
     sent_under(result, names) == sent_under(record, names) + sent_under(bookings, names)
+  }
+
+  claim cents_in(result) == cents_in(record) + cents_in(bookings) by {
+    sums_agree_by_key(
+      result,
+      entry => entry.names(),
+      entry => entry.amount.units,
+      record + bookings,
+      entry => entry.names(),
+      entry => entry.amount.units,
+    )
   }
 
   subtotals(record + bookings, entry => entry.names(), entry => entry.amount)

@@ -119,7 +119,7 @@ def pay(works, claims, set_lists, record, flags=()):
     to_pay = total(run["transfers"])
     assert subprocess.check_output(command, text=True).startswith(f"To pay now  {to_pay:,.2f}\n")
 
-    new_record = subprocess.check_output(command + ["--new-record"], text=True)
+    new_record = subprocess.check_output(command + ["--new-record", f"--sent={to_pay}"], text=True)
     assert total(json.loads(new_record, parse_float=Decimal)) == total(record) + to_pay
     with open("record.json", "w") as file:
         file.write(new_record)

@@ -232,7 +232,7 @@ spec fn is_raised_by(before: Account, booked: [Entry], after: Account) -> Bool {
     }
 }
 
-proof fn bookings_add_up(account: Account, balances: [Balance], booked: [Entry]) {
+pub proof fn bookings_add_up(account: Account, balances: [Balance], booked: [Entry]) {
   require account.is_booked_by(booked, balances)
 
   claim booked.sum(entry => entry.amount.units) == balances.sum(balance => balance.pay.units)

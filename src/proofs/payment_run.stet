@@ -7,6 +7,27 @@ proof fn place_and_account_are_names(entries: [Entry], id: AccountId, place: (Te
     == sent_under(entries, (place.0, id.0, id.1, place.1))
 }
 
+proof fn transfers_have_the_same_total(transfers: [Transfer], balances: [Balance]) {
+  require transfers_add_up(transfers, balances)
+
+  claim transfers.sum(transfer => transfer.amount.units)
+    == balances.sum(balance => balance.pay.units)
+
+  prove every name: Text {
+    transfers.sum(transfer => if transfer.claimant == name { transfer.amount.units } else { 0 })
+      == pay_for(balances, name)
+  }
+
+  sums_agree_by_key(
+    transfers,
+    transfer => transfer.claimant,
+    transfer => transfer.amount.units,
+    balances,
+    balance => balance.claimant,
+    balance => balance.pay.units,
+  )
+}
+
 spec fn are_its_own(
   account: Account,
   below: BelowMinimum,
