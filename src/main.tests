@@ -577,3 +577,31 @@ test "--new-record and --sent need each other, and a bad amount exits with 2" wi
       == CommandResult { exit_code: 2, stderr: "tango: {message} (see --help)\n" }
   })
 }
+
+test "a repeated --paid, --minimum or --sent exits with 2, even if the values agree"
+    with scenarios {
+  (flags, option) = each(
+    ("--paid paid-1 --paid paid-0", "--paid"),
+    ("--paid paid-0 --paid paid-1", "--paid"),
+    ("--paid=paid-1 --paid=paid-0", "--paid"),
+    ("--paid paid-0 --paid=paid-0", "--paid"),
+    ("--paid paid-0 --minimum 5 --minimum 5", "--minimum"),
+    ("--paid paid-0 --new-record --sent 750 --sent 750", "--sent"),
+  )
+
+  with_example(() => {
+    write_file("dossier", march_dossier)
+    write_file("paid-0", empty_record)
+    write_file("paid-1", march_record)
+    output = run_command("table dossier {flags}")
+    expect output.exit_code == 2 and output.stdout == ""
+    expect output.stderr.starts_with("tango: {option} ")
+  })
+}
+
+test "a repeated option that has no value is harmless" with scenarios {
+  with_example(() => {
+    expect pay(march_dossier, empty_record, "--json --new-record --sent 750 --new-record --json")
+      == CommandResult { stdout: march_record }
+  })
+}
