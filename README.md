@@ -26,7 +26,8 @@ The example's people, works and table are invented. Its [statement](example/stat
 
 Add `--json` for JSON, which also has every share of every performance. The exit code is 0 for a
 statement or a payment run, with or without disputes, 1 for input that's refused, and 2 for a wrong
-command line, a file that can't be read or output that can't be written.
+command line, a file that can't be read or output that can't be written. Giving `--paid`,
+`--minimum` or `--sent` more than once is a wrong command line, even if the values agree.
 
 ## The input
 Both files are JSON, and a field that isn't listed here is refused.

@@ -91,7 +91,7 @@ fn complain(exit_code: u8, message: Str) -> u8 {
 }
 
 fn main() -> u8 {
-  options = cli.read<Options>("tango") catch e { return cli.report(e) }
+  options = cli.read<Options>("tango", reject_repeats: true) catch e { return cli.report(e) }
   io.write_stdout(output_for(options)) catch e {
     return match e {
       Malformed(malformed) => complain(exit_refused, malformed.message)
