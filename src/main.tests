@@ -2,7 +2,7 @@
 
 import server/scenarios { CommandResult, run_command, write_file }
 import ./allocation { Performance }
-import ./samples { june, sent }
+import ./samples { claim_by, june, season, sent }
 
 const example_table: Str = embed "../example/table.json"
 const example_dossier: Str = embed "../example/orchestra.json"
@@ -603,5 +603,37 @@ test "a repeated option that has no value is harmless" with scenarios {
   with_example(() => {
     expect pay(march_dossier, empty_record, "--json --new-record --sent 750 --new-record --json")
       == CommandResult { stdout: march_record }
+  })
+}
+
+// These look the same. The second has a plain n, and then a combining tilde.
+const composed: Str = "Mu\u{f1}oz"
+const decomposed: Str = "Mun\u{303}oz"
+
+// March, with a claim on half of the lyrics for each of these.
+fn lyrics_by(claimants: [Str]) -> Text {
+  json.encode(season(claimants.map(claimant => claim_by(claimant, :lyricist, 50))))
+}
+
+fn half_sent_to(claimant: Str) -> Text { json.encode<List<Entry>>([sent(claimant, 187.50)]) }
+
+test "a run is refused if a claimant is spelled two ways, and says where" with scenarios {
+  message = "claimant '{decomposed}' is spelled one way in claim 'c1' and another in"
+  why = "with different Unicode characters that look the same"
+  with_example(() => {
+    expect pay(lyrics_by([decomposed]), half_sent_to(composed)) == refusal(
+      "{message} the record's entry for '{composed}' as lyricist of 'Farol' at 'March', {why}"
+    )
+    expect pay(lyrics_by([decomposed, composed]), empty_record)
+      == refusal("{message} claim 'c2', {why}")
+  })
+}
+
+test "a statement still has a payout for each spelling" with scenarios {
+  with_example(() => {
+    document = json.parse(statement_of(lyrics_by([decomposed, composed]), "--json"))
+    payouts = document.at("summary").at("payouts").items()
+    expect payouts.map(payout => "{payout.at("claimant").text()} {payout.at("amount").json()}")
+      == ["{decomposed} 187.50", "{composed} 187.50"]
   })
 }

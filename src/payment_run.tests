@@ -325,3 +325,16 @@ test "lyrics don't count toward the minimum for music, so a dispute over them ca
   disputed = season(claims + [claim_by("Muñoz", :lyricist, 50)], [march(8)])
   expect plan(disputed, [], minimum: 5).balance_lines() == [music]
 }
+
+test "a name that's always spelled with a combining mark is one claimant" {
+  name = "Mun\u{303}oz"
+  expect plan(season([claim_by(name, :lyricist, 50)]), [sent(name, 187.50)]).balance_lines()
+    == ["{name} lyricist earned 187.50 received 187.50"]
+}
+
+test "names that differ in an accent or in case are different people" {
+  other = each("Munoz", "muñoz")
+  run = plan(season([claim_by(other, :lyricist, 50)]), [sent("Muñoz", 187.50)])
+  expect run.transfer_lines() == ["{other} 187.50"]
+  expect run.balance_lines().has("Muñoz lyricist received 187.50 overpaid 187.50")
+}
