@@ -8,6 +8,7 @@ import ./claims { Claim, Role }
 import ./generated { some_dossier, some_minimum, some_record, some_rows }
 import ./model { apportion }
 import ./payment_run { Overdraft, PaymentRun, Transfer, plan_payments }
+import ./problems { Problem }
 import ./record { Entry }
 import ./royalties { Distribution, Dossier, Statement, distribute }
 import ./settlement { Settlement }
@@ -251,5 +252,44 @@ test "claims and entries for lyrics change no other role's balance" (seed: u64) 
     alone = plan_payments(music, society, record.filter(entry => is_music(entry.role)), minimum)
     run = plan_payments(dossier, society, record, minimum)
     expect run.balances.filter(balance => is_music(balance.role)) == alone.balances
+  }
+}
+
+// Each list spells one name, in ways that are canonically equivalent. Some of the names differ only
+// in case, in an accent, in the order of two accents or in a ligature.
+const spellings: List<List<Text>> = [
+  ["Mu\u{f1}oz", "Mun\u{303}oz"],
+  ["mu\u{f1}oz", "mun\u{303}oz"],
+  ["Munoz"],
+  ["\u{c5}ke", "A\u{30a}ke", "\u{212b}ke"],
+  ["Vi\u{1ec7}t", "Vie\u{323}\u{302}t", "Vie\u{302}\u{323}t", "Vi\u{ea}\u{323}t"],
+  ["\u{1d8}", "u\u{308}\u{301}"],
+  ["u\u{301}\u{308}", "\u{fa}\u{308}"],
+  ["\u{ae40}", "\u{1100}\u{1175}\u{11b7}"],
+  ["Sofia"],
+  ["So\u{fb01}a"],
+]
+
+// The names go to any claims and entries, including those that have no part in any payment.
+test "a run is refused exactly if a claimant has two spellings" (seed: u64) {
+  (sound, society, sound_record) = some_input(seed)
+  var dossier = sound, record = sound_record, rng = random.new(seed)
+  var unused = spellings.flat_map(name => name)
+  rng.shuffle(edit unused)
+  for _ in 0..6 {
+    name = unused.pop() else panic("there are enough spellings")
+    if rng.below(2) == 0 and not record.is_empty() {
+      record[rng.below(record.size)].claimant = name
+    } else if not dossier.claims.is_empty() {
+      dossier.claims[rng.below(dossier.claims.size)].claimant = name
+    }
+  }
+
+  used =
+    dossier.claims.map(filed => Text(filed.claimant)) + record.map(entry => Text(entry.claimant))
+  if spellings.any(name => name.count(spelling => used.has(spelling)) > 1) {
+    expect plan_payments(dossier, society, record) fails Problem(_)
+  } else {
+    _ = plan_payments(dossier, society, record)
   }
 }

@@ -12,7 +12,10 @@ import ./amounts { Money, subtotals, sums_agree_by_key }
 import ./claims { Role }
 import ./minimum { BelowMinimum, below_minimum, owed_in_all, owed_no_more, owed_toward }
 import ./problems { Problem }
-import ./record { Entry, Names, cents_in, check_record, fits, sent_under, with_bookings }
+import ./record {
+  Entry, Names, are_spelled_one_way, cents_in, check_record, claimants_in, fits, sent_under,
+  with_bookings,
+}
 import ./royalties {
   Distribution, Dossier, Statement, distribute, is_for_lyrics, lyrics_never_touch_another_share,
 }
@@ -52,6 +55,8 @@ pub fn plan_payments(
     cents_in(result.new_record)
       == cents_in(record) + result.transfers.sum(transfer => transfer.amount.units)
   }
+
+  claim if succeeds { are_spelled_one_way(claimants_in(dossier.claims, record)) }
 
   statement = distribute(dossier, society)
   check_record(record, dossier)

@@ -1,8 +1,9 @@
 // The record of what has already been sent.
 
 import json { Json }
+import unicode
 import ./amounts { Money, subtotals, sums_agree_by_key }
-import ./claims { Role }
+import ./claims { Claim, Role }
 import ./names { Name }
 import ./problems { Problem }
 import ./royalties { Dossier }
@@ -27,6 +28,17 @@ pub spec fn cents_in(entries: [Entry]) -> Int { entries.sum(entry => entry.amoun
 
 pub spec fn sent_under(entries: [Entry], names: Names) -> Int {
   entries.sum(entry => if entry.names() == names { entry.amount.units } else { 0 })
+}
+
+pub spec fn claimants_in(claims: [Claim], record: [Entry]) -> [Text] {
+  claims.map(filed => Text(filed.claimant)) + record.map(entry => Text(entry.claimant))
+}
+
+// Texts are canonically equivalent in Unicode if they have the same NFD.
+pub spec fn are_spelled_one_way(names: [Text]) -> Bool {
+  every name in names {
+    every other in names { name == other or unicode.nfd(name) != unicode.nfd(other) }
+  }
 }
 
 // Claims and set lists aren't looked at, since they may have been corrected after money was sent.
