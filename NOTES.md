@@ -42,6 +42,7 @@ The owner has settled these:
 - Each performance is rounded alone, so that adding one never changes another's cents.
 - Lyrics added to an existing tune are listed as a song of their own.
 - Ids and claimants are compared exactly as they're spelled, even if two spellings look the same.
+  But a payment run is refused if two spellings of a claimant are canonically equivalent in Unicode.
 - Protected lyrics in a source keep `sources_expired` false, even when they aren't sung.
 - An `except` list of all 250 territories is accepted, though it applies nowhere.
 - The money of an expired right is unclaimed, so its account can use it to pay what someone earned

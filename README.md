@@ -170,6 +170,11 @@ to be in the dossier, the work has to have the role, and no two entries may be a
 names. The claimant needn't still have a claim, nor the work still be in that set list. If you
 respell a claimant, or come to publish a song separately, change its entries to match.
 
+A run is refused if two claimants, anywhere in the claims or the record, are spelled differently but
+are canonically equivalent in Unicode, like `ñ` as one character and as `n` with a combining tilde.
+The message says where each spelling is, so copy one over the other. Any other names are different
+people, even if they differ only in case or accents. A statement doesn't make this check.
+
 ### Accounts
 Each work and role is one account, over all performances, and money never moves between accounts.
 - If an entry's share is now frozen at its performance, the entry is *contested* up to what its
@@ -275,6 +280,7 @@ share or an entry (src/payment_run.stet and src/run_harms.stet):
   whatever the minimum.
 - The record that you gave has no repeated entry, and none for a performance, work or role that the
   dossier lacks. Which roles a work has is only tested.
+- No two claimants in the claims and that record are spelled differently but canonically equivalent.
 
 This is **proved** of the command (src/main.stet):
 - It makes the JSON of a new record only if that record's total is exactly `--sent` above that of

@@ -8,7 +8,6 @@ import ./claims { Claim, Role }
 import ./generated { some_dossier, some_minimum, some_record, some_rows }
 import ./model { apportion }
 import ./payment_run { Overdraft, PaymentRun, Transfer, plan_payments }
-import ./problems { Problem }
 import ./record { Entry }
 import ./royalties { Distribution, Dossier, Statement, distribute }
 import ./settlement { Settlement }
@@ -288,7 +287,7 @@ test "a run is refused exactly if a claimant has two spellings" (seed: u64) {
   used =
     dossier.claims.map(filed => Text(filed.claimant)) + record.map(entry => Text(entry.claimant))
   if spellings.any(name => name.count(spelling => used.has(spelling)) > 1) {
-    expect plan_payments(dossier, society, record) fails Problem(_)
+    expect plan_payments(dossier, society, record) fails :two_spellings(_, _, _)
   } else {
     _ = plan_payments(dossier, society, record)
   }

@@ -13,8 +13,8 @@ import ./claims { Role }
 import ./minimum { BelowMinimum, below_minimum, owed_in_all, owed_no_more, owed_toward }
 import ./problems { Problem }
 import ./record {
-  Entry, Names, are_spelled_one_way, cents_in, check_record, claimants_in, fits, sent_under,
-  with_bookings,
+  Entry, Names, are_spelled_one_way, cents_in, check_record, check_spellings, claimants_in, fits,
+  sent_under, with_bookings,
 }
 import ./royalties {
   Distribution, Dossier, Statement, distribute, is_for_lyrics, lyrics_never_touch_another_share,
@@ -60,6 +60,7 @@ pub fn plan_payments(
 
   statement = distribute(dossier, society)
   check_record(record, dossier)
+  check_spellings(dossier.claims, record)
   accounts = accounts_in(statement, record)
   prove every account in accounts { account.is_consistent() } by {
     nothing_is_earned_where_frozen(dossier, society, statement, account)

@@ -5,11 +5,12 @@ import ./record { Entry }
 import ./sharing { Situation }
 import ./works { Right }
 
-// Where a dossier has a territory or a region.
+// Where the input has a territory, a region or a claimant.
 pub type Mention =
   | in_expiry(work: Text)
   | in_claim(claim_id: Text)
   | in_performance(performance: Text)
+  | in_entry(Entry)
 
 pub type Problem =
   | unknown_territory(mention: Mention, code: Text)
@@ -34,6 +35,7 @@ pub type Problem =
   | no_such_paid_role(Entry)
   | repeated_entry(Entry)
   | record_too_large
+  | two_spellings(claimant: Text, first: Mention, second: Mention)
 
 pub Mention is Shown {
   fn text(self) -> Text {
@@ -41,6 +43,7 @@ pub Mention is Shown {
       :in_expiry(work) => "an expiry of work '{work}'"
       :in_claim(id) => "claim '{id}'"
       :in_performance(id) => "performance '{id}'"
+      :in_entry(entry) => "the record's entry for {names_text(entry)}"
     }
   }
 }
@@ -83,6 +86,9 @@ pub Problem is Shown {
         "the record's entry for {names_text(entry)} names a role that the work doesn't have"
       :repeated_entry(entry) => "the record has two entries for {names_text(entry)}"
       :record_too_large => "the record's entries add up to more cents than 64 bits can hold"
+      :two_spellings(claimant, first, second) =>
+        "claimant '{claimant}' is spelled one way in {first} and another in {second}, "
+          + "with different Unicode characters that look the same"
     }
   }
 }

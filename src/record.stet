@@ -5,7 +5,7 @@ import unicode
 import ./amounts { Money, subtotals, sums_agree_by_key }
 import ./claims { Claim, Role }
 import ./names { Name }
-import ./problems { Problem }
+import ./problems { Mention, Problem }
 import ./royalties { Dossier }
 
 // All that one claimant has been sent for one role's share of a work at one performance.
@@ -54,6 +54,37 @@ pub fn check_record(record: [Entry], dossier: Dossier) {
     if not work.has_role(entry.role) { fail Problem.no_such_paid_role(entry) }
     if not seen.add(entry.names()) { fail Problem.repeated_entry(entry) }
   }
+}
+
+// Someone whose name was retyped would be paid twice, and nobody could see why.
+pub fn check_spellings(claims: [Claim], record: [Entry]) {
+  claim succeeds == are_spelled_one_way(claimants_in(claims, record))
+
+  names = claims.map(filed => Text(filed.claimant)) + record.map(entry => Text(entry.claimant))
+  var first_uses = Map<Text, Int>()
+  for at, name in names {
+    invariant every key, used_at in first_uses {
+      0 <= used_at < at and unicode.nfd(names[used_at]) == key
+    }
+
+    invariant every done in names[..at] {
+      first_uses.get(unicode.nfd(done)) is some(used_at) and names[used_at] == done
+    }
+
+    first = first_uses.get_or_insert(unicode.nfd(name), at)
+    if names[first] != name {
+      fail Problem.two_spellings(
+        names[first],
+        mention_at(first, claims, record),
+        mention_at(at, claims, record),
+      )
+    }
+  }
+}
+
+// `at` counts through the claims, and then the entries.
+fn mention_at(at: Int, claims: [Claim], record: [Entry]) -> Mention {
+  if at < claims.size { :in_claim(claims[at].id) } else { :in_entry(record[at - claims.size]) }
 }
 
 // Each booking raises the entry that has its names, or else is added at the end.

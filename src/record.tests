@@ -1,4 +1,4 @@
-import ./samples { june, march, season, sent, song }
+import ./samples { claim_by, june, march, season, sent, song }
 import ./works { Work }
 
 test "entries that differ in any one name are accepted, with no claim or place in a set list" {
@@ -41,4 +41,19 @@ test "two entries with the same names are refused, whatever their amounts" {
     [sent("Ana", 1), sent("Bea", 1), sent("Ana", 2)],
     season([]),
   ) fails :repeated_entry(_)
+}
+
+test "two spellings in the record alone are refused, and the first use of each is named" {
+  record = [
+    sent("Ana", 1),
+    sent("Mu\u{f1}oz", 1),
+    sent("Mu\u{f1}oz", 1, "June"),
+    sent("Mun\u{303}oz", 1, role: :composer),
+  ]
+
+  expect check_spellings([claim_by("Ana", :lyricist, 100)], record) fails :two_spellings(
+    "Mu\u{f1}oz",
+    :in_entry(Entry { performance: "March", role: :lyricist, .. }),
+    :in_entry(Entry { role: :composer, .. }),
+  )
 }

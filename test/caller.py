@@ -35,6 +35,11 @@ fn main() {
     Console.print("twice at {repeated.performance}")
   }
 
+  retyped = Entry { ..entry, claimant: "Herederos de Mun\\u{303}oz" }
+  _ = plan_payments(dossier, society, [retyped]) catch :two_spellings(_, :in_claim(id), _) {
+    Console.print("retyped from {id}")
+  }
+
   dossier.claims.push(Claim { ..dossier.claims[0], role: :publisher })
   _ = distribute(dossier, society) catch Problem(problem) { Console.print("{problem}") }
 
@@ -65,6 +70,7 @@ Ana Quiroga 4.17
 0 left
 [4.17]
 twice at Madrid
+retyped from c3
 two claims have the id 'c1'
 c1 UK
 """, output
