@@ -316,6 +316,34 @@ test "music counts toward the minimum for lyrics" {
   expect plan(season(claims, [march(20)]), [], minimum: 5).transfer_lines() == ["Ana 8.25"]
 }
 
+fn words_and_music(fee: Money, as_composer: Percent, as_lyricist: Percent) -> PaymentRun {
+  claims = [claim_by("Carlos", :composer, as_composer), claim_by("Carlos", :lyricist, as_lyricist)]
+  plan(season(claims, [march(fee)]), [], minimum: 5)
+}
+
+test "lyrics are carried along with music if neither reaches the minimum" {
+  (run, music, lyrics) = each(
+    (words_and_music(13, 100, 5), "4.88", "0.24"),
+    (words_and_music(8, 100, 100), "3.00", "3.00"),
+  )
+  expect run.transfers == []
+  expect run.balance_lines() == [
+    "Carlos composer earned {music} carried {music}",
+    "Carlos lyricist earned {lyrics} carried {lyrics}",
+  ]
+}
+
+test "lyrics are paid if either they or the music reach the minimum" {
+  with_music = words_and_music(20, 100, 10)
+  expect with_music.transfer_lines() == ["Carlos 8.25"]
+  expect with_music.balances.all(balance => balance.carried == 0)
+
+  alone = words_and_music(20, 10, 100)
+  expect alone.transfer_lines() == ["Carlos 7.50"]
+  expect alone.balance_lines()
+    == ["Carlos composer earned 0.75 carried 0.75", "Carlos lyricist earned 7.50 pay 7.50"]
+}
+
 test "lyrics don't count toward the minimum for music, so a dispute over them can't hold it back" {
   claims: List<Claim> = [claim_by("Ana", :composer, 100), claim_by("Ana", :lyricist, 100)]
   music = "Ana composer earned 3.00 carried 3.00"
