@@ -10,7 +10,7 @@ import ./payment_run { PaymentRun }
 import ./places { Region, Territory }
 import ./record { Entry }
 import ./royalties { Dossier }
-import ./samples { day }
+import ./samples { claim_by, day }
 import ./sharing { Form, Row, Situation }
 import ./works { Expiry, Kind, Right, Segment, Work }
 
@@ -105,6 +105,20 @@ pub fn some_dossier(edit rng: Rng) -> Dossier {
   rng.shuffle(edit works)
   rng.shuffle(edit claims)
   Dossier { works, claims, performances }
+}
+
+// One claim on each role of each work, always in force, so that a writer often earns from both
+// music and lyrics.
+pub fn some_undisputed_claims(edit rng: Rng, works: [Work]) -> List<Claim> {
+  var claims = List<Claim>()
+  for work in works {
+    for role in Role.all.filter(role => work.has_role(role)) {
+      filed = claim_by("writer {rng.below(2)}", role, pick(edit rng, percents), work.id)
+      claims.push(Claim { ..filed, id: "claim {claims.size}" })
+    }
+  }
+
+  claims
 }
 
 fn some_row(edit rng: Rng, when: Situation) -> Row {

@@ -5,7 +5,7 @@ import random
 import ./accounts { Balance }
 import ./amounts { Money }
 import ./claims { Claim, Role }
-import ./generated { some_dossier, some_minimum, some_record, some_rows }
+import ./generated { some_dossier, some_minimum, some_record, some_rows, some_undisputed_claims }
 import ./model { apportion }
 import ./payment_run { Overdraft, PaymentRun, Transfer, plan_payments }
 import ./record { Entry }
@@ -187,7 +187,11 @@ fn modeled_run(dossier: Dossier, society: Table, record: [Entry], minimum: Money
 // Half of the records are from an earlier run, on just some of the claims and performances.
 fn some_input(seed: u64) -> (Dossier, Table, List<Entry>) {
   var rng = random.new(seed)
-  dossier = some_dossier(edit rng)
+  var dossier = some_dossier(edit rng)
+  if rng.below(3) == 0 {
+    dossier.claims = some_undisputed_claims(edit rng, dossier.works)
+  }
+
   society = Table.new(some_rows(edit rng))
   if rng.below(2) == 0 { return (dossier, society, some_record(edit rng, dossier)) }
 
@@ -231,6 +235,17 @@ test "the new record leaves nothing to pay" (seed: u64) {
     second = plan_payments(dossier, society, first.new_record, minimum)
     expect second.transfers == [] and second.new_record == first.new_record
     expect second.overdrafts == first.overdrafts
+  }
+}
+
+test "a transfer is below the minimum only if its claimant is left waiting" (seed: u64) {
+  (dossier, society, record) = some_input(seed)
+  for minimum in minimums_for(seed) {
+    run = plan_payments(dossier, society, record, minimum)
+    waiting = run.balances.filter(balance => balance.waiting > 0).map(balance => balance.claimant)
+    for transfer in run.transfers {
+      expect transfer.amount >= minimum or waiting.has(transfer.claimant)
+    }
   }
 }
 

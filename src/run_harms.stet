@@ -108,6 +108,22 @@ pub proof fn nobody_below_the_minimum_gets_a_transfer(
   }
 }
 
+pub proof fn a_transfer_is_small_only_if_its_claimant_waits(
+  dossier: Dossier,
+  society: Table,
+  record: [Entry],
+  minimum: Money,
+  run: PaymentRun,
+) {
+  require plan_payments(dossier, society, record, minimum) returns made and identical(made, run)
+
+  claim every transfer in run.transfers {
+    transfer.amount >= minimum or any balance in run.balances {
+      balance.claimant == transfer.claimant and balance.waiting > 0
+    }
+  }
+}
+
 // No entry is lowered, or raised above what was earned there, and each claimant's entries in an
 // account rise by just what it pays them.
 pub proof fn the_new_record_is_what_was_sent(
