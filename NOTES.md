@@ -1,12 +1,7 @@
 # Notes
 
 ## Open questions about the spec
-- **May money for lyrics lift a claimant's music over the minimum?** The minimum adds up a
-  claimant's accounts, but then a dispute over lyrics could hold back music, against rule 12. That
-  rule is kept: a debt to a lyricist or lyrics publisher is carried if all that they're owed is
-  below the minimum, and any other debt if what they're owed *apart from lyrics* is. So with a
-  minimum of 5.00, someone who's owed 3.00 as composer and 3.00 as lyricist is sent the lyricist's
-  3.00, and the composer's is carried. Sending all 6.00 would mean giving up rule 12.
+None.
 
 ## Rules that must always hold
 1. Paid, frozen and unclaimed amounts equal the royalties to the cent.
@@ -32,6 +27,7 @@
 14. No cent is lost: what each account owes a claimant is exactly what's paid, waiting and carried.
 15. No more of an entry is contested than its claimant's own colliding claims ask for.
 16. The command never prints a new record that adds more or less than I said I sent.
+17. A transfer is below the minimum only if one of its claimant's accounts leaves them waiting.
 
 ## Other rules
 The owner has settled these:

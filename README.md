@@ -158,10 +158,13 @@ owed. Give the same minimum with `--new-record`, so that the run is the one that
 - What a claimant is owed is added up over their accounts, and exactly the minimum is enough. An
   overpayment in one account isn't taken off what another owes.
 - **Lyrics don't count toward the minimum for any other role,** so that a dispute over them can't
-  hold back music. Everything counts toward the minimum for a `lyricist` or a `lyrics_publisher`. So
-  with a minimum of 5.00, someone who's owed 3.00 as composer and 3.00 as lyricist is sent the
-  lyricist's 3.00, and the composer's is carried.
-- A transfer can also be below the minimum if an account has too little to pay all that it owes.
+  hold back music.
+- A claimant's debts as `lyricist` or `lyrics_publisher` are paid if those debts together reach the
+  minimum, or if their other debts together do. So with a minimum of 5.00, someone who's owed 3.00
+  as composer and 3.00 as lyricist is sent nothing yet. If it's 7.50 and 0.75, they're sent 8.25,
+  and if it's 0.75 and 7.50, just the lyricist's 7.50.
+- A transfer is below the minimum only if one of its claimant's accounts has too little, and leaves
+  them waiting.
 
 ### The record
 It's a JSON list, and is read as strictly as the dossier. An entry has a `performance`, `work`,
@@ -261,9 +264,11 @@ share or an entry (src/payment_run.stet and src/run_harms.stet):
   which accounts are below zero.
 - Nobody who's owed less than the minimum, over all their accounts, gets a transfer.
 - What an account owes a claimant is exactly what's paid, waiting and carried.
-- A debt is carried whole if its claimant is owed less than the minimum, and otherwise not at all.
-  Money for lyrics counts toward the minimum only for debts on lyrics. So someone who's owed the
-  minimum in all may still have their music carried, and be sent less than the minimum.
+- A debt is carried whole or not at all. None of a claimant's is carried if their debts apart from
+  lyrics reach the minimum. Otherwise those are carried, and so are their debts on lyrics, unless
+  these reach the minimum by themselves. So someone who's owed the minimum in all may still have
+  everything carried.
+- A transfer is below the minimum only if one of its claimant's accounts leaves them waiting.
 - An account pays in full the debts that it doesn't carry. If it has too little once its frozen
   money is set aside, it divides what it has among them, in proportion and to within a cent. So
   nobody waits while their account could pay them.

@@ -7,20 +7,26 @@ import ./amounts { Money, subtotals, sum_by_key }
 import ./claims { Role }
 import ./royalties { is_for_lyrics }
 
-// The claimants who are owed something, but less than the minimum.
-pub data BelowMinimum { in_all: Set<Text>, apart_from_lyrics: Set<Text> }
+// The claimants who are owed something, but too little for their lyrics to be paid, or their music.
+pub data BelowMinimum { for_lyrics: Set<Text>, for_music: Set<Text> }
 
 pub spec fn owed_in_all(accounts: [Account], claimant: Text) -> Int {
   accounts.sum(account => account.owed_to(claimant))
 }
 
-// What counts toward the minimum, for a debt in this role.
-pub spec fn owed_toward(role: Role, accounts: [Account], claimant: Text) -> Int {
-  accounts.sum(account => if is_for_lyrics(role) or not is_for_lyrics(account.role) {
+// What the accounts for lyrics owe, or else all the others.
+pub spec fn owed_on(lyrics: Bool, accounts: [Account], claimant: Text) -> Int {
+  accounts.sum(account => if is_for_lyrics(account.role) == lyrics {
     account.owed_to(claimant)
   } else {
     0
   })
+}
+
+// What has to reach the minimum, for a debt in this role to be paid.
+pub spec fn owed_toward(role: Role, accounts: [Account], claimant: Text) -> Int {
+  music = owed_on(false, accounts, claimant)
+  if is_for_lyrics(role) { max(owed_on(true, accounts, claimant), music) } else { music }
 }
 
 pub spec fn BelowMinimum.is_true_of(self, accounts: [Account], minimum: Money) -> Bool {
@@ -32,42 +38,45 @@ pub spec fn BelowMinimum.is_true_of(self, accounts: [Account], minimum: Money) -
   }
 }
 
-// Whose debts the accounts for this role carry forward. Lyrics don't count toward another role's
-// minimum, or else a dispute over them could hold back the music.
+// Whose debts the accounts for this role carry forward.
 pub fn BelowMinimum.carried_for(self, role: Role) -> read Set<Text> {
-  if pays_for_lyrics(role) { @in_all } else { @apart_from_lyrics }
+  if pays_for_lyrics(role) { @for_lyrics } else { @for_music }
 }
 
 fn pays_for_lyrics(role: Role) -> Bool { role is :lyricist | :lyrics_publisher }
 
+// Lyrics don't count toward the music's minimum, or else a dispute over them could hold it back.
+// Nor are the two added up for the lyrics, which would then be sent alone in too small a transfer.
 pub fn below_minimum(accounts: [Account], minimum: Money) -> BelowMinimum {
   claim result.is_true_of(accounts, minimum)
 
-  if minimum == 0 {
-    return BelowMinimum { in_all: Set(), apart_from_lyrics: Set() }
-  }
+  if minimum == 0 { return BelowMinimum { for_lyrics: Set(), for_music: Set() } }
 
-  lyrics = opening_balances(accounts, for_lyrics: true)
-  music = opening_balances(accounts, for_lyrics: false)
-  prove every name: Text {
-    waiting_for(lyrics + music, name) == owed_in_all(accounts, name)
-  }
-
+  lyrics = debts(accounts, for_lyrics: true)
+  music = debts(accounts, for_lyrics: false)
   BelowMinimum {
-    apart_from_lyrics: owed_less_than(minimum, music),
-    in_all: owed_less_than(minimum, lyrics + music),
+    for_lyrics: Set.of(
+      (lyrics.keys() + music.keys()).filter(
+        name => 0 < max(lyrics.get(name) else 0, music.get(name) else 0) < minimum
+      )
+    ),
+    for_music: Set.of(music.keys().filter(name => 0 < music[name] < minimum)),
   }
 }
 
-// Those of the accounts for lyrics, or else of all the others.
+// What each claimant is owed by the accounts for lyrics, or else by all the others.
+fn debts(accounts: [Account], for_lyrics: Bool) -> Map<Text, Money> {
+  claim every name: Text {
+    (result.get(name) else 0).units == owed_on(for_lyrics, accounts, name)
+  }
+
+  opening = opening_balances(accounts, for_lyrics)
+  subtotals(opening, balance => balance.claimant, balance => balance.waiting)
+}
+
 fn opening_balances(accounts: [Account], for_lyrics: Bool) -> List<Balance> {
   claim every name: Text {
-    waiting_for(result, name)
-      == accounts.sum(account => if is_for_lyrics(account.role) == for_lyrics {
-        account.owed_to(name)
-      } else {
-        0
-      })
+    waiting_for(result, name) == owed_on(for_lyrics, accounts, name)
   }
 
   accounts.flat_map(account => if pays_for_lyrics(account.role) == for_lyrics {
@@ -75,15 +84,6 @@ fn opening_balances(accounts: [Account], for_lyrics: Bool) -> List<Balance> {
   } else {
     []
   })
-}
-
-fn owed_less_than(minimum: Money, opening: [Balance]) -> Set<Text> {
-  claim every claimant: Text {
-    result.has(claimant) == (0 < waiting_for(opening, claimant) < minimum.units)
-  }
-
-  owed = subtotals(opening, balance => balance.claimant, balance => balance.waiting)
-  Set.of(owed.keys().filter(claimant => 0 < owed[claimant] < minimum))
 }
 
 spec fn waiting_for(balances: [Balance], claimant: Text) -> Int {

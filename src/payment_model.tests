@@ -75,17 +75,18 @@ fn Books.owed_to(self, name: Str) -> Int {
 
 fn is_music(role: Role) -> Bool { role is not :lyricist | :lyrics_publisher }
 
-// All of a claimant's accounts are added up, but those for lyrics may have no say over music.
+// A debt on lyrics is paid if those debts together reach the minimum, or if the others together do.
+// Lyrics have no say over music.
 fn Books.carries(self, name: Str) -> Bool {
-  var total = 0
+  var music = 0, lyrics = 0
   for work in @works {
     for role in Role.all {
-      if is_music(@role) and not is_music(role) { continue }
-      total += Books { ..self, work, role }.owed_to(name)
+      owed = Books { ..self, work, role }.owed_to(name)
+      if is_music(role) { music += owed } else { lyrics += owed }
     }
   }
 
-  total < @minimum.units
+  music < @minimum.units and (is_music(@role) or lyrics < @minimum.units)
 }
 
 fn Books.balances(self) -> List<Balance> {

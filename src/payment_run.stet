@@ -8,9 +8,9 @@ import ./accounts {
   nothing_is_left_to_pay, order_is_ignored, pay_for, raised_for, reserve_covers_frozen_money,
   sent_in, sent_to, no_more_is_contested_than_asked, entries_are_received_or_contested,
 }
-import ./amounts { Money, subtotals, sums_agree_by_key }
+import ./amounts { Money, subtotals, sum_by_key, sums_agree_by_key }
 import ./claims { Role }
-import ./minimum { BelowMinimum, below_minimum, owed_in_all, owed_no_more, owed_toward }
+import ./minimum { BelowMinimum, below_minimum, owed_in_all, owed_no_more, owed_on, owed_toward }
 import ./problems { Problem }
 import ./record {
   Entry, Names, are_spelled_one_way, cents_in, check_record, check_spellings, claimants_in, fits,

@@ -348,7 +348,7 @@ test "lyrics don't count toward the minimum for music, so a dispute over them ca
   claims: List<Claim> = [claim_by("Ana", :composer, 100), claim_by("Ana", :lyricist, 100)]
   music = "Ana composer earned 3.00 carried 3.00"
   expect plan(season(claims, [march(8)]), [], minimum: 5).balance_lines()
-    == [music, "Ana lyricist earned 3.00 pay 3.00"]
+    == [music, "Ana lyricist earned 3.00 carried 3.00"]
 
   disputed = season(claims + [claim_by("Muñoz", :lyricist, 50)], [march(8)])
   expect plan(disputed, [], minimum: 5).balance_lines() == [music]

@@ -122,6 +122,25 @@ pub proof fn a_transfer_is_small_only_if_its_claimant_waits(
       balance.claimant == transfer.claimant and balance.waiting > 0
     }
   }
+
+  if distribute(dossier, society) returns statement {
+    spec accounts = accounts_in(statement, record)
+    prove every transfer in run.transfers {
+      if every balance in run.balances {
+        balance.claimant != transfer.claimant or balance.waiting == 0
+      } {
+        transfer.amount >= minimum
+      }
+    } by {
+      paid_the_minimum_unless_waiting(
+        run,
+        accounts,
+        minimum,
+        below_minimum(accounts, minimum),
+        transfer.claimant,
+      )
+    }
+  }
 }
 
 // No entry is lowered, or raised above what was earned there, and each claimant's entries in an

@@ -41,6 +41,87 @@ spec fn are_its_own(
     and entries_of(account.id(), bookings) == account.bookings(account.balances(carried_for))
 }
 
+// Whatever made one of the claimant's debts worth paying is paid in full along with it.
+proof fn paid_the_minimum_unless_waiting(
+  run: PaymentRun,
+  accounts: [Account],
+  minimum: Money,
+  below: BelowMinimum,
+  name: Text,
+) {
+  require below.is_true_of(accounts, minimum) and settles_all(run, accounts, below)
+  require accounts.all_distinct(account => account.id())
+  require every balance in run.balances { balance.claimant != name or balance.waiting == 0 }
+
+  claim pay_for(run.balances, name) == 0 or pay_for(run.balances, name) >= minimum.units
+
+  prove every account in accounts {
+    pay_for(balances_of(account.id(), run.balances), name)
+      == if owed_toward(account.role, accounts, name) < minimum.units {
+        0
+      } else {
+        account.owed_to(name)
+      }
+  } by {
+    just_small_debts_are_carried_and_none_is_lost(run, accounts, minimum, below, account)
+    nobody_is_paid_too_much_or_kept_waiting(run, account, below.carried_for(account.role))
+    paid_in_full(
+      account,
+      balances_of(account.id(), run.balances),
+      name,
+      owed_toward(account.role, accounts, name) < minimum.units,
+    )
+  }
+
+  pay_by_account(run.balances, accounts, name)
+  spec paid = accounts.sum(account => pay_for(balances_of(account.id(), run.balances), name))
+  if owed_on(false, accounts, name) >= minimum.units {
+    prove paid >= owed_on(false, accounts, name)
+  } else if owed_on(true, accounts, name) >= minimum.units {
+    prove paid >= owed_on(true, accounts, name)
+  } else {
+    prove paid == 0
+  }
+}
+
+proof fn paid_in_full(account: Account, own: [Balance], name: Text, is_carried: Bool) {
+  require account.is_listed_in(own)
+  require every balance in own {
+    if balance.claimant == name {
+      balance.waiting == 0
+        and balance.carried.units == if is_carried { account.owed_to(name) } else { 0 }
+    }
+  }
+
+  claim pay_for(own, name) == if is_carried { 0 } else { account.owed_to(name) }
+}
+
+proof fn pay_by_account(balances: [Balance], accounts: [Account], name: Text) {
+  require accounts.all_distinct(account => account.id()) and are_all_from(balances, accounts)
+
+  claim pay_for(balances, name)
+    == accounts.sum(account => pay_for(balances_of(account.id(), balances), name))
+
+  sum_by_key(
+    balances,
+    balance => (balance.work, balance.role),
+    balance => if balance.claimant == name { balance.pay.units } else { 0 },
+    accounts.map(account => account.id()),
+  )
+  prove every balance in balances {
+    accounts.map(account => account.id()).has((balance.work, balance.role))
+  }
+
+  prove every account in accounts {
+    pay_for(balances_of(account.id(), balances), name)
+      == balances.sum(balance => if (balance.work, balance.role) == account.id() {
+        if balance.claimant == name { balance.pay.units } else { 0 }
+      } else {
+        0
+      })
+  }
+}
+
 proof fn second_run_pays_nothing(
   statement: Statement,
   record: [Entry],
@@ -120,7 +201,8 @@ proof fn debts_only_shrink(
     }
   }
 
-  owed_no_more(role, later, earlier, name)
+  owed_no_more(true, later, earlier, name)
+  owed_no_more(false, later, earlier, name)
 }
 
 spec fn pays_nothing_from(run: PaymentRun, account: Account) -> Bool {
@@ -271,8 +353,8 @@ proof fn same_account_same_balances(
   prove every name: Text {
     owed_toward(id.1, accounts, name) == owed_toward(id.1, others, name)
   } by {
-    owed_no_more(id.1, accounts, others, name)
-    owed_no_more(id.1, others, accounts, name)
+    owed_no_more(false, accounts, others, name)
+    owed_no_more(false, others, accounts, name)
   }
 
   spec carried_for = below_minimum(accounts, minimum).carried_for(id.1)
