@@ -4,7 +4,7 @@ part account_rules, balances, bookings, proofs/accounts
 
 import ./allocation { Performance }
 import ./amounts {
-  Money, Percent, whole, divide, is_in_proportion, subtotals, sum_by_key, sums_agree_by_key,
+  Money, Percent, divide, is_in_proportion, subtotals, sum_by_key, sums_agree_by_key, whole,
   without_repeats,
 }
 import ./claims { Role, standing }

@@ -101,6 +101,9 @@ fn Account.set_aside(self) -> Money {
 
   asked = @asked()
   contested = subtotals(@entries, entry => entry.performance, entry => contested_part(entry, asked))
+
+  // This step makes the proof much quicker.
+  prove every id: Text { (contested.get(id) else 0).units == @contested_at(id) }
   frozen = @frozen()
   frozen.keys().sum(performance => excess(frozen[performance], contested.get(performance) else 0))
 }

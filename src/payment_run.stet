@@ -4,9 +4,9 @@ part run_rules, run_harms, proofs/payment_run
 
 import ./accounts {
   Account, AccountId, Balance, Deposit, accounts_in, bookings_add_up, bookings_are_received,
-  same_names_same_balances, deposits_at, deposits_to, entries_of, nothing_is_earned_where_frozen,
-  nothing_is_left_to_pay, order_is_ignored, pay_for, raised_for, reserve_covers_frozen_money,
-  sent_in, sent_to, no_more_is_contested_than_asked, entries_are_received_or_contested,
+  deposits_at, deposits_to, entries_of, no_more_is_contested_than_asked,
+  nothing_is_earned_where_frozen, nothing_is_left_to_pay, order_is_ignored, pay_for, raised_for,
+  reserve_covers_frozen_money, same_names_same_balances, sent_in, sent_to,
 }
 import ./amounts { Money, subtotals, sum_by_key, sums_agree_by_key }
 import ./claims { Role }

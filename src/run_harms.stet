@@ -46,7 +46,6 @@ pub proof fn a_dispute_protects_no_more_than_is_asked(
       and (balance.pay == 0 or in_all <= account.earned_by(balance.claimant) + asked)
   } by {
     no_more_is_contested_than_asked(account, balance.claimant)
-    entries_are_received_or_contested(account, balance.claimant)
   }
 }
 

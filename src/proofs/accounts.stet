@@ -281,7 +281,7 @@ pub proof fn bookings_are_received(before: Account, booked: [Entry], after: Acco
   entries_are_received_or_contested(after, name)
 }
 
-pub proof fn entries_are_received_or_contested(account: Account, name: Text) {
+proof fn entries_are_received_or_contested(account: Account, name: Text) {
   claim account.received_by(name) + account.contested_by(name) == sent_to(account.entries, name)
 }
 

@@ -13,11 +13,6 @@ proof fn transfers_have_the_same_total(transfers: [Transfer], balances: [Balance
   claim transfers.sum(transfer => transfer.amount.units)
     == balances.sum(balance => balance.pay.units)
 
-  prove every name: Text {
-    transfers.sum(transfer => if transfer.claimant == name { transfer.amount.units } else { 0 })
-      == pay_for(balances, name)
-  }
-
   sums_agree_by_key(
     transfers,
     transfer => transfer.claimant,
@@ -76,11 +71,11 @@ proof fn paid_the_minimum_unless_waiting(
   pay_by_account(run.balances, accounts, name)
   spec paid = accounts.sum(account => pay_for(balances_of(account.id(), run.balances), name))
   if owed_on(false, accounts, name) >= minimum.units {
-    prove paid >= owed_on(false, accounts, name)
+    prove paid >= owed_on(false, accounts, name)  // Nothing is carried.
   } else if owed_on(true, accounts, name) >= minimum.units {
-    prove paid >= owed_on(true, accounts, name)
+    prove paid >= owed_on(true, accounts, name)  // Only the music is carried.
   } else {
-    prove paid == 0
+    prove paid == 0  // Everything is carried.
   }
 }
 
