@@ -312,7 +312,8 @@ These are **only tested**:
   plain model.
 - That publishing a song separately changes nothing of what reaches it, or any other work.
 - The list of territories: its size, its spelling and a few codes that it must or mustn't have.
-- Reading the files and the minimum, handing them to the library, and refusing bad input.
+- Reading the files and the command line, handing them to the library, refusing bad input or a
+  repeated option, and what each refusal says. That the right `--sent` is accepted.
 - Calling the library from another project, through tango.stet (test/caller.py).
 - Printing the text and the JSON, which are compared with random summaries and payment runs.
 - Large input: test/large.py runs the built program on 20,000 works (across 2,000 set lists, with
