@@ -4,12 +4,18 @@
 None.
 
 ## Rules that must always hold
-1. Paid, frozen and unclaimed amounts equal the royalties to the cent.
-2. Only an overclaimed share is frozen, so a dispute over the lyrics never freezes an uncontested
-   music share. No claim by a lyricist or a lyrics publisher moves a cent of what's paid, frozen or
-   unclaimed for the composer or the music publisher.
+Of a statement and a payment run alike:
+
+1. A dispute over the lyrics never freezes an uncontested music share. No claim or entry for a
+   lyricist or a lyrics publisher moves a cent of what's paid, frozen or unclaimed for any other
+   role.
+
+Of a statement:
+
+2. Paid, frozen and unclaimed amounts equal the royalties to the cent.
 3. No claim earns anything outside its dates or territory.
-4. Nobody is paid from an overclaimed share, and I'm told exactly which claims collide.
+4. Only an overclaimed share is frozen. Nobody is paid from one, and I'm told exactly which claims
+   collide.
 5. An uncontested claim gets its percentage of the share, to within a cent.
 6. Nobody is paid for a right that has expired.
 7. A fee follows the playing time and the society's table, through medleys and arrangements, back to
@@ -17,32 +23,27 @@ None.
 8. A song's two publishers' shares add up, to the cent, to the one that it would otherwise have, and
    no other share changes size.
 9. No statement is made from a dossier that names an unknown territory.
+
+Of a payment run:
+
 10. No transfer takes a claimant beyond what they've earned or an account beyond what it holds, or
-    spends frozen money. Nobody waits while their account could pay them.
-11. Nothing is paid twice: with the same dossier, table and minimum, the new record leaves nothing
+    spends frozen money.
+11. No cent is lost: what each account owes a claimant is exactly what's paid, waiting and carried.
+    Nobody waits while their account could pay them.
+12. Nothing is paid twice: with the same dossier, table and minimum, the new record leaves nothing
     to pay.
-12. No claim or entry for a lyricist or lyrics publisher changes a cent of what's paid for any other
-    role.
-13. Nobody who's owed less than the minimum gets a transfer.
-14. No cent is lost: what each account owes a claimant is exactly what's paid, waiting and carried.
-15. No more of an entry is contested than its claimant's own colliding claims ask for.
-16. The command never prints a new record that adds more or less than I said I sent.
-17. A transfer is below the minimum only if one of its claimant's accounts leaves them waiting.
+13. Nobody who's owed less than the minimum gets a transfer, and a transfer is below the minimum
+    only if one of its claimant's accounts leaves them waiting.
+14. No more of an entry is contested than its claimant's own colliding claims ask for.
+15. The command never prints a new record that adds more or less than I said I sent.
 
 ## Other rules
 The owner has settled these:
-- An overclaimed share freezes whole where nothing says which part is contested. So with claims of
-  60%, 60% and 10%, all three collide.
-- Money that the table leaves with an expired right is unclaimed.
 - The fees are the royalties, in one currency, without commission or tax.
 - Each performance is rounded alone, so that adding one never changes another's cents.
-- Lyrics added to an existing tune are listed as a song of their own.
-- Ids and claimants are compared exactly as they're spelled, even if two spellings look the same.
-  But a payment run is refused if two spellings of a claimant are canonically equivalent in Unicode.
-- Protected lyrics in a source keep `sources_expired` false, even when they aren't sung.
 - An `except` list of all 250 territories is accepted, though it applies nowhere.
-- The money of an expired right is unclaimed, so its account can use it to pay what someone earned
-  at a performance where the right was protected.
+- An account can use the unclaimed money of an expired right to pay what someone earned at a
+  performance where the right was protected.
 
 The rest are the program's own choices:
 - Money is rounded to cents at each division: by time, by the table and among claims. Spare cents go
@@ -56,7 +57,6 @@ The rest are the program's own choices:
 - If an arrangement or a medley is played as an instrumental, so is everything that it's made from.
 - A right with no expiry for a territory is protected there. A `publisher`'s share expires with the
   last of the work's own rights.
-- `sources_expired` is decided for a whole medley, and not for each segment.
 - An arrangement or a medley has only an arranger and a publisher of its own. Composers and
   lyricists claim on its sources, and an arranger can't claim on an original.
 - Collisions are reported only for shares of works that were played, even if they're worth 0.00.
@@ -65,7 +65,7 @@ The rest are the program's own choices:
   A claim that earns 0.00 is listed, but an unclaimed amount of 0.00 isn't. A dispute has its claims
   and its performances in the dossier's order.
 - A performance lists a work's shares before those of its sources, and instrumental before sung.
-- A work's shares are listed as composer, lyricist, arranger and publishers, with the music's first.
+  Their roles go composer, lyricist, arranger and publishers, with the music's publisher first.
 - The whole input is refused, naming the first fault, for a blank id or claimant, a repeated id, an
   unknown work, a work made from itself, a claim on a role or an expiry of a right that the work
   lacks, two expiries of one right in one territory, an empty set list, a segment of 0 seconds, a

@@ -61,7 +61,8 @@ percentages that add up to 100 to the roles, and to the `sources` of an arrangem
 `when` says which situation it's for:
 - `form` is `sung` or `instrumental` for a song, or else `wordless`, `arrangement` or `medley`.
 - `expired` lists exactly those of the work's own rights that have expired, if any.
-- `sources_expired` is true if every right in everything that it's made from has expired.
+- `sources_expired` is true if every right in everything that it's made from has expired, even
+  in lyrics that aren't sung. It's decided for a whole medley, and not for each segment.
 
 ### When the music and the lyrics have different publishers
 A song normally has one `publisher`'s share, and any dispute among its publishers freezes all of it.
