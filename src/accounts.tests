@@ -1,6 +1,8 @@
 import ./allocation { Performance }
 import ./claims { Claim }
-import ./samples { claim_by, disputed_at_home, june, march, played, season, sent, statement_for }
+import ./samples {
+  balance_line, claim_by, disputed_at_home, june, march, played, season, sent, statement_for,
+}
 
 // Farol's lyricist's account. In the samples' table, it has 30% if it's sung and 10% if it isn't.
 fn lyrics(claims: [Claim], performances: [Performance], record: [Entry]) -> Account {
@@ -9,22 +11,20 @@ fn lyrics(claims: [Claim], performances: [Performance], record: [Entry]) -> Acco
     else panic("Farol is played")
 }
 
-// Each claimant's name, and then what's earned, received, contested, to pay, waiting and overpaid.
-fn figures(account: Account) -> List<Text> {
-  account.balances(Set()).map(balance => {
-    Balance { claimant, earned, received, contested, pay, waiting, overpaid, .. } = balance
-    "{claimant} {earned} {received} {contested} {pay} {waiting} {overpaid}".replace(".00", "")
-  })
-}
+fn Account.balance_lines(self) -> List<Text> { @balances(Set()).map(balance_line) }
 
 test "a claimant's claims are added up, over all performances" {
   claims = [claim_by("Ana", :lyricist, 50), claim_by("Ana", :lyricist, 25)]
-  expect figures(lyrics(claims, [march(), june()], [sent("Ana", 400)])) == ["Ana 450 400 0 50 0 0"]
+  account = lyrics(claims, [march(), june()], [sent("Ana", 400)])
+  expect account.balance_lines() == ["Ana lyricist earned 450.00 received 400.00 pay 50.00"]
 }
 
 test "unclaimed money makes up for an overpayment" {
   account = lyrics([claim_by("Ana", :lyricist, 50)], [march()], [sent("Zoe", 160)])
-  expect figures(account) == ["Ana 150 0 0 140 10 0", "Zoe 0 160 0 0 0 160"]
+  expect account.balance_lines() == [
+    "Ana lyricist earned 150.00 pay 140.00 waiting 10.00",
+    "Zoe lyricist received 160.00 overpaid 160.00",
+  ]
 }
 
 test "a spare cent goes to the largest remainder, and on a tie to the lowest code point" {
@@ -48,20 +48,29 @@ test "a contested entry counts once against a song's sung and instrumental share
 
   account = lyrics(disputed_at_home(), [both, june()], [sent("Ana", 120), sent("Zoe", 100, "June")])
   expect account.set_aside() == 80
-  expect figures(account) == ["Ana 0 0 120 0 0 0", "Beto 300 0 0 200 100 0", "Zoe 0 100 0 0 0 100"]
+  expect account.balance_lines() == [
+    "Ana lyricist contested 120.00",
+    "Beto lyricist earned 300.00 pay 200.00 waiting 100.00",
+    "Zoe lyricist received 100.00 overpaid 100.00",
+  ]
 }
 
 test "too much that's contested at one performance doesn't free another's frozen money" {
   april = Performance { ..march(), id: "April" }
   record = [sent("Ana", 300), sent("Muñoz", 100)]
   account = lyrics(disputed_at_home(), [march(), april, june()], record)
-  expect figures(account) == ["Ana 0 0 300 0 0 0", "Beto 300 0 0 200 100 0", "Muñoz 0 0 100 0 0 0"]
+  expect account.balance_lines() == [
+    "Ana lyricist contested 300.00",
+    "Beto lyricist earned 300.00 pay 200.00 waiting 100.00",
+    "Muñoz lyricist contested 100.00",
+  ]
   expect account.overdrawn() == 0
 }
 
 test "an entry is received when its disputed share is worth nothing" {
   account = lyrics(disputed_at_home(), [march(0)], [sent("Ana", 300)])
-  expect figures(account) == ["Ana 0 300 0 0 0 300"] and account.overdrawn() == 300
+  expect account.balance_lines() == ["Ana lyricist received 300.00 overpaid 300.00"]
+  expect account.overdrawn() == 300
 }
 
 test "each claim's part of each frozen share is rounded up" {
@@ -72,7 +81,7 @@ test "each claim's part of each frozen share is rounded up" {
 
   token = claim_by("Zoe", :lyricist, 0.0001)
   account = lyrics(disputed_at_home() + [token, token], [both], [sent("Zoe", 1)])
-  expect figures(account) == ["Zoe 0 0.96 0.04 0 0 0.96"]
+  expect account.balance_lines() == ["Zoe lyricist received 0.96 contested 0.04 overpaid 0.96"]
 }
 
 test "a claimant's claims together ask for no more than the share, however large it is" {
@@ -83,5 +92,5 @@ test "a claimant's claims together ask for no more than the share, however large
 }
 
 test "a claimant whose figures are all 0 has no balance" {
-  expect figures(lyrics([claim_by("Ana", :lyricist, 100)], [march(0)], [])) == []
+  expect lyrics([claim_by("Ana", :lyricist, 100)], [march(0)], []).balance_lines() == []
 }

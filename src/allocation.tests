@@ -1,4 +1,4 @@
-import ./samples { arrangement, expired, medley, milonga, played, song, table_rows }
+import ./samples { arrangement, expired, medley, milonga, played, song, table_rows, when }
 import ./works { Expiry }
 
 fn tune(id: Str, expiries: [Expiry] = []) -> Work { Work { id, kind: :wordless, expiries } }
@@ -99,31 +99,29 @@ fn publishers_of(fee: Money, row: Row) -> List<Text> {
     )
 }
 
-fn sung(rights: [Right] = []) -> Situation { Situation { form: :sung, expired: Set.of(rights) } }
-
 test "two publishers divide as their writers do, and the larger remainder has the spare cent" {
-  expect publishers_of(100, Row { when: sung(), composer: 25, lyricist: 50, publisher: 25 })
+  expect publishers_of(100, Row { when: when(:sung), composer: 25, lyricist: 50, publisher: 25 })
     == ["music_publisher 8.33", "lyrics_publisher 16.67"]
 }
 
 test "two publishers divide equally if neither writer is paid, and the music wins a tie" {
-  expect publishers_of(0.01, Row { when: sung(), publisher: 100 })
+  expect publishers_of(0.01, Row { when: when(:sung), publisher: 100 })
     == ["music_publisher 0.01", "lyrics_publisher 0.00"]
 }
 
 test "a publisher with no proportion has no share" {
-  expect publishers_of(100, Row { when: sung(), composer: 80, publisher: 20 })
+  expect publishers_of(100, Row { when: when(:sung), composer: 80, publisher: 20 })
     == ["music_publisher 20.00"]
-  expect publishers_of(100, Row { when: sung(), composer: 50, lyricist: 50 }).is_empty()
+  expect publishers_of(100, Row { when: when(:sung), composer: 50, lyricist: 50 }).is_empty()
 }
 
 test "the publisher of the only protected right takes it all, even if its writer has 0%" {
-  expect publishers_of(100, Row { when: sung([:music]), composer: 80, publisher: 20 })
+  expect publishers_of(100, Row { when: when(:sung, [:music]), composer: 80, publisher: 20 })
     == ["lyrics_publisher 20.00"]
 }
 
 test "once both rights have expired, their publishers' shares are in proportion again" {
-  row = Row { when: sung([:music, :lyrics]), composer: 60, lyricist: 20, publisher: 20 }
+  row = Row { when: when(:sung, [:music, :lyrics]), composer: 60, lyricist: 20, publisher: 20 }
   expect publishers_of(100, row)
     == ["music_publisher 15.00 expired", "lyrics_publisher 5.00 expired"]
 }

@@ -1,10 +1,8 @@
 // These tests run the real main on a simulated machine, with the files in example/.
 
 import server/scenarios { CommandResult, run_command, write_file }
-import ./allocation { Performance }
-import ./samples { claim_by, june, season, sent }
+import ./samples { claim_by, example_table, june, season, sent }
 
-const example_table: Str = embed "../example/table.json"
 const example_dossier: Str = embed "../example/orchestra.json"
 const example_statement: Str = embed "../example/statement.txt"
 
@@ -534,7 +532,7 @@ test "a bad minimum, or one without --paid, exits with 2" with scenarios {
 
 fn small_dossier_with_june() -> Text {
   var dossier = json.decode_strict<Dossier>(small_dossier)
-  dossier.performances.push(Performance { ..june(), fee: 20 })
+  dossier.performances.push(june(20))
   json.encode(dossier)
 }
 

@@ -2,13 +2,13 @@ import json
 import ./allocation { Performance }
 import ./amounts { Percent }
 import ./claims { Claim }
-import ./places { Territory }
-import ./samples { claim_by, disputed_at_home, june, march, played, season, sent, song }
+import ./samples {
+  balance_line, claim_by, disputed_at_home, example_table, june, lyrics_in, march, played, season,
+  sent, song,
+}
 import ./sharing { Row }
 
-const example_table: Str = embed "../example/table.json"
-
-// With this table, Farol's composer and lyricist each have 375.00 of a fee of 1,000.00.
+// With the example table, Farol's composer and lyricist each have 375.00 of a fee of 1,000.00.
 fn plan(dossier: Dossier, record: [Entry], minimum: Money = 0) -> PaymentRun {
   plan_payments(dossier, Table.new(json.decode_strict<List<Row>>(example_table)), record, minimum)
 }
@@ -17,27 +17,7 @@ fn PaymentRun.transfer_lines(self) -> List<Text> {
   @transfers.map(transfer => "{transfer.claimant} {transfer.amount}")
 }
 
-// Each balance, with its figures that aren't 0.
-fn PaymentRun.balance_lines(self) -> List<Text> {
-  @balances.map(balance => {
-    figures = [
-      ("earned", balance.earned),
-      ("received", balance.received),
-      ("contested", balance.contested),
-      ("pay", balance.pay),
-      ("waiting", balance.waiting),
-      ("carried", balance.carried),
-      ("overpaid", balance.overpaid),
-    ]
-
-    var line = "{balance.claimant} {balance.role.name}"
-    for (name, amount) in figures {
-      if amount > 0 { line += " {name} {amount}" }
-    }
-
-    line
-  })
-}
+fn PaymentRun.balance_lines(self) -> List<Text> { @balances.map(balance_line) }
 
 test "once a dispute is settled, only what's newly owed is paid" {
   var dossier = season([
@@ -88,10 +68,6 @@ test "an entry on a frozen share is contested, and holds nobody else up" {
   expect run.transfer_lines() == ["Beto 375.00"]
   expect run.balance_lines()
     == ["Ana lyricist contested 375.00", "Beto lyricist earned 375.00 pay 375.00"]
-}
-
-fn lyrics_in(territory: Territory, claimant: Str, percent: Percent) -> Claim {
-  Claim { ..claim_by(claimant, :lyricist, percent), region: :only([territory]) }
 }
 
 // Beto has the lyrics in Argentina, and Zoe has them in Spain.
@@ -243,7 +219,7 @@ test "small amounts are carried until they're worth a transfer" {
   expect again.balance_lines()
     == [carried[0], "Carlos composer earned 7.50 received 7.50", carried[1]]
 
-  longer = season(three_writers(), [march(20), Performance { ..june(), fee: 20 }])
+  longer = season(three_writers(), [march(20), june(20)])
   second = plan(longer, first.new_record, minimum: 5)
   expect second.transfer_lines() == ["Ana 7.50", "Carlos 7.50", "Muñoz 7.50"]
   expect second.balances.all(balance => balance.carried == 0)
@@ -309,11 +285,6 @@ test "what's left of a debt that was cut short is carried next time, if it's sma
   expect first.balance_lines()[0] == "Ana lyricist earned 7.50 pay 6.50 waiting 1.00"
   expect plan(dossier, first.new_record, minimum: 5).balance_lines()[0]
     == "Ana lyricist earned 7.50 received 6.50 carried 1.00"
-}
-
-test "music counts toward the minimum for lyrics" {
-  claims = [claim_by("Ana", :composer, 100), claim_by("Ana", :lyricist, 10)]
-  expect plan(season(claims, [march(20)]), [], minimum: 5).transfer_lines() == ["Ana 8.25"]
 }
 
 fn words_and_music(fee: Money, as_composer: Percent, as_lyricist: Percent) -> PaymentRun {

@@ -4,7 +4,7 @@ import ./claims { Role }
 import ./generated { some_dossier, some_minimum, some_record, some_rows }
 import ./payment_run { plan_payments }
 import ./royalties { Dossier, distribute }
-import ./samples { claim_by, day, milonga, played, sent, song, statement_for, table_rows }
+import ./samples { claim_by, day, milonga, night, played, sent, song, statement_for, table_rows }
 import ./settlement { Settlement, Share }
 import ./sharing { Table }
 
@@ -29,7 +29,7 @@ test "a dispute shows each claim's terms" {
 }
 
 test "a share that's half claimed isn't said to have no claim" {
-  text = as_text(statement_for([claim_by("Ana", :composer, 50)], [milonga(100, [played("Farol")])]))
+  text = as_text(statement_for([claim_by("Ana", :composer, 50)], [night()]))
   expect text.contains("Farol  composer  50%  Ana  25.00")
   expect text.contains("Farol  composer   not fully claimed  25.00")
 }
@@ -42,8 +42,7 @@ test "a name can't forge a line or drive the terminal" {
     claim_by("{forged}2", :composer, 100),
   ]
 
-  text =
-    as_text(statement_for(claims, [Performance { ..milonga(100, [played("Farol")]), id: forged }]))
+  text = as_text(statement_for(claims, [Performance { ..night(), id: forged }]))
   expect not text.contains("\nPaid in full") and not text.contains("\u{1b}")
 }
 

@@ -1,8 +1,6 @@
 import random
 import ./generated { some_dossier, some_rows }
-import ./samples { claim_by, day, milonga, played, statement_for }
-
-fn night(fee: Money = 100) -> Performance { milonga(fee, [played("Farol")]) }
+import ./samples { claim_by, day, june, march, night, statement_for }
 
 test "a dispute over the lyrics freezes only the lyrics" {
   rivals = [claim_by("Ana", :lyricist, 100), claim_by("Bea", :lyricist, 50)]
@@ -78,7 +76,7 @@ test "two publishers collide only on the days and in the places that both claim"
     ("2026-06-16", "UY", "", 0),
   )
 
-  statement = statement_for(claims, [Performance { ..night(), date: day(date), territory }])
+  statement = statement_for(claims, [night(100, date, territory)])
   payments = statement.distributions[0].settlements.flat_map(settled => settled.payments)
   expect payments.map(payment => payment.claimant).join(" ") == paid_to
   expect statement.totals.frozen == Money(frozen)
@@ -91,7 +89,7 @@ test "with no performances, there's nothing to distribute" {
 test "a repeated id is refused" {
   lyrics = claim_by("Ana", :lyricist, 50)
   expect statement_for([lyrics, lyrics], []) fails :repeated_claim("Ana")
-  expect statement_for([], [night(), night()]) fails :repeated_performance("milonga")
+  expect statement_for([], [march(), march()]) fails :repeated_performance("March")
 }
 
 test "a claim on a work or a role that doesn't exist is refused" {
@@ -109,10 +107,7 @@ test "a claim on a work or a role that doesn't exist is refused" {
 test "the largest total is distributed, and one cent more is refused" {
   largest = Money.units(Int.max_value())
   expect statement_for([], [night(largest)]).totals == Totals { unclaimed: largest }
-  expect statement_for(
-    [],
-    [night(largest), Performance { ..night(0.01), id: "encore" }],
-  ) fails :fees_too_large
+  expect statement_for([], [march(largest), june(0.01)]) fails :fees_too_large
 }
 
 // The codes are found in the dossier's JSON, so this also covers a field that's added later.

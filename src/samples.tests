@@ -1,6 +1,7 @@
 // Values that several modules' tests build on.
 
 import time
+import ./accounts { Balance }
 import ./allocation { Performance }
 import ./amounts { Money, Percent }
 import ./claims { Claim, Role }
@@ -9,6 +10,9 @@ import ./record { Entry }
 import ./royalties { Dossier, Statement, distribute }
 import ./sharing { Form, Row, Situation, Table }
 import ./works { Expiry, Right, Segment, Work }
+
+// When a song is sung, this table gives its composer and its lyricist 37.5% each.
+pub const example_table: Str = embed "../example/table.json"
 
 pub fn day(text: Str) -> time.Date { time.Date.read(text) else panic("a test's dates are valid") }
 
@@ -19,6 +23,10 @@ pub fn occasion(date: Str = "2026-06-15", territory: Territory = "AR") -> Occasi
 // A worldwide claim with no end, whose id is its claimant's name.
 pub fn claim_by(claimant: Str, role: Role, percent: Percent, work: Str = "Farol") -> Claim {
   Claim { id: claimant, claimant, work, role, percent, region: :world, from: day("2000-01-01") }
+}
+
+pub fn lyrics_in(territory: Territory, claimant: Str, percent: Percent) -> Claim {
+  Claim { ..claim_by(claimant, :lyricist, percent), region: :only([territory]) }
 }
 
 // A right that ran out everywhere, long before any test's performance.
@@ -45,7 +53,7 @@ pub fn milonga(fee: Money, set_list: [Segment]) -> Performance {
   Performance { id: "milonga", date: occasion().date, territory: "AR", fee, set_list }
 }
 
-fn when(form: Form, rights: [Right] = [], sources_expired: Bool = false) -> Situation {
+pub fn when(form: Form, rights: [Right] = [], sources_expired: Bool = false) -> Situation {
   Situation { form, expired: Set.of(rights), sources_expired }
 }
 
@@ -69,12 +77,21 @@ pub fn statement_for(claims: [Claim], performances: [Performance]) -> Statement 
   distribute(Dossier { works: [song("Farol")], claims, performances }, Table.new(table_rows()))
 }
 
-pub fn march(fee: Money = 1000) -> Performance {
-  Performance { ..milonga(fee, [played("Farol")]), id: "March", date: day("2026-03-14") }
+// A performance of Farol alone, whose id is its date.
+pub fn night(
+  fee: Money = 100,
+  date: Str = "2026-06-15",
+  territory: Territory = "AR",
+) -> Performance {
+  Performance { id: date, date: day(date), territory, fee, set_list: [played("Farol")] }
 }
 
-pub fn june() -> Performance {
-  Performance { ..march(), id: "June", date: day("2026-06-13"), territory: "ES" }
+pub fn march(fee: Money = 1000) -> Performance {
+  Performance { ..night(fee, "2026-03-14", "AR"), id: "March" }
+}
+
+pub fn june(fee: Money = 1000) -> Performance {
+  Performance { ..night(fee, "2026-06-13", "ES"), id: "June" }
 }
 
 // A dossier whose only work is the song Farol. Its claims are numbered, so a claimant may have two.
@@ -94,9 +111,25 @@ pub fn sent(
 
 // Ana and Muñoz dispute the lyrics in Argentina, and Beto has them in Spain.
 pub fn disputed_at_home() -> List<Claim> {
-  [
-    Claim { ..claim_by("Ana", :lyricist, 100), region: :only(["AR"]) },
-    Claim { ..claim_by("Muñoz", :lyricist, 50), region: :only(["AR"]) },
-    Claim { ..claim_by("Beto", :lyricist, 100), region: :only(["ES"]) },
+  [lyrics_in("AR", "Ana", 100), lyrics_in("AR", "Muñoz", 50), lyrics_in("ES", "Beto", 100)]
+}
+
+// The claimant, the role, and each figure that isn't 0.
+pub fn balance_line(balance: Balance) -> Text {
+  figures = [
+    ("earned", balance.earned),
+    ("received", balance.received),
+    ("contested", balance.contested),
+    ("pay", balance.pay),
+    ("waiting", balance.waiting),
+    ("carried", balance.carried),
+    ("overpaid", balance.overpaid),
   ]
+
+  var line = "{balance.claimant} {balance.role.name}"
+  for (name, amount) in figures {
+    if amount > 0 { line += " {name} {amount}" }
+  }
+
+  line
 }

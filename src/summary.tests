@@ -1,9 +1,4 @@
-import ./allocation { Performance }
-import ./samples { claim_by, day, milonga, played, statement_for }
-
-fn night(date: Str) -> Performance {
-  Performance { ..milonga(100, [played("Farol")]), id: date, date: day(date) }
-}
+import ./samples { claim_by, day, milonga, night, played, statement_for }
 
 test "a claimant's earnings are added up across claims and performances" {
   claims = [
@@ -12,7 +7,7 @@ test "a claimant's earnings are added up across claims and performances" {
     Claim { ..claim_by("Ana", :lyricist, 100), id: "words" },
   ]
 
-  summary = summarize(statement_for(claims, [night("2026-06-01"), night("2026-06-02")]))
+  summary = summarize(statement_for(claims, [night(100, "2026-06-01"), night(100, "2026-06-02")]))
   expect summary.payouts.map(payout => "{payout.claimant} {payout.amount}")
     == ["Ana 80.00", "Carlos 50.00"]
   expect summary.payouts[0].earnings == [
@@ -30,7 +25,7 @@ test "a claim that joins later makes a separate dispute" {
   ana = claim_by("Ana", :lyricist, 100)
   bea = claim_by("Bea", :lyricist, 100)
   cora = Claim { ..claim_by("Cora", :lyricist, 10), from: day("2026-06-03") }
-  nights = ["2026-06-01", "2026-06-03", "2026-06-02"].map(date => night(date))
+  nights = ["2026-06-01", "2026-06-03", "2026-06-02"].map(date => night(100, date))
   disputes = summarize(statement_for([ana, bea, cora], nights)).disputes
   expect disputes.size == 2
   expect disputes[0] == Dispute {

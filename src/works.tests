@@ -1,6 +1,4 @@
-import ./samples { day, expired, occasion }
-
-fn song(expiries: [Expiry]) -> Work { Work { id: "Farol", kind: :song, expiries } }
+import ./samples { day, expired, occasion, song }
 
 fn roles_of(kind: Kind) -> List<Role> {
   Role.all.filter(role => Work { id: "Farol", kind }.has_role(role))
@@ -18,7 +16,9 @@ test "each kind of work has its own roles" {
 }
 
 test "a right expires after its last protected day, and only in that region" {
-  work = song([Expiry { right: :music, region: :only(["UY"]), protected_until: day("2025-12-31") }])
+  work = song("Farol", [
+    Expiry { right: :music, region: :only(["UY"]), protected_until: day("2025-12-31") },
+  ])
   expect not work.has_expired(:music, occasion("2025-12-31", "UY"))
   expect work.has_expired(:music, occasion("2026-01-01", "UY"))
   expect not work.has_expired(:music, occasion("2026-01-01", "AR"))
@@ -28,7 +28,7 @@ test "a right expires after its last protected day, and only in that region" {
 test "a right with two expiries has each territory's own, whichever is listed first" {
   in_spain = Expiry { right: :music, region: :only(["ES"]), protected_until: day("2029-12-31") }
   elsewhere = Expiry { right: :music, region: :except(["ES"]), protected_until: day("2019-12-31") }
-  work = each(song([in_spain, elsewhere]), song([elsewhere, in_spain]))
+  work = each(song("Farol", [in_spain, elsewhere]), song("Farol", [elsewhere, in_spain]))
   expect not work.has_expired(:music, occasion("2019-12-31", "AR"))
   expect work.has_expired(:music, occasion("2020-01-01", "AR"))
   expect not work.has_expired(:music, occasion("2029-12-31", "ES"))
@@ -36,17 +36,17 @@ test "a right with two expiries has each territory's own, whichever is listed fi
 }
 
 test "a publisher earns until the last of the work's rights expires" {
-  expect song([]).expired_roles().is_empty()
-  expect song([expired(:music)]).expired_roles() == [:composer]
-  expect song([expired(:lyrics)]).expired_roles() == [:lyricist]
-  expect song([expired(:lyrics), expired(:music)]).expired_roles()
+  expect song("Farol").expired_roles().is_empty()
+  expect song("Farol", [expired(:music)]).expired_roles() == [:composer]
+  expect song("Farol", [expired(:lyrics)]).expired_roles() == [:lyricist]
+  expect song("Farol", [expired(:lyrics), expired(:music)]).expired_roles()
     == [:composer, :lyricist, :publisher]
-  expect Work { ..song([expired(:music)]), kind: :wordless }.expired_roles()
+  expect Work { ..song("Farol", [expired(:music)]), kind: :wordless }.expired_roles()
     == [:composer, :publisher]
 }
 
 fn separate_song(expiries: [Expiry]) -> Work {
-  Work { ..song(expiries), is_published_separately: true }
+  Work { ..song("Farol", expiries), is_published_separately: true }
 }
 
 test "a song that's published separately has two publishers in place of one" {
