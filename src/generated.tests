@@ -11,7 +11,7 @@ import ./places { Region, Territory }
 import ./record { Entry }
 import ./royalties { Dossier }
 import ./samples { claim_by, day }
-import ./sharing { Form, Row, Situation }
+import ./sharing { Form, Row, Situation, Table }
 import ./works { Expiry, Kind, Right, Segment, Work }
 
 const territories: List<Territory> = ["AR", "UY", "JP"]
@@ -82,7 +82,7 @@ fn some_claim(edit rng: Rng, id: Text, work: Work) -> Claim {
   }
 }
 
-pub fn some_dossier(edit rng: Rng) -> Dossier {
+fn some_dossier(edit rng: Rng) -> Dossier {
   var works = List<Work>(), claims = List<Claim>(), performances = List<Performance>()
   for _ in 0..=rng.below(6) { works.push(some_work(edit rng, works)) }
   for work in works {
@@ -148,7 +148,7 @@ fn some_row(edit rng: Rng, when: Situation) -> Row {
 }
 
 // A table with a row for every situation.
-pub fn some_rows(edit rng: Rng) -> List<Row> {
+fn some_rows(edit rng: Rng) -> List<Row> {
   expiries: List<List<Right>> = [[], [:music], [:lyrics], [:music, :lyrics], [:arrangement]]
   var rows = List<Row>()
   for form in Form.all {
@@ -160,6 +160,17 @@ pub fn some_rows(edit rng: Rng) -> List<Row> {
   }
 
   rows
+}
+
+// This is for a test that goes on to draw something else.
+pub fn some_input(edit rng: Rng) -> (Dossier, Table) {
+  dossier = some_dossier(edit rng)
+  (dossier, Table.new(some_rows(edit rng)))
+}
+
+pub fn input_for(seed: u64) -> (Dossier, Table) {
+  var rng = random.new(seed)
+  some_input(edit rng)
 }
 
 // Entries that fit the dossier, with no regard to what anyone earned. Writer 4 never has a claim.

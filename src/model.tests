@@ -5,11 +5,11 @@ import random
 import ./allocation { Performance }
 import ./amounts { Money, Totals }
 import ./claims { Claim, Role }
-import ./generated { some_dossier, some_rows }
+import ./generated { input_for, some_input }
 import ./places { Region }
 import ./royalties { Distribution, Dossier, Statement, distribute }
 import ./settlement { Payment, Settlement, Share }
-import ./sharing { Form, Row, Situation, Table }
+import ./sharing { Form, Row, Situation }
 import ./summary { Dispute, Earning, Payout, Summary, Unclaimed, summarize }
 import ./works { Right, Segment, Work }
 
@@ -276,11 +276,9 @@ fn expected_summary(claims: [Claim], statement: Statement) -> Summary {
 }
 
 test "the statement and the summary are the model's, entry for entry" (seed: u64) {
-  var rng = random.new(seed)
-  dossier = some_dossier(edit rng)
-  rows = some_rows(edit rng)
-  statement = distribute(dossier, Table.new(rows))
-  expect statement == expected_statement(dossier, rows, statement)
+  (dossier, society) = input_for(seed)
+  statement = distribute(dossier, society)
+  expect statement == expected_statement(dossier, society.rows, statement)
 
   summary = summarize(statement)
   expect summary == expected_summary(dossier.claims, statement)
@@ -290,9 +288,8 @@ test "the statement and the summary are the model's, entry for entry" (seed: u64
 }
 
 test "a work's shares are listed before those of its sources" (seed: u64) {
-  var rng = random.new(seed)
-  dossier = some_dossier(edit rng)
-  for distribution in distribute(dossier, Table.new(some_rows(edit rng))).distributions {
+  (dossier, society) = input_for(seed)
+  for distribution in distribute(dossier, society).distributions {
     for work in dossier.works {
       first = position_in(distribution, work.id) else continue
       for source in segments_of(work) {
@@ -306,8 +303,8 @@ test "a work's shares are listed before those of its sources" (seed: u64) {
 test "random dossiers have entries of 0.00, ties, and disputes at several performances" {
   var rng = random.new(1), summaries = List<Summary>()
   for _ in 0..100 {
-    dossier = some_dossier(edit rng)
-    summaries.push(summarize(distribute(dossier, Table.new(some_rows(edit rng)))))
+    (dossier, society) = some_input(edit rng)
+    summaries.push(summarize(distribute(dossier, society)))
   }
 
   disputes = summaries.flat_map(summary => summary.disputes)

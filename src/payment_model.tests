@@ -5,7 +5,7 @@ import random
 import ./accounts { Balance }
 import ./amounts { Money }
 import ./claims { Claim, Role }
-import ./generated { some_dossier, some_minimum, some_record, some_rows, some_undisputed_claims }
+import ./generated { some_input, some_minimum, some_record, some_undisputed_claims }
 import ./model { apportion }
 import ./payment_run { Overdraft, PaymentRun, Transfer, plan_payments }
 import ./record { Entry }
@@ -185,15 +185,16 @@ fn modeled_run(dossier: Dossier, society: Table, record: [Entry], minimum: Money
   run
 }
 
-// Half of the records are from an earlier run, on just some of the claims and performances.
-fn some_input(seed: u64) -> (Dossier, Table, List<Entry>) {
+// A third of the dossiers have no disputes. Half of the records are from an earlier run, on just
+// some of the claims and performances.
+fn run_input_for(seed: u64) -> (Dossier, Table, List<Entry>) {
   var rng = random.new(seed)
-  var dossier = some_dossier(edit rng)
+  (drawn, society) = some_input(edit rng)
+  var dossier = drawn
   if rng.below(3) == 0 {
     dossier.claims = some_undisputed_claims(edit rng, dossier.works)
   }
 
-  society = Table.new(some_rows(edit rng))
   if rng.below(2) == 0 { return (dossier, society, some_record(edit rng, dossier)) }
 
   earlier = Dossier {
@@ -207,7 +208,7 @@ fn some_input(seed: u64) -> (Dossier, Table, List<Entry>) {
 
 // No minimum, and a few that are likely to matter.
 fn minimums_for(seed: u64) -> List<Money> {
-  (dossier, society, record) = some_input(seed)
+  (dossier, society, record) = run_input_for(seed)
   unheld = plan_payments(dossier, society, record)
   var rng = random.new(seed)
   var minimums: List<Money> = [0]
@@ -216,7 +217,7 @@ fn minimums_for(seed: u64) -> List<Money> {
 }
 
 test "a payment run matches the model" (seed: u64) {
-  (dossier, society, record) = some_input(seed)
+  (dossier, society, record) = run_input_for(seed)
   for minimum in minimums_for(seed) {
     expect plan_payments(dossier, society, record, minimum)
       == modeled_run(dossier, society, record, minimum)
@@ -224,13 +225,13 @@ test "a payment run matches the model" (seed: u64) {
 }
 
 test "a first run pays just what the statement calls paid" (seed: u64) {
-  (dossier, society, _) = some_input(seed)
+  (dossier, society, _) = run_input_for(seed)
   expect plan_payments(dossier, society, []).transfers.sum(transfer => transfer.amount)
     == distribute(dossier, society).totals.paid
 }
 
 test "the new record leaves nothing to pay" (seed: u64) {
-  (dossier, society, record) = some_input(seed)
+  (dossier, society, record) = run_input_for(seed)
   for minimum in minimums_for(seed) {
     first = plan_payments(dossier, society, record, minimum)
     second = plan_payments(dossier, society, first.new_record, minimum)
@@ -240,7 +241,7 @@ test "the new record leaves nothing to pay" (seed: u64) {
 }
 
 test "a transfer is below the minimum only if its claimant is left waiting" (seed: u64) {
-  (dossier, society, record) = some_input(seed)
+  (dossier, society, record) = run_input_for(seed)
   for minimum in minimums_for(seed) {
     run = plan_payments(dossier, society, record, minimum)
     waiting = run.balances.filter(balance => balance.waiting > 0).map(balance => balance.claimant)
@@ -251,7 +252,7 @@ test "a transfer is below the minimum only if its claimant is left waiting" (see
 }
 
 test "what a first run carries is paid once there's no minimum" (seed: u64) {
-  (dossier, society, _) = some_input(seed)
+  (dossier, society, _) = run_input_for(seed)
   for minimum in minimums_for(seed) {
     first = plan_payments(dossier, society, [], minimum)
     second = plan_payments(dossier, society, first.new_record)
@@ -261,7 +262,7 @@ test "what a first run carries is paid once there's no minimum" (seed: u64) {
 }
 
 test "claims and entries for lyrics change no other role's balance" (seed: u64) {
-  (dossier, society, record) = some_input(seed)
+  (dossier, society, record) = run_input_for(seed)
   music = Dossier { ..dossier, claims: dossier.claims.filter(filed => is_music(filed.role)) }
   for minimum in minimums_for(seed) {
     alone = plan_payments(music, society, record.filter(entry => is_music(entry.role)), minimum)
@@ -287,7 +288,7 @@ const spellings: List<List<Text>> = [
 
 // The names go to any claims and entries, including those that have no part in any payment.
 test "a run is refused exactly if a claimant has two spellings" (seed: u64) {
-  (sound, society, sound_record) = some_input(seed)
+  (sound, society, sound_record) = run_input_for(seed)
   var dossier = sound, record = sound_record, rng = random.new(seed)
   var unused = spellings.flat_map(name => name)
   rng.shuffle(edit unused)

@@ -1,7 +1,7 @@
 import random
 import ./allocation { Performance }
 import ./claims { Role }
-import ./generated { some_dossier, some_minimum, some_record, some_rows }
+import ./generated { input_for, some_input, some_minimum, some_record }
 import ./payment_run { plan_payments }
 import ./royalties { Dossier, distribute }
 import ./samples { claim_by, day, milonga, night, played, sent, song, statement_for, table_rows }
@@ -47,9 +47,8 @@ test "a name can't forge a line or drive the terminal" {
 }
 
 fn some_statement(seed: u64) -> Statement {
-  var rng = random.new(seed)
-  dossier = some_dossier(edit rng)
-  distribute(dossier, Table.new(some_rows(edit rng)))
+  (dossier, society) = input_for(seed)
+  distribute(dossier, society)
 }
 
 test "the JSON reads back as the statement and its summary" (seed: u64) {
@@ -144,9 +143,8 @@ test "each reason for unclaimed money is true of every share that left some" (se
 
 fn some_run(seed: u64) -> PaymentRun {
   var rng = random.new(seed)
-  dossier = some_dossier(edit rng)
+  (dossier, society) = some_input(edit rng)
   record = some_record(edit rng, dossier)
-  society = Table.new(some_rows(edit rng))
   minimum = some_minimum(edit rng, plan_payments(dossier, society, record))
   plan_payments(dossier, society, record, minimum)
 }

@@ -1,5 +1,5 @@
 import random
-import ./generated { some_dossier, some_rows }
+import ./generated { input_for, some_input }
 import ./samples { claim_by, day, june, march, night, statement_for }
 
 test "a dispute over the lyrics freezes only the lyrics" {
@@ -26,9 +26,8 @@ test "a dispute over the lyrics doesn't move a cent of any other share" (fee: Mo
 // Otherwise claims on the music and on the lyrics could meet in one share, or have none to earn
 // from.
 test "every share is for a role that its work has" (seed: u64) {
-  var rng = random.new(seed)
-  dossier = some_dossier(edit rng)
-  statement = distribute(dossier, Table.new(some_rows(edit rng)))
+  (dossier, society) = input_for(seed)
+  statement = distribute(dossier, society)
   for settled in statement.distributions.flat_map(part => part.settlements) {
     share = settled.share
     expect dossier.works.any(work => work.id == share.work and work.has_role(share.role))
@@ -53,9 +52,7 @@ fn joint_amounts(distribution: Distribution) -> Map<(Text, Role), Money> {
 }
 
 test "publishing separately divides the publisher's share, and changes no other" (seed: u64) {
-  var rng = random.new(seed)
-  dossier = some_dossier(edit rng)
-  society = Table.new(some_rows(edit rng))
+  (dossier, society) = input_for(seed)
   works = dossier.works.map(work => Work { ..work, is_published_separately: false })
   joint = distribute(Dossier { ..dossier, works, claims: [] }, society)
   expect distribute(dossier, society).distributions.map(joint_amounts)
@@ -113,8 +110,8 @@ test "the largest total is distributed, and one cent more is refused" {
 // The codes are found in the dossier's JSON, so this also covers a field that's added later.
 test "an unknown code is refused and named, wherever a dossier has a territory" (seed: u64) {
   var rng = random.new(seed)
-  source = json.encode(some_dossier(edit rng))
-  society = Table.new(some_rows(edit rng))
+  (dossier, society) = some_input(edit rng)
+  source = json.encode(dossier)
   var pieces = source.split('"').map(piece => Text(piece)), places = List<Int>()
   for at, piece in pieces {
     if is_territory(piece) { places.push(at) }
