@@ -1,4 +1,6 @@
-import ./samples { arrangement, expired, medley, milonga, played, song, table_rows, when }
+import ./samples {
+  arrangement, expired, medley, milonga, played, separate_song, song, table_rows, when,
+}
 import ./works { Expiry }
 
 fn tune(id: Str, expiries: [Expiry] = []) -> Work { Work { id, kind: :wordless, expiries } }
@@ -87,11 +89,7 @@ test "medleys of medleys with 2^60 routes to their source are each shared once" 
 
 // The publishers' shares of a song that's published separately, and sung in the row's situation.
 fn publishers_of(fee: Money, row: Row) -> List<Text> {
-  work = Work {
-    ..song("S", row.when.expired.map(right => expired(right))),
-    is_published_separately: true,
-  }
-
+  work = separate_song("S", row.when.expired.map(right => expired(right)))
   allocate(milonga(fee, [played("S")]), Catalog.new([work]), Table.new([row]))
     .filter(share => share.role is not :composer | :lyricist)
     .map(

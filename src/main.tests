@@ -1,36 +1,30 @@
 // These tests run the real main on a simulated machine, with the files in example/.
 
 import server/scenarios { CommandResult, run_command, write_file }
-import ./samples { claim_by, example_table, june, season, sent }
-
-const example_dossier: Str = embed "../example/orchestra.json"
-const example_statement: Str = embed "../example/statement.txt"
-
-fn with_example(scene: fn()) {
-  scenarios.run(
-    main,
-    autostart: false,
-    files: [("table", example_table), ("dossier", example_dossier)],
-    scene,
-  )
+import ./command/fixtures {
+  composed, composer_in, decomposed, empty_record, june_dossier, lyrics_by, march_dossier,
+  march_record, orchestra_dossier, orchestra_statement, pay, printed, publishers_dossier, refusal,
+  run_on, small_dossier, with_example,
 }
-
-fn refusal(message: Str) -> CommandResult {
-  CommandResult { exit_code: 1, stderr: "tango: {message}\n" }
+import ./places { Region }
+import ./works { Expiry, Work }
+import ./allocation { Performance }
+import ./claims { Claim }
+import ./samples {
+  claim_by, example_table, expired, june, march, played, season, sent, separate_song, song,
+  three_writers,
 }
 
 // The amounts were worked out by hand.
 test "the example's statement" with scenarios {
   with_example(() => {
-    expect run_command("table dossier") == CommandResult { stdout: example_statement }
+    expect run_command("table dossier") == CommandResult { stdout: orchestra_statement }
   })
 }
 
 test "the example's statement, in JSON" with scenarios {
   with_example(() => {
-    output = run_command("table dossier --json")
-    expect output.exit_code == 0 and output.stderr == ""
-    document = json.parse(output.stdout)
+    document = json.parse(printed(run_command("table dossier --json")))
     totals = document.at("statement").at("totals")
     expect ["paid", "frozen", "unclaimed"].map(name => Text(totals.at(name).json()))
       == ["1026.34", "177.00", "296.66"]
@@ -92,20 +86,18 @@ test "a slip in the dossier is refused, and named" with scenarios {
   )
 
   with_example(() => {
-    write_file("dossier", example_dossier.replace(right, wrong))
-    expect run_command("table dossier") == refusal(message)
+    expect run_on(orchestra_dossier.replace(right, wrong)) == refusal(message)
   })
 }
 
 // A text is blanked wherever it appears, so that references to an id still find it.
 test "no text in a dossier may be blank" with scenarios {
-  pieces = example_dossier.split('"').list()
+  pieces = orchestra_dossier.split('"').list()
   texts = Set<Text>.of(List.filled_by(pieces.size / 2, at => pieces[2 * at + 1]))
   blank = each("", " \u{a0}")
   with_example(() => {
     accepted = texts.keys().filter(text => {
-      write_file("dossier", example_dossier.replace("\"{text}\"", "\"{blank}\""))
-      output = run_command("table dossier")
+      output = run_on(orchestra_dossier.replace("\"{text}\"", "\"{blank}\""))
       output.exit_code != 1 or output.stdout != ""
     })
 
@@ -116,8 +108,7 @@ test "no text in a dossier may be blank" with scenarios {
 test "a fee with no set list is refused" with scenarios {
   silence = `{"id": "p", "date": "2026-01-01", "territory": "AR", "fee": 1, "set_list": []}`
   with_example(() => {
-    write_file("dossier", `{"works": [], "claims": [], "performances": [` + silence + "]}")
-    expect run_command("table dossier")
+    expect run_on(`{"works": [], "claims": [], "performances": [` + silence + "]}")
       == refusal(`dossier: "performances[0].set_list": must name at least one work`)
   })
 }
@@ -151,17 +142,6 @@ test "a missing file or operand exits with 2" with scenarios {
   })
 }
 
-// Sur publishes Farol's music, and Norte and Oeste each say that they publish its lyrics.
-const farol: Str = embed "../example/publishers.json"
-
-fn statement_of(dossier: Str, flags: Str = "") -> Text {
-  write_file("dossier", dossier)
-  output = run_command("table dossier {flags}")
-  expect output.stderr == ""
-  expect output.exit_code == 0
-  output.stdout
-}
-
 test "a dispute between lyrics publishers doesn't freeze the music's publisher" with scenarios {
   expected = """
     Royalties    1,000.00
@@ -183,12 +163,14 @@ test "a dispute between lyrics publishers doesn't freeze the music's publisher" 
       Farol  lyricist  not fully claimed  375.00
 
     """
-  with_example(() => { expect statement_of(farol) == expected })
+  with_example(() => {
+    expect run_on(publishers_dossier) == CommandResult { stdout: expected }
+  })
 }
 
 // Each share in the JSON statement of a dossier's first performance, and what became of it.
-fn shares_in(dossier: Str) -> List<Text> {
-  document = json.parse(statement_of(dossier, "--json"))
+fn shares_in(dossier: Dossier) -> List<Text> {
+  document = json.parse(printed(run_on(json.encode(dossier), "--json")))
   settlements = document.at("statement").at("distributions").item(0).at("settlements")
   settlements.items().map(settled => {
     var line = Text(settled.at("share").at("role").text())
@@ -205,26 +187,20 @@ fn shares_in(dossier: Str) -> List<Text> {
   })
 }
 
-fn unsung(dossier: Str) -> Text { dossier.replace("180", `180, "is_instrumental": true`) }
-
-fn with_work(dossier: Str, work: Str) -> Text {
-  dossier.replace(`"works": [`, `"works": [` + work + ",")
+fn unsung_march() -> Performance {
+  Performance { ..march(), set_list: [played("Farol", is_instrumental: true)] }
 }
 
-fn with_expiry(dossier: Str, right: Str, region: Str = `"world"`) -> Text {
-  expiry = "\{\"right\": \"{right}\", \"region\": {region}, \"protected_until\": \"2019-12-31\"}"
-  dossier.replace(`"song"`, `"song", "expiries": [` + expiry + "]")
-}
-
-fn without_oeste(source: Str) -> Text {
-  var dossier = json.decode_strict<Dossier>(source)
-  dossier.claims.retain(filed => filed.claimant != "Oeste")
-  json.encode(dossier)
+// Sur publishes Farol's music, and each of these says that they publish its lyrics.
+fn publishers(of_lyrics: [Str]) -> List<Claim> {
+  [claim_by("Sur", :music_publisher, 100)]
+    + of_lyrics.map(name => claim_by(name, :lyrics_publisher, 100))
 }
 
 test "an instrumental's publishers follow the instrumental row" with scenarios {
+  dossier = season(publishers(["Norte", "Oeste"]), [unsung_march()], [separate_song("Farol")])
   with_example(() => {
-    expect shares_in(unsung(farol)) == [
+    expect shares_in(dossier) == [
       "composer unclaimed 600.00",
       "lyricist unclaimed 150.00",
       "music_publisher paid 200.00 Sur",
@@ -234,20 +210,24 @@ test "an instrumental's publishers follow the instrumental row" with scenarios {
 }
 
 test "once one right has expired, only the other's publisher has a share" with scenarios {
+  old_music =
+    season(publishers(["Norte"]), [unsung_march()], [separate_song("Farol", [expired(:music)])])
+  old_lyrics =
+    season(publishers(["Norte", "Oeste"]), [march()], [separate_song("Farol", [expired(:lyrics)])])
   with_example(() => {
-    expect shares_in(without_oeste(with_expiry(unsung(farol), "music"))) == [
+    expect shares_in(old_music) == [
       "composer unclaimed 800.00",
       "lyricist unclaimed 150.00",
       "lyrics_publisher paid 50.00 Norte",
     ]
-    expect shares_in(with_expiry(farol, "lyrics"))
-      == ["composer unclaimed 750.00", "music_publisher paid 250.00 Sur"]
+    expect shares_in(old_lyrics) == ["composer unclaimed 750.00", "music_publisher paid 250.00 Sur"]
   })
 }
 
 test "the publishers' amount is rounded before it's divided" with scenarios {
+  dossier = season(publishers(["Norte"]), [march(1000.04)], [separate_song("Farol")])
   with_example(() => {
-    expect shares_in(without_oeste(farol.replace("1000.00", "1000.04"))) == [
+    expect shares_in(dossier) == [
       "composer unclaimed 375.02",
       "lyricist unclaimed 375.01",
       "music_publisher paid 125.01 Sur",
@@ -257,11 +237,18 @@ test "the publishers' amount is rounded before it's divided" with scenarios {
 }
 
 test "a song keeps its two publishers inside a medley" with scenarios {
-  works = `{"id": "T", "kind": "wordless"}, {"id": "M", "kind": {"medley": [`
-    + `{"work": "Farol", "seconds": 100, "is_instrumental": true}, {"work": "T", "seconds": 200}]}}`
+  works = [
+    Work { id: "T", kind: :wordless },
+    Work {
+      id: "M",
+      kind: :medley([played("Farol", 100, is_instrumental: true), played("T", 200)]),
+    },
+    separate_song("Farol"),
+  ]
+
+  performance = Performance { ..march(), set_list: [played("M")] }
   with_example(() => {
-    shares = shares_in(with_work(farol.replace(`"Farol", "seconds"`, `"M", "seconds"`), works))
-    expect shares.sorted() == [
+    expect shares_in(season(publishers(["Norte", "Oeste"]), [performance], works)).sorted() == [
       "arranger unclaimed 100.00",
       "composer unclaimed 180.00",
       "composer unclaimed 450.00",
@@ -276,37 +263,25 @@ test "a song keeps its two publishers inside a medley" with scenarios {
 test "publishers that don't fit their work are refused" with scenarios {
   (dossier, message) = each(
     (
-      farol.replace("music_publisher", "publisher"),
+      season([claim_by("Sur", :publisher, 100)], works: [separate_song("Farol")]),
       "claim 'c1' is on 'Farol', which is published separately, so has no single publisher",
     ),
     (
-      farol.replace("true", "false"),
+      season([claim_by("Sur", :music_publisher, 100)], works: [song("Farol")]),
       "claim 'c1' is on 'Farol', which isn't published separately, so has no music publisher",
     ),
     (
-      with_work(farol, `{"id": "T", "kind": "wordless", "is_published_separately": true}`),
+      season([], works: [Work { ..separate_song("T"), kind: :wordless }, song("Farol")]),
       "work 'T' isn't a song, so it can't be published separately",
     ),
   )
 
-  with_example(() => {
-    write_file("dossier", dossier)
-    expect run_command("table dossier") == refusal(message)
-  })
-}
-
-// Farol, played in this territory, with no claim but its composer's for this region.
-fn composer_in(region: Str, territory: Str) -> Text {
-  filed = `{"id": "c1", "claimant": "Carlos", "work": "Farol", "role": "composer", "percent": 100, `
-    + "\"region\": {region}, \"from\": \"1990-01-01\"}"
-  (_, rest) = farol.cut_text(`"claims": [`)
-  (claims, _) = (rest else panic("the example has claims")).cut(']')
-  farol.replace(`"AR"`, json.quote(territory)).replace(claims, filed)
+  with_example(() => { expect run_on(json.encode(dossier)) == refusal(message) })
 }
 
 test "a claim earns everywhere but in the country that it leaves out" with scenarios {
   with_example(() => {
-    abroad = `{"except": ["GB"]}`
+    abroad: Region = :except(["GB"])
     others: List<Text> = [
       "lyricist unclaimed 375.00",
       "music_publisher unclaimed 125.00",
@@ -314,50 +289,30 @@ test "a claim earns everywhere but in the country that it leaves out" with scena
     ]
     expect shares_in(composer_in(abroad, "GB")) == ["composer unclaimed 375.00"] + others
     expect shares_in(composer_in(abroad, "XK")) == ["composer paid 375.00 Carlos"] + others
-    expect shares_in(composer_in(`{"except": []}`, "GB"))
-      == ["composer paid 375.00 Carlos"] + others
+    expect shares_in(composer_in(:except([]), "GB")) == ["composer paid 375.00 Carlos"] + others
   })
+}
+
+fn music_expired_in(region: Region) -> Dossier {
+  season([], works: [song("Farol", [Expiry { ..expired(:music), region }])])
 }
 
 test "an unknown territory, or a region with none, is refused" with scenarios {
   unknown = "which isn't a territory's code in ISO 3166-1"
   (dossier, message) = each(
-    (composer_in(`{"except": ["UK"]}`, "GB"), "claim 'c1' names 'UK', {unknown}"),
-    (composer_in(`{"only": ["RA"]}`, "AR"), "claim 'c1' names 'RA', {unknown}"),
+    (composer_in(:except(["UK"]), "GB"), "claim 'c1' names 'UK', {unknown}"),
+    (composer_in(:only(["RA"]), "AR"), "claim 'c1' names 'RA', {unknown}"),
+    (composer_in(:only([]), "AR"), "claim 'c1' has an empty 'only' list, so it applies nowhere"),
+    (music_expired_in(:except(["UK"])), "an expiry of work 'Farol' names 'UK', {unknown}"),
+    (music_expired_in(:only(["RA"])), "an expiry of work 'Farol' names 'RA', {unknown}"),
     (
-      composer_in(`{"only": []}`, "AR"),
-      "claim 'c1' has an empty 'only' list, so it applies nowhere",
-    ),
-    (
-      with_expiry(farol, "music", `{"except": ["UK"]}`),
-      "an expiry of work 'Farol' names 'UK', {unknown}",
-    ),
-    (
-      with_expiry(farol, "music", `{"only": ["RA"]}`),
-      "an expiry of work 'Farol' names 'RA', {unknown}",
-    ),
-    (
-      with_expiry(farol, "music", `{"only": []}`),
+      music_expired_in(:only([])),
       "an expiry of work 'Farol' has an empty 'only' list, so it applies nowhere",
     ),
-    (composer_in(`"world"`, "ZZ"), "performance 'Boedo' names 'ZZ', {unknown}"),
+    (composer_in(:world, "ZZ"), "performance 'March' names 'ZZ', {unknown}"),
   )
 
-  with_example(() => {
-    write_file("dossier", dossier)
-    expect run_command("table dossier") == refusal(message)
-  })
-}
-
-const march_dossier: Str = embed "../example/runs/march.json"
-const june_dossier: Str = embed "../example/runs/june.json"
-const empty_record: Str = embed "../example/runs/paid-0.json"
-const march_record: Str = embed "../example/runs/paid-1.json"
-
-fn pay(dossier: Str, record: Str, flags: Str = "") -> CommandResult {
-  write_file("dossier", dossier)
-  write_file("record", record)
-  run_command("table dossier --paid record {flags}")
+  with_example(() => { expect run_on(json.encode(dossier)) == refusal(message) })
 }
 
 test "the example's first payment run, and its new record" with scenarios {
@@ -405,8 +360,9 @@ test "the example's second payment run, after which there's nothing to pay" with
 }
 
 test "a payment run in JSON, after a fee is corrected" with scenarios {
-  record = `[{"performance": "March", "work": "Farol", "role": "composer", "claimant": "Carlos", `
-    + `"amount": 375}]`
+  claims = [claim_by("Carlos", :composer, 100), claim_by("Ana", :lyricist, 100)]
+  dossier = json.encode(season(claims, [march(800)]))
+  record = json.encode<List<Entry>>([sent("Carlos", 375, role: :composer)])
   expected = `{"transfers":[{"claimant":"Ana","amount":300.00}],"balances":[`
     + `{"claimant":"Ana","work":"Farol","role":"lyricist","earned":300.00,"received":0.00,`
     + `"contested":0.00,"pay":300.00,"waiting":0.00,"carried":0.00,"overpaid":0.00},`
@@ -414,9 +370,7 @@ test "a payment run in JSON, after a fee is corrected" with scenarios {
     + `"contested":0.00,"pay":0.00,"waiting":0.00,"carried":0.00,"overpaid":75.00}],`
     + `"overdrawn":75.00}`
   with_example(() => {
-    output = pay(march_dossier.replace("1000.00", "800.00"), record, "--json")
-    expect output.exit_code == 0 and output.stderr == ""
-    expect output.stdout.words().list().join("") == expected
+    expect printed(pay(dossier, record, "--json")).words().list().join("") == expected
   })
 }
 
@@ -470,8 +424,6 @@ test "a missing record, or --new-record without --paid, exits with 2" with scena
     expect output.stderr.contains("--new-record needs --paid")
   })
 }
-
-const small_dossier: Str = embed "../example/runs/small.json"
 
 test "the example's run with a minimum, after which the same amounts are carried" with scenarios {
   transfers = """
@@ -530,17 +482,10 @@ test "a bad minimum, or one without --paid, exits with 2" with scenarios {
   })
 }
 
-fn small_dossier_with_june() -> Text {
-  var dossier = json.decode_strict<Dossier>(small_dossier)
-  dossier.performances.push(june(20))
-  json.encode(dossier)
-}
-
 test "a new record is printed if it adds just what was sent" with scenarios {
   with_example(() => {
-    output = pay(small_dossier, empty_record, "--minimum 5 --new-record --sent 7.50")
-    expect output.exit_code == 0 and output.stderr == ""
-    expect json.decode_strict<List<Entry>>(output.stdout) == [sent("Carlos", 7.50, role: :composer)]
+    record = printed(pay(small_dossier, empty_record, "--minimum 5 --new-record --sent 7.50"))
+    expect json.decode_strict<List<Entry>>(record) == [sent("Carlos", 7.50, role: :composer)]
     expect pay(small_dossier, empty_record, "--minimum 8 --new-record --sent 0")
       == CommandResult { stdout: "[]\n" }
   })
@@ -549,7 +494,7 @@ test "a new record is printed if it adds just what was sent" with scenarios {
 test "a new record is refused if the run isn't what was sent" with scenarios {
   (dossier, flags, total) = each(
     (Text(small_dossier), "", "15.00"),
-    (small_dossier_with_june(), "--minimum 5", "30.00"),
+    (json.encode(season(three_writers(), [march(20), june(20)])), "--minimum 5", "30.00"),
     (Text(small_dossier), "--minimum 8", "0.00"),
   )
 
@@ -604,32 +549,23 @@ test "a repeated option that has no value is harmless" with scenarios {
   })
 }
 
-// These look the same. The second has a plain n, and then a combining tilde.
-const composed: Str = "Mu\u{f1}oz"
-const decomposed: Str = "Mun\u{303}oz"
-
-// March, with a claim on half of the lyrics for each of these.
-fn lyrics_by(claimants: [Str]) -> Text {
-  json.encode(season(claimants.map(claimant => claim_by(claimant, :lyricist, 50))))
-}
-
-fn half_sent_to(claimant: Str) -> Text { json.encode<List<Entry>>([sent(claimant, 187.50)]) }
-
 test "a run is refused if a claimant is spelled two ways, and says where" with scenarios {
   message = "claimant '{decomposed}' is spelled one way in claim 'c1' and another in"
   why = "with different Unicode characters that look the same"
+  record = json.encode<List<Entry>>([sent(composed, 187.50)])
   with_example(() => {
-    expect pay(lyrics_by([decomposed]), half_sent_to(composed)) == refusal(
+    expect pay(json.encode(lyrics_by([decomposed])), record) == refusal(
       "{message} the record's entry for '{composed}' as lyricist of 'Farol' at 'March', {why}"
     )
-    expect pay(lyrics_by([decomposed, composed]), empty_record)
+    expect pay(json.encode(lyrics_by([decomposed, composed])), empty_record)
       == refusal("{message} claim 'c2', {why}")
   })
 }
 
 test "a statement still has a payout for each spelling" with scenarios {
   with_example(() => {
-    document = json.parse(statement_of(lyrics_by([decomposed, composed]), "--json"))
+    dossier = json.encode(lyrics_by([decomposed, composed]))
+    document = json.parse(printed(run_on(dossier, "--json")))
     payouts = document.at("summary").at("payouts").items()
     expect payouts.map(payout => "{payout.at("claimant").text()} {payout.at("amount").json()}")
       == ["{decomposed} 187.50", "{composed} 187.50"]

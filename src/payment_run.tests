@@ -4,7 +4,7 @@ import ./amounts { Percent }
 import ./claims { Claim }
 import ./samples {
   balance_line, claim_by, disputed_at_home, example_table, june, lyrics_in, march, played, season,
-  sent, song,
+  sent, song, three_writers,
 }
 import ./sharing { Row }
 
@@ -155,8 +155,8 @@ test "a corrected fee overdraws one account, and leaves the others whole" {
 }
 
 test "a work that's struck from its only set list is overdrawn, and has no dispute" {
-  corrected = season(disputed_at_home(), [Performance { ..march(), set_list: [played("Sur")] }])
-  dossier = Dossier { ..corrected, works: [song("Farol"), song("Sur")] }
+  corrected = Performance { ..march(), set_list: [played("Sur")] }
+  dossier = season(disputed_at_home(), [corrected], [song("Farol"), song("Sur")])
   run = plan(dossier, [sent("Ana", 375), sent("Ana", 10, role: :composer)])
   expect run.transfers == [] and run.overdrawn == 385
   expect run.balance_lines() == [
@@ -192,15 +192,6 @@ test "a new record is accepted even if its grand total overflows" {
   run = plan(dossier, [sent("Ana", Money.units(Int.max_value()))])
   expect run.transfer_lines() == ["Carlos 375.00"]
   expect plan(dossier, run.new_record).transfers == []
-}
-
-// Of a fee of 20.00, Carlos earns 7.50, and Ana and Muñoz 3.75 each.
-fn three_writers() -> List<Claim> {
-  [
-    claim_by("Carlos", :composer, 100),
-    claim_by("Ana", :lyricist, 50),
-    claim_by("Muñoz", :lyricist, 50),
-  ]
 }
 
 test "small amounts are carried until they're worth a transfer" {

@@ -1,8 +1,7 @@
-import ./samples { claim_by, june, march, season, sent, song }
-import ./works { Work }
+import ./samples { claim_by, june, march, season, sent, separate_song, song }
 
 test "entries that differ in any one name are accepted, with no claim or place in a set list" {
-  dossier = Dossier { ..season([], [march(), june()]), works: [song("Farol"), song("Unplayed")] }
+  dossier = season([], [march(), june()], [song("Farol"), song("Unplayed")])
   record = [
     sent("Ana", 1),
     sent("Ana", 1, "June"),
@@ -24,11 +23,7 @@ test "an entry that doesn't fit the dossier is refused" {
 }
 
 test "a song that's published separately has entries only for its two publishers" {
-  dossier = Dossier {
-    ..season([]),
-    works: [Work { ..song("Farol"), is_published_separately: true }],
-  }
-
+  dossier = season([], works: [separate_song("Farol")])
   check_record(
     [sent("Sur", 1, role: :music_publisher), sent("Sur", 1, role: :lyrics_publisher)],
     dossier,

@@ -36,6 +36,10 @@ pub fn expired(right: Right) -> Expiry {
 
 pub fn song(id: Str, expiries: [Expiry] = []) -> Work { Work { id, kind: :song, expiries } }
 
+pub fn separate_song(id: Str, expiries: [Expiry] = []) -> Work {
+  Work { ..song(id, expiries), is_published_separately: true }
+}
+
 pub fn arrangement(id: Str, source: Str, expiries: [Expiry] = []) -> Work {
   Work { id, kind: :arrangement(source), expiries }
 }
@@ -94,10 +98,14 @@ pub fn june(fee: Money = 1000) -> Performance {
   Performance { ..night(fee, "2026-06-13", "ES"), id: "June" }
 }
 
-// A dossier whose only work is the song Farol. Its claims are numbered, so a claimant may have two.
-pub fn season(claims: [Claim], performances: [Performance] = [march()]) -> Dossier {
+// The claims are numbered, so a claimant may have two.
+pub fn season(
+  claims: [Claim],
+  performances: [Performance] = [march()],
+  works: [Work] = [song("Farol")],
+) -> Dossier {
   numbered = List.filled_by(claims.size, at => Claim { ..claims[at], id: "c{at + 1}" })
-  Dossier { works: [song("Farol")], claims: numbered, performances }
+  Dossier { works, claims: numbered, performances }
 }
 
 pub fn sent(
@@ -107,6 +115,16 @@ pub fn sent(
   role: Role = :lyricist,
 ) -> Entry {
   Entry { performance, work: "Farol", role, claimant, amount }
+}
+
+// The claims in example/runs/small.json. Of its fee of 20.00, Carlos earns 7.50 by the example
+// table, and Ana and Muñoz 3.75 each.
+pub fn three_writers() -> List<Claim> {
+  [
+    claim_by("Carlos", :composer, 100),
+    claim_by("Ana", :lyricist, 50),
+    claim_by("Muñoz", :lyricist, 50),
+  ]
 }
 
 // Ana and Muñoz dispute the lyrics in Argentina, and Beto has them in Spain.

@@ -1,4 +1,4 @@
-import ./samples { day, expired, occasion, song }
+import ./samples { day, expired, occasion, separate_song, song }
 
 fn roles_of(kind: Kind) -> List<Role> {
   Role.all.filter(role => Work { id: "Farol", kind }.has_role(role))
@@ -45,17 +45,14 @@ test "a publisher earns until the last of the work's rights expires" {
     == [:composer, :publisher]
 }
 
-fn separate_song(expiries: [Expiry]) -> Work {
-  Work { ..song("Farol", expiries), is_published_separately: true }
-}
-
 test "a song that's published separately has two publishers in place of one" {
-  expect Role.all.filter(role => separate_song([]).has_role(role))
+  expect Role.all.filter(role => separate_song("Farol").has_role(role))
     == [:composer, :lyricist, :music_publisher, :lyrics_publisher]
 }
 
 test "each of a song's two publishers expires with its own right" {
-  expect separate_song([]).expired_roles().is_empty()
-  expect separate_song([expired(:music)]).expired_roles() == [:composer, :music_publisher]
-  expect separate_song([expired(:lyrics)]).expired_roles() == [:lyricist, :lyrics_publisher]
+  expect separate_song("Farol").expired_roles().is_empty()
+  expect separate_song("Farol", [expired(:music)]).expired_roles() == [:composer, :music_publisher]
+  expect separate_song("Farol", [expired(:lyrics)]).expired_roles()
+    == [:lyricist, :lyrics_publisher]
 }
