@@ -134,14 +134,6 @@ test "a repeated or unfit row is refused, and named" with scenarios {
   })
 }
 
-test "a missing file or operand exits with 2" with scenarios {
-  with_example(() => {
-    expect run_command("table x")
-      == CommandResult { exit_code: 2, stderr: "tango: \"x\": no such file or folder\n" }
-    expect run_command("table").exit_code == 2
-  })
-}
-
 test "a dispute between lyrics publishers doesn't freeze the music's publisher" with scenarios {
   expected = """
     Royalties    1,000.00
@@ -415,16 +407,6 @@ test "an empty file isn't taken for an empty record" with scenarios {
   })
 }
 
-test "a missing record, or --new-record without --paid, exits with 2" with scenarios {
-  with_example(() => {
-    expect run_command("table dossier --paid x")
-      == CommandResult { exit_code: 2, stderr: "tango: \"x\": no such file or folder\n" }
-    output = run_command("table dossier --new-record")
-    expect output.exit_code == 2 and output.stdout == ""
-    expect output.stderr.contains("--new-record needs --paid")
-  })
-}
-
 test "the example's run with a minimum, after which the same amounts are carried" with scenarios {
   transfers = """
     To pay now  7.50
@@ -465,23 +447,6 @@ test "each balance in the JSON says what's carried, even without a minimum" with
   })
 }
 
-test "a bad minimum, or one without --paid, exits with 2" with scenarios {
-  not_money = "--minimum has to be a number with at most 2 decimal places"
-  (flags, message) = each(
-    ("--minimum 5", "--minimum needs --paid"),
-    ("--minimum 0", "--minimum needs --paid"),
-    ("--paid record --minimum -1", "--minimum must be at least 0"),
-    ("--paid record --minimum 5.001", not_money),
-    ("--paid record --minimum five", not_money),
-  )
-
-  with_example(() => {
-    write_file("record", empty_record)
-    expect run_command("table dossier {flags}")
-      == CommandResult { exit_code: 2, stderr: "tango: {message} (see --help)\n" }
-  })
-}
-
 test "a new record is printed if it adds just what was sent" with scenarios {
   with_example(() => {
     record = printed(pay(small_dossier, empty_record, "--minimum 5 --new-record --sent 7.50"))
@@ -505,50 +470,6 @@ test "a new record is refused if the run isn't what was sent" with scenarios {
   })
 }
 
-test "--new-record and --sent need each other, and a bad amount exits with 2" with scenarios {
-  not_money = "--sent has to be a number with at most 2 decimal places"
-  (flags, message) = each(
-    ("--new-record", "--new-record needs --sent"),
-    ("--sent 15", "--sent needs --new-record"),
-    ("--new-record --sent five", not_money),
-    ("--new-record --sent 15.001", not_money),
-    ("--new-record --sent -15", "--sent must be at least 0"),
-  )
-
-  with_example(() => {
-    expect pay(small_dossier, empty_record, flags)
-      == CommandResult { exit_code: 2, stderr: "tango: {message} (see --help)\n" }
-  })
-}
-
-test "a repeated --paid, --minimum or --sent exits with 2, even if the values agree"
-    with scenarios {
-  (flags, option) = each(
-    ("--paid paid-1 --paid paid-0", "--paid"),
-    ("--paid paid-0 --paid paid-1", "--paid"),
-    ("--paid=paid-1 --paid=paid-0", "--paid"),
-    ("--paid paid-0 --paid=paid-0", "--paid"),
-    ("--paid paid-0 --minimum 5 --minimum 5", "--minimum"),
-    ("--paid paid-0 --new-record --sent 750 --sent 750", "--sent"),
-  )
-
-  with_example(() => {
-    write_file("dossier", march_dossier)
-    write_file("paid-0", empty_record)
-    write_file("paid-1", march_record)
-    output = run_command("table dossier {flags}")
-    expect output.exit_code == 2 and output.stdout == ""
-    expect output.stderr.starts_with("tango: {option} ")
-  })
-}
-
-test "a repeated option that has no value is harmless" with scenarios {
-  with_example(() => {
-    expect pay(march_dossier, empty_record, "--json --new-record --sent 750 --new-record --json")
-      == CommandResult { stdout: march_record }
-  })
-}
-
 test "a run is refused if a claimant is spelled two ways, and says where" with scenarios {
   message = "claimant '{decomposed}' is spelled one way in claim 'c1' and another in"
   why = "with different Unicode characters that look the same"
@@ -569,5 +490,57 @@ test "a statement still has a payout for each spelling" with scenarios {
     payouts = document.at("summary").at("payouts").items()
     expect payouts.map(payout => "{payout.at("claimant").text()} {payout.at("amount").json()}")
       == ["{decomposed} 187.50", "{composed} 187.50"]
+  })
+}
+
+test "a wrong command line exits with 2, and says what's wrong" with scenarios {
+  not_money = "has to be a number with at most 2 decimal places"
+  (arguments, message) = each(
+    // Something is missing.
+    ("", "too few arguments for TABLE DOSSIER: expected 2"),
+    ("dossier --minimum 5", "--minimum needs --paid"),
+    ("dossier --minimum 0", "--minimum needs --paid"),
+    ("dossier --new-record --sent 0", "--new-record needs --paid"),
+    ("dossier --paid paid-0 --new-record", "--new-record needs --sent"),
+    ("dossier --paid paid-0 --sent 15", "--sent needs --new-record"),
+
+    // An amount isn't written like a fee.
+    ("dossier --paid paid-0 --minimum -1", "--minimum must be at least 0"),
+    ("dossier --paid paid-0 --minimum 5.001", "--minimum {not_money}"),
+    ("dossier --paid paid-0 --minimum five", "--minimum {not_money}"),
+    ("dossier --paid paid-0 --new-record --sent -15", "--sent must be at least 0"),
+    ("dossier --paid paid-0 --new-record --sent 15.001", "--sent {not_money}"),
+    ("dossier --paid paid-0 --new-record --sent five", "--sent {not_money}"),
+
+    // An option with a value is repeated, even if the values agree.
+    ("dossier --paid paid-1 --paid paid-0", "--paid was given twice"),
+    ("dossier --paid paid-0 --paid paid-1", "--paid was given twice"),
+    ("dossier --paid=paid-1 --paid=paid-0", "--paid was given twice"),
+    ("dossier --paid paid-0 --paid=paid-0", "--paid was given twice"),
+    ("dossier --paid paid-0 --minimum 5 --minimum 5", "--minimum was given twice"),
+    ("dossier --paid paid-0 --new-record --sent 750 --sent 750", "--sent was given twice"),
+  )
+
+  with_example(() => {
+    write_file("dossier", march_dossier)
+    write_file("paid-0", empty_record)
+    write_file("paid-1", march_record)
+    expect run_command("table {arguments}")
+      == CommandResult { exit_code: 2, stderr: "tango: {message} (see --help)\n" }
+  })
+}
+
+test "a repeated option that has no value is harmless" with scenarios {
+  with_example(() => {
+    expect pay(march_dossier, empty_record, "--json --new-record --sent 750 --new-record --json")
+      == CommandResult { stdout: march_record }
+  })
+}
+
+test "a missing dossier or record exits with 2" with scenarios {
+  arguments = each("table x", "table dossier --paid x")
+  with_example(() => {
+    expect run_command(arguments)
+      == CommandResult { exit_code: 2, stderr: "tango: \"x\": no such file or folder\n" }
   })
 }
