@@ -4,12 +4,12 @@
 // slips in a file change its text.
 
 import server/scenarios { CommandResult, run_command, write_file }
+import ../allocation { Performance }
 import ../claims { Claim }
 import ../main
 import ../places { Region, Territory }
 import ../royalties { Dossier }
 import ../samples { claim_by, example_table, march, season, separate_song }
-import ../allocation { Performance }
 
 pub const orchestra_dossier: Str = embed "../../example/orchestra.json"
 pub const orchestra_statement: Str = embed "../../example/statement.txt"
