@@ -3,14 +3,14 @@ import ./allocation { Performance }
 import ./amounts { Percent }
 import ./claims { Claim }
 import ./samples {
-  balance_line, claim_by, disputed_at_home, example_table, june, lyrics_in, march, played, season,
-  sent, song, three_writers,
+  balance_line, claim_by, day, disputed_at_home, example_society, june, lyrics_in, march, played,
+  season, sent, separate_song, song, three_writers,
 }
-import ./sharing { Row }
+import ./works { Expiry }
 
 // With the example table, Farol's composer and lyricist each have 375.00 of a fee of 1,000.00.
 fn plan(dossier: Dossier, record: [Entry], minimum: Money = 0) -> PaymentRun {
-  plan_payments(dossier, Table.new(json.decode_strict<List<Row>>(example_table)), record, minimum)
+  plan_payments(dossier, example_society(), record, minimum)
 }
 
 fn PaymentRun.transfer_lines(self) -> List<Text> {
@@ -120,6 +120,22 @@ test "only the contested part of an entry lessens the frozen money that's set as
     "Beto lyricist earned 375.00 waiting 375.00",
     "Zoe lyricist received 375.00 overpaid 375.00",
   ]
+}
+
+test "an expired right's unclaimed money pays what was earned where the right was protected" {
+  in_spain = Expiry { right: :music, region: :only(["ES"]), protected_until: day("2019-12-31") }
+  works = [song("Farol", [in_spain])]
+  claims = [claim_by("Carlos", :composer, 100)]
+  record = [sent("Zoe", 375, role: :composer)]
+  zoe = "Zoe composer received 375.00 overpaid 375.00"
+
+  with_june = plan(season(claims, [march(), june()], works), record)
+  expect with_june.transfer_lines() == ["Carlos 375.00"] and with_june.overdrawn == 0
+  expect with_june.balance_lines() == ["Carlos composer earned 375.00 pay 375.00", zoe]
+
+  without_june = plan(season(claims, [march()], works), record)
+  expect without_june.transfers == []
+  expect without_june.balance_lines() == ["Carlos composer earned 375.00 waiting 375.00", zoe]
 }
 
 test "frozen money doesn't make up for an overpayment" {
@@ -314,6 +330,51 @@ test "lyrics don't count toward the minimum for music, so a dispute over them ca
 
   disputed = season(claims + [claim_by("Muñoz", :lyricist, 50)], [march(8)])
   expect plan(disputed, [], minimum: 5).balance_lines() == [music]
+}
+
+// Carlos wrote Farol's music and Ana its lyrics, and the two are published apart.
+fn published_by(of_music: Str, of_lyrics: Str) -> PaymentRun {
+  claims = [
+    claim_by("Carlos", :composer, 100),
+    claim_by("Ana", :lyricist, 100),
+    claim_by(of_music, :music_publisher, 100),
+    claim_by(of_lyrics, :lyrics_publisher, 100),
+  ]
+
+  plan(season(claims, [march(10)], [separate_song("Farol")]), [], minimum: 5)
+}
+
+test "toward the minimum, each of a song's two publishers counts along with its own writer" {
+  expect published_by("Carlos", "Ana").transfer_lines() == ["Ana 5.00", "Carlos 5.00"]
+
+  swapped = published_by("Ana", "Carlos")
+  expect swapped.transfers == []
+  expect swapped.balance_lines() == [
+    "Ana lyricist earned 3.75 carried 3.75",
+    "Ana music_publisher earned 1.25 carried 1.25",
+    "Carlos composer earned 3.75 carried 3.75",
+    "Carlos lyrics_publisher earned 1.25 carried 1.25",
+  ]
+}
+
+test "a dispute among joint publishers can leave a composer below the minimum" {
+  claims: List<Claim> = [
+    claim_by("Carlos", :composer, 100),
+    claim_by("Carlos", :publisher, 50),
+    claim_by("Sur", :publisher, 50),
+  ]
+
+  agreed = plan(season(claims, [march(12)]), [], minimum: 5)
+  expect agreed.transfer_lines() == ["Carlos 6.00"]
+  expect agreed.balance_lines() == [
+    "Carlos composer earned 4.50 pay 4.50",
+    "Carlos publisher earned 1.50 pay 1.50",
+    "Sur publisher earned 1.50 carried 1.50",
+  ]
+
+  disputed = plan(season(claims + [claim_by("Norte", :publisher, 50)], [march(12)]), [], minimum: 5)
+  expect disputed.transfers == []
+  expect disputed.balance_lines() == ["Carlos composer earned 4.50 carried 4.50"]
 }
 
 test "a name that's always spelled with a combining mark is one claimant" {

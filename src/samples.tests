@@ -1,5 +1,6 @@
 // Values that several modules' tests build on.
 
+import json
 import time
 import ./accounts { Balance }
 import ./allocation { Performance }
@@ -13,6 +14,8 @@ import ./works { Expiry, Right, Segment, Work }
 
 // When a song is sung, this table gives its composer and its lyricist 37.5% each.
 pub const example_table: Str = embed "../example/table.json"
+
+pub fn example_society() -> Table { Table.new(json.decode_strict<List<Row>>(example_table)) }
 
 pub fn day(text: Str) -> time.Date { time.Date.read(text) else panic("a test's dates are valid") }
 

@@ -1,4 +1,7 @@
-import ./samples { claim_by, day, milonga, night, played, statement_for }
+import ./allocation { Performance }
+import ./samples {
+  claim_by, day, example_society, march, milonga, night, played, season, statement_for,
+}
 
 test "a claimant's earnings are added up across claims and performances" {
   claims = [
@@ -19,6 +22,20 @@ test "a claimant's earnings are added up across claims and performances" {
     Unclaimed { work: "Farol", role: :publisher, is_expired: false, amount: 40 },
     Unclaimed { work: "Farol", role: :composer, is_expired: false, amount: 30 },
   ]
+}
+
+test "a tie's spare cent goes to the claim that's listed first, at every performance" {
+  (first, second) = each(("Ana", "Muñoz"), ("Muñoz", "Ana"))
+  claims = [
+    claim_by("Carlos", :composer, 100),
+    claim_by(first, :lyricist, 50),
+    claim_by(second, :lyricist, 50),
+  ]
+
+  nights = List.filled_by(1000, at => Performance { ..march(1), id: "night {at}" })
+  summary = summarize(distribute(season(claims, nights), example_society()))
+  expect summary.payouts.map(payout => "{payout.claimant} {payout.amount}")
+    == ["Carlos 380.00", "{first} 190.00", "{second} 180.00"]
 }
 
 test "a claim that joins later makes a separate dispute" {
