@@ -2,6 +2,10 @@
 
 part of accounts
 
+spec fn slot_of(entry: Entry) -> Slot {
+  Slot { performance: entry.performance, claimant: entry.claimant }
+}
+
 pub spec fn Account.is_frozen_at(self, performance: Text) -> Bool {
   any deposit in @deposits { deposit.performance == performance and deposit.is_frozen() }
 }
@@ -9,7 +13,7 @@ pub spec fn Account.is_frozen_at(self, performance: Text) -> Bool {
 pub spec fn Account.dues(self) -> [Due] { @deposits.flat_map(deposit => deposit.dues) }
 
 pub spec fn Account.earned_by(self, claimant: Text) -> Int {
-  @dues().sum(due => if due.claimant == claimant { due.amount.units } else { 0 })
+  @dues().sum(due => if due.slot.claimant == claimant { due.amount.units } else { 0 })
 }
 
 // Each of the claimant's colliding claims asks for its percentage, rounded up to the cent, and
@@ -27,17 +31,16 @@ pub spec fn Deposit.asked_by(self, claimant: Text) -> Int {
   min(asked, @amount.units)
 }
 
-// `place` is a performance and a claimant.
-spec fn asked_in(deposits: [Deposit], place: (Text, Text)) -> Int {
-  deposits.sum(deposit => if deposit.performance == place.0 {
-    deposit.asked_by(place.1)
+spec fn asked_in(deposits: [Deposit], slot: Slot) -> Int {
+  deposits.sum(deposit => if deposit.performance == slot.performance {
+    deposit.asked_by(slot.claimant)
   } else {
     0
   })
 }
 
 spec fn Account.contested_of(self, entry: Entry) -> Int {
-  min(entry.amount.units, asked_in(@deposits, (entry.performance, entry.claimant)))
+  min(entry.amount.units, asked_in(@deposits, slot_of(entry)))
 }
 
 pub spec fn Account.received_by(self, claimant: Text) -> Int {
@@ -142,20 +145,16 @@ pub spec fn Account.is_paid_out_by(self, balances: [Balance]) -> Bool {
 
 // No entry is repeated, and nothing is earned at a performance where the account's share is frozen.
 pub spec fn Account.is_consistent(self) -> Bool {
-  @entries.all_distinct(entry => place_of(entry))
-    and every due in @dues() { not @is_frozen_at(due.performance) }
+  @entries.all_distinct(entry => slot_of(entry))
+    and every due in @dues() { not @is_frozen_at(due.slot.performance) }
 }
 
-pub spec fn Account.earned_in(self, place: (Text, Text)) -> Int {
-  @dues().sum(due => if (due.performance, due.claimant) == place { due.amount.units } else { 0 })
+pub spec fn Account.earned_in(self, slot: Slot) -> Int {
+  @dues().sum(due => if due.slot == slot { due.amount.units } else { 0 })
 }
 
-pub spec fn sent_in(entries: [Entry], place: (Text, Text)) -> Int {
-  entries.sum(entry => if (entry.performance, entry.claimant) == place {
-    entry.amount.units
-  } else {
-    0
-  })
+pub spec fn sent_in(entries: [Entry], slot: Slot) -> Int {
+  entries.sum(entry => if slot_of(entry) == slot { entry.amount.units } else { 0 })
 }
 
 pub spec fn sent_to(entries: [Entry], claimant: Text) -> Int {
@@ -170,7 +169,7 @@ pub spec fn pay_for(balances: [Balance], claimant: Text) -> Int {
 pub spec fn Account.is_booked_by(self, bookings: [Entry], balances: [Balance]) -> Bool {
   (every booking in bookings { not @is_frozen_at(booking.performance) })
     and (every claimant: Text { sent_to(bookings, claimant) == pay_for(balances, claimant) })
-    and every place: (Text, Text) {
-      sent_in(bookings, place) <= max(@earned_in(place) - sent_in(@entries, place), 0)
+    and every slot: Slot {
+      sent_in(bookings, slot) <= max(@earned_in(slot) - sent_in(@entries, slot), 0)
     }
 }

@@ -16,8 +16,11 @@ import ./sharing { Table }
 // A work and a role.
 pub type AccountId = (Text, Role)
 
+// A claimant at a performance. An account has at most one entry for each slot.
+pub data Slot { performance: Text, claimant: Text }
+
 // What one claim earned from a share.
-pub data Due { performance: Text, claimant: Text, amount: Money }
+pub data Due { slot: Slot, amount: Money }
 
 // What one of the claims that collide on a share asks for.
 pub data Demand { claimant: Text, percent: Percent }
@@ -65,12 +68,19 @@ pub spec fn are_accounts_of(accounts: [Account], statement: Statement, record: [
     }
 }
 
+fn entry_slot(entry: Entry) -> Slot {
+  // The rules about accounts have their own version, so that they can catch a slip in this one.
+  claim result == slot_of(entry)
+
+  Slot { performance: entry.performance, claimant: entry.claimant }
+}
+
 fn deposit_of(performance: Text, settled: Settlement) -> Deposit {
   // The rules about accounts call this too, so they can't catch a slip in it.
   claim result.account == (settled.share.work, settled.share.role)
     and result.performance == performance
     and result.amount == settled.share.amount
-  claim result.dues.map(due => (due.performance, due.claimant, due.amount))
+  claim result.dues.map(due => (due.slot.performance, due.slot.claimant, due.amount))
     == settled.payments.map(payment => (performance, payment.claimant, payment.amount))
   claim result.demands.map(demand => (demand.claimant, demand.percent))
     == settled.colliding.map(filed => (Text(filed.claimant), filed.percent))
@@ -80,8 +90,7 @@ fn deposit_of(performance: Text, settled: Settlement) -> Deposit {
     performance,
     amount: settled.share.amount,
     dues: settled.payments.map(payment => Due {
-      performance,
-      claimant: payment.claimant,
+      slot: Slot { performance, claimant: payment.claimant },
       amount: payment.amount,
     }),
     demands: settled.colliding.map(filed => Demand {

@@ -59,31 +59,31 @@ fn Deposit.asked(self, claimants: Set<Text>) -> Map<Text, Money> {
   asked
 }
 
-// The most of each entry that can be contested, by its performance and claimant. Claimants who have
-// no entry are left out, since a long dispute may have very many.
-fn Account.asked(self) -> Map<(Text, Text), Money> {
+// The most of each entry that can be contested, by its slot. Claimants who have no entry are left
+// out, since a long dispute may have very many.
+fn Account.asked(self) -> Map<Slot, Money> {
   claim every entry in @entries { contested_part(entry, result).units == @contested_of(entry) }
 
   claimants = Set.of(@entries.map(entry => Text(entry.claimant)))
-  var asked = Map<(Text, Text), Money>()
+  var asked = Map<Slot, Money>()
   for at, deposit in @deposits {
-    invariant every place: (Text, Text) {
-      if claimants.has(place.1) {
-        (asked.get(place) else 0).units == asked_in(@deposits[..at], place)
+    invariant every slot: Slot {
+      if claimants.has(slot.claimant) {
+        (asked.get(slot) else 0).units == asked_in(@deposits[..at], slot)
       }
     }
 
     here = deposit.asked(claimants)
     spec earlier = asked
     for claimant, amount in here {
-      invariant every place: (Text, Text) {
-        is_added = place.0 == deposit.performance and not _rest.has(place.1)
-        (asked.get(place) else 0).units
-          == (earlier.get(place) else 0).units
-            + if is_added { (here.get(place.1) else 0).units } else { 0 }
+      invariant every slot: Slot {
+        is_added = slot.performance == deposit.performance and not _rest.has(slot.claimant)
+        (asked.get(slot) else 0).units
+          == (earlier.get(slot) else 0).units
+            + if is_added { (here.get(slot.claimant) else 0).units } else { 0 }
       }
 
-      asked.get_or_insert((deposit.performance, claimant), 0) += amount
+      asked.get_or_insert(Slot { performance: deposit.performance, claimant }, 0) += amount
     }
   }
 
@@ -91,8 +91,8 @@ fn Account.asked(self) -> Map<(Text, Text), Money> {
 }
 
 // The rest of the entry is received, or a token claim could shield any overpayment.
-fn contested_part(entry: Entry, asked: Map<(Text, Text), Money>) -> Money {
-  min(entry.amount, asked.get((entry.performance, entry.claimant)) else 0)
+fn contested_part(entry: Entry, asked: Map<Slot, Money>) -> Money {
+  min(entry.amount, asked.get(entry_slot(entry)) else 0)
 }
 
 // What's contested at one performance never counts against another's frozen money.
@@ -121,8 +121,11 @@ pub fn Account.opening_balances(self) -> List<Balance> {
   claim every balance in result { balance.pay == 0 and balance.carried == 0 }
 
   asked = @asked()
-  earned =
-    subtotals(@deposits.flat_map(deposit => deposit.dues), due => due.claimant, due => due.amount)
+  earned = subtotals(
+    @deposits.flat_map(deposit => deposit.dues),
+    due => due.slot.claimant,
+    due => due.amount,
+  )
   received = subtotals(
     @entries,
     entry => Text(entry.claimant),

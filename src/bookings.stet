@@ -2,39 +2,31 @@
 
 part of accounts
 
-spec fn due_to(dues: [Due], claimant: Text) -> Int {
-  dues.sum(due => if due.claimant == claimant { due.amount.units } else { 0 })
+// How far the entry for a slot may rise.
+data Room { slot: Slot, amount: Money }
+
+spec fn room_for(room: [Room], claimant: Text) -> Int {
+  room.sum(own => if own.slot.claimant == claimant { own.amount.units } else { 0 })
 }
 
-spec fn due_in(dues: [Due], place: (Text, Text)) -> Int {
-  dues.sum(due => if (due.performance, due.claimant) == place { due.amount.units } else { 0 })
+spec fn room_in(room: [Room], slot: Slot) -> Int {
+  room.sum(own => if own.slot == slot { own.amount.units } else { 0 })
 }
 
-spec fn Account.has_room(self, room: [Due]) -> Bool {
-  room.map(due => (due.performance, due.claimant))
-      == without_repeats(@dues().map(due => (due.performance, due.claimant)))
-    and every due in room {
-      place = (due.performance, due.claimant)
-      due.amount.units == max(@earned_in(place) - sent_in(@entries, place), 0)
-    }
+spec fn Account.has_room(self, room: [Room]) -> Bool {
+  room.map(own => own.slot) == without_repeats(@dues().map(due => due.slot)) and every own in room {
+    own.amount.units == max(@earned_in(own.slot) - sent_in(@entries, own.slot), 0)
+  }
 }
 
-// What each claimant's entry for each performance could be raised by, in the dossier's order.
-fn Account.room(self) -> List<Due> {
+// The room in each slot that has a due, in the dossier's order.
+fn Account.room(self) -> List<Room> {
   claim @has_room(result)
 
-  earned = subtotals(
-    @deposits.flat_map(deposit => deposit.dues),
-    due => (due.performance, due.claimant),
-    due => due.amount,
-  )
-  sent =
-    subtotals(@entries, entry => (entry.performance, Text(entry.claimant)), entry => entry.amount)
-  earned.map((key, amount) => Due {
-    performance: key.0,
-    claimant: key.1,
-    amount: excess(amount, sent.get(key) else 0),
-  })
+  earned =
+    subtotals(@deposits.flat_map(deposit => deposit.dues), due => due.slot, due => due.amount)
+  sent = subtotals(@entries, entry_slot, entry => entry.amount)
+  earned.map((slot, amount) => Room { slot, amount: excess(amount, sent.get(slot) else 0) })
 }
 
 // What has to be added to the record once the account's `balances` have been paid.
@@ -45,10 +37,10 @@ pub fn Account.bookings(self, balances: [Balance]) -> List<Entry> {
   var unbooked = subtotals(balances, balance => balance.claimant, balance => balance.pay)
   var bookings = List<Entry>()
   room = @room()
-  for at, due in room {
+  for at, next in room {
     invariant every booking in bookings { booking.work == @work and booking.role == @role }
     invariant every booking in bookings {
-      any own in room { own.performance == booking.performance }
+      any own in room { own.slot.performance == booking.performance }
     }
 
     invariant every name: Text {
@@ -56,35 +48,35 @@ pub fn Account.bookings(self, balances: [Balance]) -> List<Entry> {
     }
 
     invariant every name: Text {
-      sent_to(bookings, name) == min(pay_for(balances, name), due_to(room[..at], name))
+      sent_to(bookings, name) == min(pay_for(balances, name), room_for(room[..at], name))
     }
 
-    invariant every place: (Text, Text) { sent_in(bookings, place) <= due_in(room[..at], place) }
+    invariant every slot: Slot { sent_in(bookings, slot) <= room_in(room[..at], slot) }
 
-    left = unbooked.get(due.claimant) else 0
-    amount = min(left, due.amount)
+    left = unbooked.get(next.slot.claimant) else 0
+    amount = min(left, next.amount)
     if amount == 0 { continue }
-    unbooked[due.claimant] = left - amount
+    unbooked[next.slot.claimant] = left - amount
     bookings.push(Entry {
-      performance: due.performance,
+      performance: next.slot.performance,
       work: @work,
       role: @role,
-      claimant: due.claimant,
+      claimant: next.slot.claimant,
       amount,
     })
   }
 
   prove if @is_consistent() and @is_listed_in(balances) { @is_booked_by(bookings, balances) } by {
     room_is_never_frozen(self, room)
-    prove every name: Text { pay_for(balances, name) <= due_to(room, name) } by {
+    prove every name: Text { pay_for(balances, name) <= room_for(room, name) } by {
       pay_is_owed(self, balances, name)
       room_is_enough(self, room, name)
     }
 
-    prove every place: (Text, Text) {
-      due_in(room, place) <= max(@earned_in(place) - sent_in(@entries, place), 0)
+    prove every slot: Slot {
+      room_in(room, slot) <= max(@earned_in(slot) - sent_in(@entries, slot), 0)
     } by {
-      room_is_earned(self, room, place)
+      room_is_earned(self, room, slot)
     }
   }
 

@@ -131,8 +131,8 @@ fn Books.book(self, edit record: List<Entry>) {
     payees =
       @shares_at(night).flat_map(settled => settled.payments).map(payment => payment.claimant)
     for name in payees {
-      place = record.find_where(entry => @is_entry_for(entry, night, name))
-      before = if place is some(at) { record[at].amount.units } else { 0 }
+      position = record.find_where(entry => @is_entry_for(entry, night, name))
+      before = if position is some(at) { record[at].amount.units } else { 0 }
       after = min(before + left[name], @earned_at(night, name))
       if after <= before { continue }
       left[name] -= after - before
@@ -144,7 +144,7 @@ fn Books.book(self, edit record: List<Entry>) {
         amount: Money.units(after),
       }
 
-      if place is some(at) { record[at] = entry } else { record.push(entry) }
+      if position is some(at) { record[at] = entry } else { record.push(entry) }
     }
   }
 }

@@ -3,7 +3,7 @@
 part run_rules, run_harms, proofs/payment_run
 
 import ./accounts {
-  Account, AccountId, Balance, Deposit, accounts_in, bookings_add_up, bookings_are_received,
+  Account, AccountId, Balance, Deposit, Slot, accounts_in, bookings_add_up, bookings_are_received,
   deposits_at, deposits_to, entries_of, no_more_is_contested_than_asked,
   nothing_is_earned_where_frozen, nothing_is_left_to_pay, order_is_ignored, pay_for, raised_for,
   reserve_covers_frozen_money, same_names_same_balances, sent_in, sent_to,
@@ -95,12 +95,12 @@ fn run_for(accounts: [Account], record: [Entry], below: BelowMinimum) -> Payment
   new_record = with_bookings(record, bookings)
 
   prove every id: AccountId {
-    every place: (Text, Text) {
-      sent_in(entries_of(id, new_record), place)
-        == sent_in(entries_of(id, record), place) + sent_in(entries_of(id, bookings), place)
+    every slot: Slot {
+      sent_in(entries_of(id, new_record), slot)
+        == sent_in(entries_of(id, record), slot) + sent_in(entries_of(id, bookings), slot)
     }
   } by {
-    place_and_account_are_names(new_record, id, place)
+    slot_and_account_are_names(new_record, id, slot)
   }
 
   overdrafts = overdrafts_in(accounts)

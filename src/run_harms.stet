@@ -154,10 +154,10 @@ pub proof fn the_new_record_is_what_was_sent(
   spec own = balances_of(account.id(), run.balances)
   spec earlier = account.entries
   spec later = entries_of(account.id(), run.new_record)
-  claim every place: (Text, Text) {
-    sent_in(earlier, place)
-      <= sent_in(later, place)
-      <= max(sent_in(earlier, place), account.earned_in(place))
+  claim every slot: Slot {
+    sent_in(earlier, slot)
+      <= sent_in(later, slot)
+      <= max(sent_in(earlier, slot), account.earned_in(slot))
   }
 
   claim every name: Text {

@@ -11,10 +11,10 @@ spec fn settles(run: PaymentRun, account: Account, carried_for: Set<Text>) -> Bo
   account.balances(carried_for) returns _
     and is_permutation(balances_of(account.id(), run.balances), account.balances(carried_for))
     and account.bookings(account.balances(carried_for)) returns _
-    and every place: (Text, Text) {
-      sent_in(entries_of(account.id(), run.new_record), place)
-        == sent_in(account.entries, place)
-          + sent_in(account.bookings(account.balances(carried_for)), place)
+    and every slot: Slot {
+      sent_in(entries_of(account.id(), run.new_record), slot)
+        == sent_in(account.entries, slot)
+          + sent_in(account.bookings(account.balances(carried_for)), slot)
     }
 }
 

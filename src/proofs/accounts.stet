@@ -2,10 +2,10 @@
 
 part of accounts
 
-proof fn room_is_never_frozen(account: Account, room: [Due]) {
+proof fn room_is_never_frozen(account: Account, room: [Room]) {
   require account.has_room(room) and account.is_consistent()
 
-  claim every due in room { not account.is_frozen_at(due.performance) }
+  claim every own in room { not account.is_frozen_at(own.slot.performance) }
 }
 
 proof fn pay_is_owed(account: Account, balances: [Balance], name: Text) {
@@ -14,51 +14,42 @@ proof fn pay_is_owed(account: Account, balances: [Balance], name: Text) {
   claim pay_for(balances, name) <= account.owed_to(name)
 }
 
-proof fn room_is_earned(account: Account, room: [Due], place: (Text, Text)) {
+proof fn room_is_earned(account: Account, room: [Room], slot: Slot) {
   require account.has_room(room)
 
-  claim due_in(room, place) <= max(account.earned_in(place) - sent_in(account.entries, place), 0)
+  claim room_in(room, slot) <= max(account.earned_in(slot) - sent_in(account.entries, slot), 0)
 }
 
 // The entries that take up a claimant's room are all received, so what's left covers what's owed.
-proof fn room_is_enough(account: Account, room: [Due], name: Text) {
+proof fn room_is_enough(account: Account, room: [Room], name: Text) {
   require account.has_room(room) and account.is_consistent()
 
-  claim account.owed_to(name) <= due_to(room, name)
+  claim account.owed_to(name) <= room_for(room, name)
 
-  spec all_places = room.map(due => (due.performance, due.claimant))
-  spec places = all_places.filter(place => place.1 == name)
+  spec all_slots = room.map(own => own.slot)
+  spec slots = all_slots.filter(slot => slot.claimant == name)
   room_is_never_frozen(account, room)
-  prove places.all_distinct(place => place)
-  prove places.sum(place => account.earned_in(place)) == account.earned_by(name) by {
-    sum_by_key(
-      account.dues(),
-      due => (due.performance, due.claimant),
-      due => due.amount.units,
-      places,
-    )
-    prove every due in account.dues() {
-      places.has((due.performance, due.claimant)) == (due.claimant == name)
-    }
+  prove slots.all_distinct(slot => slot)
+  prove slots.sum(slot => account.earned_in(slot)) == account.earned_by(name) by {
+    sum_by_key(account.dues(), due => due.slot, due => due.amount.units, slots)
+    prove every due in account.dues() { slots.has(due.slot) == (due.slot.claimant == name) }
   }
 
-  prove places.sum(place => sent_in(account.entries, place)) <= account.received_by(name) by {
-    sum_by_key(
-      account.entries,
-      entry => (entry.performance, Text(entry.claimant)),
-      entry => entry.amount.units,
-      places,
-    )
-    prove every place in places { place.1 == name and not account.is_frozen_at(place.0) }
+  prove slots.sum(slot => sent_in(account.entries, slot)) <= account.received_by(name) by {
+    sum_by_key(account.entries, slot_of, entry => entry.amount.units, slots)
+    prove every slot in slots {
+      slot.claimant == name and not account.is_frozen_at(slot.performance)
+    }
+
     prove every entry in account.entries {
       account.is_frozen_at(entry.performance) or account.contested_of(entry) == 0
     } by {
-      nothing_is_asked_unless_frozen(account, place_of(entry))
+      nothing_is_asked_unless_frozen(account, slot_of(entry))
     }
   }
 
-  prove places.sum(place => account.earned_in(place) - sent_in(account.entries, place))
-    <= due_to(room, name)
+  prove slots.sum(slot => account.earned_in(slot) - sent_in(account.entries, slot))
+    <= room_for(room, name)
 }
 
 pub proof fn order_is_ignored(account: Account, balances: [Balance], reordered: [Balance]) {
@@ -95,15 +86,15 @@ proof fn disputed_is_frozen(account: Account) {
   }
 }
 
-// What holds of each performance and claimant holds of any choice of them.
+// What holds of each slot holds of any choice of them.
 proof fn raised_wherever(
   earlier: [Entry],
   booked: [Entry],
   later: [Entry],
-  is_chosen: fn((Text, Text)) -> Bool,
+  is_chosen: fn(Slot) -> Bool,
 ) {
-  require every place: (Text, Text) {
-    sent_in(later, place) == sent_in(earlier, place) + sent_in(booked, place)
+  require every slot: Slot {
+    sent_in(later, slot) == sent_in(earlier, slot) + sent_in(booked, slot)
   }
 
   claim later.sum(entry => cents_if(entry, is_chosen))
@@ -111,35 +102,33 @@ proof fn raised_wherever(
       + booked.sum(entry => cents_if(entry, is_chosen))
 
   spec both = earlier + booked
-  prove every place: (Text, Text) {
-    later.sum(entry => if place_of(entry) == place { cents_if(entry, is_chosen) } else { 0 })
-      == both.sum(entry => if place_of(entry) == place { cents_if(entry, is_chosen) } else { 0 })
+  prove every slot: Slot {
+    later.sum(entry => if slot_of(entry) == slot { cents_if(entry, is_chosen) } else { 0 })
+      == both.sum(entry => if slot_of(entry) == slot { cents_if(entry, is_chosen) } else { 0 })
   }
 
   sums_agree_by_key(
     later,
-    place_of,
+    slot_of,
     entry => cents_if(entry, is_chosen),
     both,
-    place_of,
+    slot_of,
     entry => cents_if(entry, is_chosen),
   )
 }
 
 pub proof fn raised_for(earlier: [Entry], booked: [Entry], later: [Entry], name: Text) {
-  require every place: (Text, Text) {
-    sent_in(later, place) == sent_in(earlier, place) + sent_in(booked, place)
+  require every slot: Slot {
+    sent_in(later, slot) == sent_in(earlier, slot) + sent_in(booked, slot)
   }
 
   claim sent_to(later, name) == sent_to(earlier, name) + sent_to(booked, name)
 
-  raised_wherever(earlier, booked, later, place => place.1 == name)
+  raised_wherever(earlier, booked, later, slot => slot.claimant == name)
 }
 
-spec fn place_of(entry: Entry) -> (Text, Text) { (entry.performance, entry.claimant) }
-
-spec fn cents_if(entry: Entry, is_chosen: fn((Text, Text)) -> Bool) -> Int {
-  if is_chosen(place_of(entry)) { entry.amount.units } else { 0 }
+spec fn cents_if(entry: Entry, is_chosen: fn(Slot) -> Bool) -> Int {
+  if is_chosen(slot_of(entry)) { entry.amount.units } else { 0 }
 }
 
 pub proof fn nothing_is_earned_where_frozen(
@@ -151,7 +140,7 @@ pub proof fn nothing_is_earned_where_frozen(
   require distribute(dossier, society) returns made and identical(made, statement)
   require account.deposits == deposits_to(account.id(), statement)
 
-  claim every due in account.dues() { not account.is_frozen_at(due.performance) }
+  claim every due in account.dues() { not account.is_frozen_at(due.slot.performance) }
 
   prove every i, distribution in statement.distributions {
     every deposit in deposits_at(distribution) { deposit.follows(dossier) }
@@ -177,7 +166,7 @@ spec fn is_in_dispute(id: AccountId, performance: Text, dossier: Dossier) -> Boo
 
 spec fn Deposit.follows(self, dossier: Dossier) -> Bool {
   @is_frozen() == is_in_dispute(@account, @performance, dossier)
-    and every due in @dues { not @is_frozen() and due.performance == @performance }
+    and every due in @dues { not @is_frozen() and due.slot.performance == @performance }
 }
 
 proof fn deposits_follow(distribution: Distribution, dossier: Dossier, night: Performance) {
@@ -227,8 +216,8 @@ spec fn is_raised_by(before: Account, booked: [Entry], after: Account) -> Bool {
     and before.is_consistent()
     and after.is_consistent()
     and (every booking in booked { not before.is_frozen_at(booking.performance) })
-    and every place: (Text, Text) {
-      sent_in(after.entries, place) == sent_in(before.entries, place) + sent_in(booked, place)
+    and every slot: Slot {
+      sent_in(after.entries, slot) == sent_in(before.entries, slot) + sent_in(booked, slot)
     }
 }
 
@@ -237,15 +226,15 @@ pub proof fn bookings_add_up(account: Account, balances: [Balance], booked: [Ent
 
   claim booked.sum(entry => entry.amount.units) == balances.sum(balance => balance.pay.units)
 
-  prove every name in booked.map(entry => place_of(entry).1)
+  prove every name in booked.map(entry => slot_of(entry).claimant)
       + balances.map(balance => balance.claimant) {
-    booked.sum(entry => if place_of(entry).1 == name { entry.amount.units } else { 0 })
+    booked.sum(entry => if slot_of(entry).claimant == name { entry.amount.units } else { 0 })
       == pay_for(balances, name)
   }
 
   sums_agree_by_key(
     booked,
-    entry => place_of(entry).1,
+    entry => slot_of(entry).claimant,
     entry => entry.amount.units,
     balances,
     balance => balance.claimant,
@@ -264,7 +253,7 @@ proof fn bookings_leave_the_reserve(before: Account, booked: [Entry], after: Acc
     prove every id in before.disputed_performances() {
       after.contested_at(id) == before.contested_at(id)
     } by {
-      bookings_are_never_contested(before, booked, after, place => place.0 == id)
+      bookings_are_never_contested(before, booked, after, slot => slot.performance == id)
     }
   }
 }
@@ -276,7 +265,7 @@ pub proof fn bookings_are_received(before: Account, booked: [Entry], after: Acco
   claim after.received_by(name) == before.received_by(name) + sent_to(booked, name)
 
   raised_for(before.entries, booked, after.entries, name)
-  bookings_are_never_contested(before, booked, after, place => place.1 == name)
+  bookings_are_never_contested(before, booked, after, slot => slot.claimant == name)
   entries_are_received_or_contested(before, name)
   entries_are_received_or_contested(after, name)
 }
@@ -285,64 +274,64 @@ proof fn entries_are_received_or_contested(account: Account, name: Text) {
   claim account.received_by(name) + account.contested_by(name) == sent_to(account.entries, name)
 }
 
-spec fn Account.contested_if(self, entry: Entry, is_chosen: fn((Text, Text)) -> Bool) -> Int {
-  if is_chosen(place_of(entry)) { @contested_of(entry) } else { 0 }
+spec fn Account.contested_if(self, entry: Entry, is_chosen: fn(Slot) -> Bool) -> Int {
+  if is_chosen(slot_of(entry)) { @contested_of(entry) } else { 0 }
 }
 
 proof fn bookings_are_never_contested(
   before: Account,
   booked: [Entry],
   after: Account,
-  is_chosen: fn((Text, Text)) -> Bool,
+  is_chosen: fn(Slot) -> Bool,
 ) {
   require is_raised_by(before, booked, after)
 
   claim after.entries.sum(entry => after.contested_if(entry, is_chosen))
     == before.entries.sum(entry => before.contested_if(entry, is_chosen))
 
-  prove every place: (Text, Text) {
-    after.entries.sum(entry => if place_of(entry) == place {
+  prove every slot: Slot {
+    after.entries.sum(entry => if slot_of(entry) == slot {
       after.contested_if(entry, is_chosen)
     } else {
       0
     })
-      == before.entries.sum(entry => if place_of(entry) == place {
+      == before.entries.sum(entry => if slot_of(entry) == slot {
         before.contested_if(entry, is_chosen)
       } else {
         0
       })
   } by {
-    one_entry_is_contested(before, place)
-    one_entry_is_contested(after, place)
-    nothing_is_asked_unless_frozen(before, place)
-    prove asked_in(after.deposits, place) == asked_in(before.deposits, place)
-    prove before.is_frozen_at(place.0) or sent_in(booked, place) >= 0
-    prove if before.is_frozen_at(place.0) { sent_in(booked, place) == 0 }
-    cases is_chosen(place)
+    one_entry_is_contested(before, slot)
+    one_entry_is_contested(after, slot)
+    nothing_is_asked_unless_frozen(before, slot)
+    prove asked_in(after.deposits, slot) == asked_in(before.deposits, slot)
+    prove before.is_frozen_at(slot.performance) or sent_in(booked, slot) >= 0
+    prove if before.is_frozen_at(slot.performance) { sent_in(booked, slot) == 0 }
+    cases is_chosen(slot)
   }
 
   sums_agree_by_key(
     after.entries,
-    place_of,
+    slot_of,
     entry => after.contested_if(entry, is_chosen),
     before.entries,
-    place_of,
+    slot_of,
     entry => before.contested_if(entry, is_chosen),
   )
 }
 
-proof fn one_entry_is_contested(account: Account, place: (Text, Text)) {
+proof fn one_entry_is_contested(account: Account, slot: Slot) {
   require account.is_consistent()
 
-  claim account.entries.sum(entry => if place_of(entry) == place {
+  claim account.entries.sum(entry => if slot_of(entry) == slot {
     account.contested_of(entry)
   } else {
     0
-  }) == min(sent_in(account.entries, place), asked_in(account.deposits, place))
+  }) == min(sent_in(account.entries, slot), asked_in(account.deposits, slot))
 }
 
-proof fn nothing_is_asked_unless_frozen(account: Account, place: (Text, Text)) {
-  claim account.is_frozen_at(place.0) or asked_in(account.deposits, place) == 0
+proof fn nothing_is_asked_unless_frozen(account: Account, slot: Slot) {
+  claim account.is_frozen_at(slot.performance) or asked_in(account.deposits, slot) == 0
 }
 
 pub proof fn no_more_is_contested_than_asked(account: Account, name: Text) {
@@ -359,7 +348,8 @@ pub proof fn no_more_is_contested_than_asked(account: Account, name: Text) {
     deposit => deposit.asked_by(name),
     performances,
   )
-  prove account.contested_by(name) <= performances.sum(id => asked_in(account.deposits, (id, name)))
+  prove account.contested_by(name)
+    <= performances.sum(id => asked_in(account.deposits, Slot { performance: id, claimant: name }))
 }
 
 // Only the names in the set matter, and not their order.

@@ -2,9 +2,9 @@
 
 part of payment_run
 
-proof fn place_and_account_are_names(entries: [Entry], id: AccountId, place: (Text, Text)) {
-  claim sent_in(entries_of(id, entries), place)
-    == sent_under(entries, (place.0, id.0, id.1, place.1))
+proof fn slot_and_account_are_names(entries: [Entry], id: AccountId, slot: Slot) {
+  claim sent_in(entries_of(id, entries), slot)
+    == sent_under(entries, (slot.performance, id.0, id.1, slot.claimant))
 }
 
 proof fn transfers_have_the_same_total(transfers: [Transfer], balances: [Balance]) {
