@@ -24,7 +24,7 @@ pub data Performance {
 }
 
 // What one version of a work earned, and where the table sent it.
-data Account { earned: Credit, shares: List<Share>, passed_on: List<Credit> }
+data Split { earned: Credit, shares: List<Share>, passed_on: List<Credit> }
 
 pub fn Performance.occasion(self) -> Occasion {
   // The rules about dates and territories call this too, so they can't catch a slip in it.
@@ -64,28 +64,28 @@ pub fn allocate(performance: Performance, catalog: Catalog, society: Table) -> L
   var earnings = Earnings.new(), shares = List<Share>()
   from_fee = divide_by_time(performance.fee, performance.set_list, false, catalog)
   earnings.add_all(from_fee)
-  spec var trail = Trail { from_fee, accounts: [] }
+  spec var trail = Trail { from_fee, splits: [] }
 
   // Taking the highest rank first means that a work has all of its earnings before they're shared.
   // So they're rounded once, and the work is visited once, however many routes lead to it.
   while earnings.take_highest() is some(earned) {
     invariant cents_in(shares) + earnings.cents() == performance.fee.units
 
-    // The trail has an account for each version that's been taken.
+    // The trail has a split for each version that's been taken.
     invariant trail.from_fee == from_fee
 
     // Each of them follows the table.
-    invariant every done in trail.accounts { done.follows_table(catalog, society.rows, occasion) }
+    invariant every done in trail.splits { done.follows_table(catalog, society.rows, occasion) }
     invariant trail.credits() == earnings.added and trail.totals() == earnings.taken
     invariant shares == trail.shares()
     invariant every credit in earnings.added {
       is_judged(credit.version.0, catalog, public_domain, occasion)
     }
 
-    account = share_out(earned, performance, catalog, society, public_domain)
-    spec trail = Trail { from_fee, accounts: trail.accounts + [account] }
-    shares.append(account.shares)
-    earnings.add_all(account.passed_on)
+    split = share_out(earned, performance, catalog, society, public_domain)
+    spec trail = Trail { from_fee, splits: trail.splits + [split] }
+    shares.append(split.shares)
+    earnings.add_all(split.passed_on)
   }
 
   prove trail.explains(shares, performance, catalog, society.rows)
@@ -109,7 +109,7 @@ fn share_out(
   catalog: Catalog,
   society: Table,
   public_domain: Set<Text>,
-) -> Account {
+) -> Split {
   spec when = performance.occasion()
   proved require is_judged(earned.version.0, catalog, public_domain, when)
 
@@ -151,8 +151,8 @@ fn share_out(
   prove describes(situation, work, is_instrumental, catalog, occasion)
   prove describes(row.when, work, is_instrumental, catalog, occasion)
   (shares, rest) = divide_by_row(earned.amount, work, row, occasion)
-  if row.sources == 0 { return Account { earned, shares, passed_on: [] } }
-  Account { earned, shares, passed_on: divide_by_time(rest, sources, is_instrumental, catalog) }
+  if row.sources == 0 { return Split { earned, shares, passed_on: [] } }
+  Split { earned, shares, passed_on: divide_by_time(rest, sources, is_instrumental, catalog) }
 }
 
 // If the whole is played without lyrics, so is each segment.

@@ -4,7 +4,7 @@
 part of allocation
 
 // A fee's whole route, as an auditor would write it down.
-spec data Trail { from_fee: List<Credit>, accounts: List<Account> }
+spec data Trail { from_fee: List<Credit>, splits: List<Split> }
 
 pub spec fn follows_time_and_table(
   shares: [Share],
@@ -26,18 +26,16 @@ spec fn Trail.explains(
   is_divided_by_time(@from_fee, performance.fee.units, performance.set_list, false, catalog)
     and @is_complete()
     and shares == @shares()
-    and every account in @accounts { account.follows_table(catalog, rows, performance.occasion()) }
+    and every split in @splits { split.follows_table(catalog, rows, performance.occasion()) }
 }
 
-spec fn Trail.credits(self) -> [Credit] {
-  @from_fee + @accounts.flat_map(account => account.passed_on)
-}
+spec fn Trail.credits(self) -> [Credit] { @from_fee + @splits.flat_map(split => split.passed_on) }
 
-spec fn Trail.shares(self) -> [Share] { @accounts.flat_map(account => account.shares) }
+spec fn Trail.shares(self) -> [Share] { @splits.flat_map(split => split.shares) }
 
-spec fn Trail.totals(self) -> [Credit] { @accounts.map(account => account.earned) }
+spec fn Trail.totals(self) -> [Credit] { @splits.map(split => split.earned) }
 
-// Each version that's credited has exactly one account, for all of its credits. No other has any.
+// Each version that's credited has exactly one split, for all of its credits. No other has any.
 spec fn Trail.is_complete(self) -> Bool {
   @totals().all_distinct(total => total.version)
     and (every credit in @credits() { has_version(@totals(), credit.version) })
@@ -64,7 +62,7 @@ spec fn is_divided_by_time(
 }
 
 // The row for the work's situation divides what it earned, and the sources' part goes by time.
-spec fn Account.follows_table(self, catalog: Catalog, rows: [Row], occasion: Occasion) -> Bool {
+spec fn Split.follows_table(self, catalog: Catalog, rows: [Row], occasion: Occasion) -> Bool {
   opaque
   (rank, is_instrumental) = @earned.version
   work = catalog.works.get(rank) else return false

@@ -19,10 +19,10 @@ pub proof fn trail_stays_within(
       every share in shares { ids.has(share.work) }
     }
   } by {
-    prove every account in trail.accounts {
-      every share in account.shares { ids.has(share.work) }
+    prove every split in trail.splits {
+      every share in split.shares { ids.has(share.work) }
     } by {
-      account_is_within(ids, account, trail, performance, catalog, rows)
+      split_is_within(ids, split, trail, performance, catalog, rows)
     }
   }
 }
@@ -31,52 +31,52 @@ spec fn is_within(ids: [Text], credit: Credit, catalog: Catalog) -> Bool {
   catalog.works.get(credit.version.0) is some(work) and ids.has(work.id)
 }
 
-// An account is credited by the fee or by one of a higher rank, so this goes down from the top.
-proof fn account_is_within(
+// A split is credited by the fee or by one of a higher rank, so this goes down from the top.
+proof fn split_is_within(
   ids: [Text],
-  account: Account,
+  split: Split,
   trail: Trail,
   performance: Performance,
   catalog: Catalog,
   rows: [Row],
 ) {
-  require trail.explains(trail.shares(), performance, catalog, rows) and trail.accounts.has(account)
+  require trail.explains(trail.shares(), performance, catalog, rows) and trail.splits.has(split)
   require covers_set_list(ids, performance, catalog.works)
-  decreases max(catalog.works.size - account.earned.version.0, 0)
+  decreases max(catalog.works.size - split.earned.version.0, 0)
 
-  claim every share in account.shares { ids.has(share.work) }
-  claim every credit in account.passed_on { is_within(ids, credit, catalog) }
+  claim every share in split.shares { ids.has(share.work) }
+  claim every credit in split.passed_on { is_within(ids, credit, catalog) }
 
-  spec version = account.earned.version
-  prove every payer in trail.accounts {
-    if has_version(payer.passed_on, version) { is_within(ids, account.earned, catalog) }
+  spec version = split.earned.version
+  prove every payer in trail.splits {
+    if has_version(payer.passed_on, version) { is_within(ids, split.earned, catalog) }
   } by {
     passes_down(ids, payer, performance, catalog, rows)
-    account_is_within(ids, payer, trail, performance, catalog, rows)
+    split_is_within(ids, payer, trail, performance, catalog, rows)
   }
 
   prove every credit in trail.from_fee { is_within(ids, credit, catalog) }
-  prove trail.totals().has(account.earned)
+  prove trail.totals().has(split.earned)
   prove has_version(trail.credits(), version)
-  prove is_within(ids, account.earned, catalog)
+  prove is_within(ids, split.earned, catalog)
 }
 
 proof fn passes_down(
   ids: [Text],
-  account: Account,
+  split: Split,
   performance: Performance,
   catalog: Catalog,
   rows: [Row],
 ) {
-  require account.follows_table(catalog, rows, performance.occasion())
+  require split.follows_table(catalog, rows, performance.occasion())
   require covers_set_list(ids, performance, catalog.works)
 
-  claim every credit in account.passed_on {
-    credit.version.0 < account.earned.version.0 < catalog.works.size
+  claim every credit in split.passed_on {
+    credit.version.0 < split.earned.version.0 < catalog.works.size
   }
 
-  claim if is_within(ids, account.earned, catalog) {
-    (every share in account.shares { ids.has(share.work) })
-      and every credit in account.passed_on { is_within(ids, credit, catalog) }
+  claim if is_within(ids, split.earned, catalog) {
+    (every share in split.shares { ids.has(share.work) })
+      and every credit in split.passed_on { is_within(ids, credit, catalog) }
   }
 }
