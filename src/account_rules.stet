@@ -99,6 +99,23 @@ pub spec fn Account.reserve(self) -> Int {
 
 pub spec fn Account.can_pay(self) -> Int { max(@holds() - @reserve(), 0) }
 
+spec fn Account.is_counted_by(self, tally: Tally) -> Bool {
+  tally.earned.units == @earned_by(tally.claimant)
+    and tally.received.units == @received_by(tally.claimant)
+    and tally.contested.units == @contested_by(tally.claimant)
+}
+
+// Each claimant who has a figure has one true tally, and nobody else has any.
+pub spec fn Account.is_tallied_in(self, tallies: [Tally]) -> Bool {
+  tallies.all_distinct(tally => tally.claimant)
+    and (every tally in tallies { @is_counted_by(tally) and @has_figure_for(tally.claimant) })
+    and every claimant: Text {
+      if @has_figure_for(claimant) {
+        any tally in tallies { tally.claimant == claimant }
+      }
+    }
+}
+
 pub spec fn Account.agrees_with(self, balance: Balance) -> Bool {
   balance.work == @work
     and balance.role == @role

@@ -2,6 +2,11 @@
 
 part of accounts
 
+// What a claimant has earned in one account and been sent from it, before a run decides anything.
+pub data Tally { claimant: Text, earned: Money, received: Money, contested: Money }
+
+pub fn Tally.owed(self) -> Money { excess(@earned, @received) }
+
 // Where a claimant stands with one account. `received` doesn't yet include `pay`.
 pub data Balance {
   claimant: Text,
@@ -114,11 +119,9 @@ fn Account.available(self) -> Money {
   excess(excess(@shares_total(), @entries_total()), @set_aside())
 }
 
-// The balances if nothing were paid, so that all that's owed is waiting. They're sorted by name,
-// which decides who gets a spare cent on a tie.
-pub fn Account.opening_balances(self) -> List<Balance> {
-  claim @is_listed_in(result)
-  claim every balance in result { balance.pay == 0 and balance.carried == 0 }
+// They're sorted by name, which decides who gets a spare cent on a tie.
+pub fn Account.tallies(self) -> List<Tally> {
+  claim @is_tallied_in(result)
 
   asked = @asked()
   earned = subtotals(
@@ -141,21 +144,20 @@ pub fn Account.opening_balances(self) -> List<Balance> {
     if @has_figure_for(name) { claimants.has(name) }
   }
 
-  balances = claimants.map(
-    name => @opening_balance(
-      name,
-      earned.get(name) else 0,
-      received.get(name) else 0,
-      contested.get(name) else 0,
-    )
-  )
-  prove balances.all_distinct(balance => balance.claimant)
-  prove every balance in balances { @agrees_with(balance) }
+  tallies = claimants.map(name => Tally {
+    claimant: name,
+    earned: earned.get(name) else 0,
+    received: received.get(name) else 0,
+    contested: contested.get(name) else 0,
+  })
+
+  prove tallies.all_distinct(tally => tally.claimant)
+  prove every tally in tallies { @is_counted_by(tally) }
   prove every name in claimants {
-    any balance in balances { balance.claimant == name }
+    any tally in tallies { tally.claimant == name }
   }
 
-  balances.filter(balance => balance.earned > 0 or balance.received > 0 or balance.contested > 0)
+  tallies.filter(tally => tally.earned > 0 or tally.received > 0 or tally.contested > 0)
 }
 
 // Each name once, sorted by code point.
@@ -163,27 +165,6 @@ fn in_order(names: [Text]) -> List<Text> {
   claim result.all_distinct(name => name) and every name in names { result.has(name) }
 
   Set.of(names).keys().sorted()
-}
-
-fn Account.opening_balance(
-  self,
-  claimant: Text,
-  earned: Money,
-  received: Money,
-  contested: Money,
-) -> Balance {
-  Balance {
-    claimant,
-    work: @work,
-    role: @role,
-    earned,
-    received,
-    contested,
-    pay: 0,
-    waiting: excess(earned, received),
-    carried: 0,
-    overpaid: excess(received, earned),
-  }
 }
 
 // Pays each debt in full, or in proportion if there's too little.
@@ -206,14 +187,23 @@ pub fn Account.balances(self, carried_for: Set<Text>) -> List<Balance> {
   claim @carries_just(carried_for, result)
   claim @is_paid_out_by(result)
 
-  opening = @opening_balances()
+  tallies = @tallies()
   debts: List<Money> =
-    opening.map(balance => if carried_for.has(balance.claimant) { 0 } else { balance.waiting })
+    tallies.map(tally => if carried_for.has(tally.claimant) { 0 } else { tally.owed() })
   paid = ration(@available(), debts)
-  List.filled_by(opening.size, at => Balance {
-    ..opening[at],
-    pay: paid[at],
-    waiting: debts[at] - paid[at],
-    carried: opening[at].waiting - debts[at],
+  List.filled_by(tallies.size, at => {
+    tally = tallies[at]
+    Balance {
+      claimant: tally.claimant,
+      work: @work,
+      role: @role,
+      earned: tally.earned,
+      received: tally.received,
+      contested: tally.contested,
+      pay: paid[at],
+      waiting: debts[at] - paid[at],
+      carried: tally.owed() - debts[at],
+      overpaid: excess(tally.received, tally.earned),
+    }
   })
 }

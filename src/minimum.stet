@@ -2,7 +2,7 @@
 
 part proofs/minimum
 
-import ./accounts { Account, Balance }
+import ./accounts { Account, Tally }
 import ./amounts { Money, subtotals, sum_by_key }
 import ./claims { Role }
 import ./royalties { is_for_lyrics }
@@ -70,22 +70,18 @@ fn debts(accounts: [Account], for_lyrics: Bool) -> Map<Text, Money> {
     (result.get(name) else 0).units == owed_on(for_lyrics, accounts, name)
   }
 
-  opening = opening_balances(accounts, for_lyrics)
-  subtotals(opening, balance => balance.claimant, balance => balance.waiting)
+  subtotals(tallies_in(accounts, for_lyrics), tally => tally.claimant, tally => tally.owed())
 }
 
-fn opening_balances(accounts: [Account], for_lyrics: Bool) -> List<Balance> {
+fn tallies_in(accounts: [Account], for_lyrics: Bool) -> List<Tally> {
   claim every name: Text {
-    waiting_for(result, name) == owed_on(for_lyrics, accounts, name)
+    result.sum(tally => if tally.claimant == name { tally.owed().units } else { 0 })
+      == owed_on(for_lyrics, accounts, name)
   }
 
   accounts.flat_map(account => if pays_for_lyrics(account.role) == for_lyrics {
-    account.opening_balances()
+    account.tallies()
   } else {
     []
   })
-}
-
-spec fn waiting_for(balances: [Balance], claimant: Text) -> Int {
-  balances.sum(balance => if balance.claimant == claimant { balance.waiting.units } else { 0 })
 }
