@@ -73,20 +73,20 @@ fn Books.owed_to(self, name: Str) -> Int {
   max(@statement.distributions.sum(night => @earned_at(night, name)) - @received_by(name), 0)
 }
 
-fn is_music(role: Role) -> Bool { role is not :lyricist | :lyrics_publisher }
+fn is_apart_from_lyrics(role: Role) -> Bool { role is not :lyricist | :lyrics_publisher }
 
 // A debt on lyrics is paid if those debts together reach the minimum, or if the others together do.
-// Lyrics have no say over music.
+// Lyrics have no say over the other roles.
 fn Books.carries(self, name: Str) -> Bool {
-  var music = 0, lyrics = 0
+  var others = 0, lyrics = 0
   for work in @works {
     for role in Role.all {
       owed = Books { ..self, work, role }.owed_to(name)
-      if is_music(role) { music += owed } else { lyrics += owed }
+      if is_apart_from_lyrics(role) { others += owed } else { lyrics += owed }
     }
   }
 
-  music < @minimum.units and (is_music(@role) or lyrics < @minimum.units)
+  others < @minimum.units and (is_apart_from_lyrics(@role) or lyrics < @minimum.units)
 }
 
 fn Books.balances(self) -> List<Balance> {
@@ -263,11 +263,20 @@ test "what a first run carries is paid once there's no minimum" (seed: u64) {
 
 test "claims and entries for lyrics change no other role's balance" (seed: u64) {
   (dossier, society, record) = run_input_for(seed)
-  music = Dossier { ..dossier, claims: dossier.claims.filter(filed => is_music(filed.role)) }
+  no_lyrics = Dossier {
+    ..dossier,
+    claims: dossier.claims.filter(filed => is_apart_from_lyrics(filed.role)),
+  }
+
   for minimum in minimums_for(seed) {
-    alone = plan_payments(music, society, record.filter(entry => is_music(entry.role)), minimum)
+    alone = plan_payments(
+      no_lyrics,
+      society,
+      record.filter(entry => is_apart_from_lyrics(entry.role)),
+      minimum,
+    )
     run = plan_payments(dossier, society, record, minimum)
-    expect run.balances.filter(balance => is_music(balance.role)) == alone.balances
+    expect run.balances.filter(balance => is_apart_from_lyrics(balance.role)) == alone.balances
   }
 }
 

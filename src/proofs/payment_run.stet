@@ -70,10 +70,10 @@ proof fn paid_the_minimum_unless_waiting(
 
   pay_by_account(run.balances, accounts, name)
   spec paid = accounts.sum(account => pay_for(balances_of(account.id(), run.balances), name))
-  if owed_on(false, accounts, name) >= minimum.units {
-    prove paid >= owed_on(false, accounts, name)  // Nothing is carried.
-  } else if owed_on(true, accounts, name) >= minimum.units {
-    prove paid >= owed_on(true, accounts, name)  // Only the music is carried.
+  if owed_on(:other_roles, accounts, name) >= minimum.units {
+    prove paid >= owed_on(:other_roles, accounts, name)  // Nothing is carried.
+  } else if owed_on(:lyrics, accounts, name) >= minimum.units {
+    prove paid >= owed_on(:lyrics, accounts, name)  // Only the other roles are carried.
   } else {
     prove paid == 0  // Everything is carried.
   }
@@ -196,8 +196,8 @@ proof fn debts_only_shrink(
     }
   }
 
-  owed_no_more(true, later, earlier, name)
-  owed_no_more(false, later, earlier, name)
+  owed_no_more(:lyrics, later, earlier, name)
+  owed_no_more(:other_roles, later, earlier, name)
 }
 
 spec fn pays_nothing_from(run: PaymentRun, account: Account) -> Bool {
@@ -342,14 +342,14 @@ proof fn same_account_same_balances(
   spec accounts = accounts_in(statement, record)
   spec others = accounts_in(other_statement, other_record)
 
-  // The runs have the same accounts for music, so the same claimants are below the minimum there.
+  // Both runs have the same accounts for other roles, so the same claimants are carried there.
   prove every account in accounts { is_for_lyrics(account.role) or others.has(account) }
   prove every other in others { is_for_lyrics(other.role) or accounts.has(other) }
   prove every name: Text {
     owed_toward(id.1, accounts, name) == owed_toward(id.1, others, name)
   } by {
-    owed_no_more(false, accounts, others, name)
-    owed_no_more(false, others, accounts, name)
+    owed_no_more(:other_roles, accounts, others, name)
+    owed_no_more(:other_roles, others, accounts, name)
   }
 
   spec carried_for = below_minimum(accounts, minimum).carried_for(id.1)
