@@ -23,26 +23,6 @@ pub proof fn no_claim_earns_outside_its_terms(
   }
 }
 
-pub spec fn is_for_lyrics(role: Role) -> Bool { role is :lyricist | :lyrics_publisher }
-
-// Music is frozen only if it would still be overclaimed with every claim on lyrics withdrawn.
-pub proof fn lyrics_never_freeze_music(
-  distribution: Distribution,
-  claims: [Claim],
-  performance: Performance,
-) {
-  require distribution.honors(claims, performance)
-
-  spec others = claims.filter(filed => not is_for_lyrics(filed.role))
-  claim every settled in distribution.settlements {
-    if settled.share.role is :composer | :music_publisher and settled.totals.frozen > 0 {
-      is_overclaimed(
-        standing(others, settled.share.work, settled.share.role, performance.occasion())
-      )
-    }
-  }
-}
-
 pub proof fn nobody_is_paid_for_an_expired_right(
   distribution: Distribution,
   dossier: Dossier,
@@ -113,71 +93,64 @@ pub proof fn claims_never_change_a_share(dossier: Dossier, other: Dossier, socie
   }
 }
 
-// Filing, changing or withdrawing claims on lyrics doesn't move a cent of any other role's money.
+// The rest of this file is the rule that lyrics never touch other roles. For payment runs, it goes
+// on in run_harms.stet.
+
+pub spec fn is_for_lyrics(role: Role) -> Bool { role is :lyricist | :lyrics_publisher }
+
+spec fn without_lyrics(claims: [Claim]) -> [Claim] {
+  claims.filter(filed => not is_for_lyrics(filed.role))
+}
+
+// The dossiers are the same, but for claims on lyrics that were filed, changed or withdrawn.
+pub spec fn differ_only_in_lyrics(dossier: Dossier, other: Dossier) -> Bool {
+  dossier.works == other.works
+    and dossier.performances == other.performances
+    and without_lyrics(dossier.claims) == without_lyrics(other.claims)
+}
+
+// Each share that isn't for lyrics has the same position and the same fate in the other.
+pub spec fn Distribution.settles_other_roles_like(self, other: Distribution) -> Bool {
+  every at, settled in @settlements {
+    if not is_for_lyrics(settled.share.role) { other.settlements.get(at) == settled }
+  }
+}
+
+// Music is frozen only if it would still be overclaimed with every claim on lyrics withdrawn.
+pub proof fn lyrics_never_freeze_music(
+  distribution: Distribution,
+  claims: [Claim],
+  performance: Performance,
+) {
+  require distribution.honors(claims, performance)
+
+  spec others = without_lyrics(claims)
+  claim every settled in distribution.settlements {
+    if settled.share.role is :composer | :music_publisher and settled.totals.frozen > 0 {
+      is_overclaimed(
+        standing(others, settled.share.work, settled.share.role, performance.occasion())
+      )
+    }
+  }
+}
+
+// Claims on lyrics don't move a cent of any other role's money.
 pub proof fn lyrics_never_touch_another_share(dossier: Dossier, other: Dossier, society: Table) {
-  require dossier.works == other.works and dossier.performances == other.performances
-  require dossier.claims.filter(filed => not is_for_lyrics(filed.role))
-    == other.claims.filter(filed => not is_for_lyrics(filed.role))
+  require differ_only_in_lyrics(dossier, other)
 
   claim if distribute(dossier, society) returns first
       and distribute(other, society) returns second {
     every i in 0..dossier.performances.size {
-      every at, settled in first.distributions[i].settlements {
-        if not is_for_lyrics(settled.share.role) {
-          second.distributions[i].settlements.get(at) == settled
-        }
-      }
+      first.distributions[i].settles_other_roles_like(second.distributions[i])
     }
   }
 
   claims_never_change_a_share(dossier, other, society)
   if distribute(dossier, society) returns first and distribute(other, society) returns second {
     prove every i, performance in dossier.performances {
-      every at, settled in first.distributions[i].settlements {
-        if not is_for_lyrics(settled.share.role) {
-          second.distributions[i].settlements.get(at) == settled
-        }
-      }
+      first.distributions[i].settles_other_roles_like(second.distributions[i])
     } by {
-      settled_alike(
-        first.distributions[i],
-        second.distributions[i],
-        dossier.claims,
-        other.claims,
-        performance,
-      )
+      settled_alike(dossier, other, performance, first.distributions[i], second.distributions[i])
     }
   }
-}
-
-proof fn settled_alike(
-  first: Distribution,
-  second: Distribution,
-  claims: [Claim],
-  others: [Claim],
-  performance: Performance,
-) {
-  require first.shares() == second.shares()
-  require claims.filter(filed => not is_for_lyrics(filed.role))
-    == others.filter(filed => not is_for_lyrics(filed.role))
-  require first.is_settled_by(claims, performance) and second.is_settled_by(others, performance)
-
-  claim every at, settled in first.settlements {
-    if not is_for_lyrics(settled.share.role) { second.settlements.get(at) == settled }
-  } by {
-    // Both settle the same share.
-    prove first.shares()[at] == second.shares()[at]
-    standing_without_lyrics(claims, settled.share, performance.occasion())
-
-    // The same claims are in force on it in both.
-    standing_without_lyrics(others, settled.share, performance.occasion())
-  }
-}
-
-proof fn standing_without_lyrics(claims: [Claim], share: Share, occasion: Occasion) {
-  require not is_for_lyrics(share.role)
-
-  spec others = claims.filter(filed => not is_for_lyrics(filed.role))
-  claim standing(claims, share.work, share.role, occasion)
-    == standing(others, share.work, share.role, occasion)
 }

@@ -17,7 +17,8 @@ import ./record {
   sent_under, with_bookings,
 }
 import ./royalties {
-  Distribution, Dossier, Statement, distribute, is_for_lyrics, lyrics_never_touch_another_share,
+  Distribution, Dossier, Statement, differ_only_in_lyrics, distribute, is_for_lyrics,
+  lyrics_never_touch_another_share,
 }
 import ./sharing { Table }
 

@@ -1,6 +1,6 @@
 // The library's entry point, which turns set lists, works, claims and a table into a statement.
 
-part harms
+part harms, proofs/harms
 
 import json { Json }
 import ./allocation {

@@ -25,7 +25,6 @@ pub proof fn nobody_is_paid_too_much_or_kept_waiting(
 
   claim every balance in own { balance.waiting == 0 or left <= account.reserve() }
 
-  prove settles(run, account, carried_for)
   order_is_ignored(account, account.balances(carried_for), own)
   reserve_covers_frozen_money(account)
 }
@@ -191,6 +190,10 @@ pub proof fn nothing_is_paid_twice(
   second_run_pays_nothing(statement, record, minimum, first, second)
 }
 
+spec fn entries_without_lyrics(record: [Entry]) -> [Entry] {
+  record.filter(entry => not is_for_lyrics(entry.role))
+}
+
 // Two runs differ only in claims and entries for lyrics. Any other account has the same balances.
 pub proof fn lyrics_never_change_another_payment(
   dossier: Dossier,
@@ -205,11 +208,8 @@ pub proof fn lyrics_never_change_another_payment(
   other_run: PaymentRun,
   id: AccountId,
 ) {
-  require dossier.works == other.works and dossier.performances == other.performances
-  require dossier.claims.filter(filed => not is_for_lyrics(filed.role))
-    == other.claims.filter(filed => not is_for_lyrics(filed.role))
-  require record.filter(entry => not is_for_lyrics(entry.role))
-    == other_record.filter(entry => not is_for_lyrics(entry.role))
+  require differ_only_in_lyrics(dossier, other)
+  require entries_without_lyrics(record) == entries_without_lyrics(other_record)
   require not is_for_lyrics(id.1)
   require distribute(dossier, society) returns made and identical(made, statement)
   require distribute(other, society) returns made and identical(made, other_statement)
@@ -220,17 +220,7 @@ pub proof fn lyrics_never_change_another_payment(
   claim is_permutation(balances_of(id, run.balances), balances_of(id, other_run.balances))
 
   // Every account that counts toward this one's minimum is the same in both runs.
-  prove every music: AccountId {
-    if not is_for_lyrics(music.1) {
-      deposits_to(music, statement) == deposits_to(music, other_statement)
-        and entries_of(music, record) == entries_of(music, other_record)
-    }
-  } by {
-    deposits_ignore_lyrics(dossier, other, society, statement, other_statement, music)
-    entries_ignore_lyrics(record, music)
-    entries_ignore_lyrics(other_record, music)  // The records are alike once lyrics are left out.
-  }
-
+  accounts_ignore_lyrics(dossier, other, society, statement, other_statement, record, other_record)
   same_account_same_balances(
     statement, other_statement, record, other_record, minimum, run, other_run, id,
   )

@@ -236,8 +236,7 @@ proof fn account_pays_once(
 proof fn entries_ignore_lyrics(record: [Entry], id: AccountId) {
   require not is_for_lyrics(id.1)
 
-  claim entries_of(id, record)
-    == entries_of(id, record.filter(entry => not is_for_lyrics(entry.role)))
+  claim entries_of(id, record) == entries_of(id, entries_without_lyrics(record))
 }
 
 proof fn deposits_ignore_lyrics(
@@ -248,9 +247,7 @@ proof fn deposits_ignore_lyrics(
   second: Statement,
   id: AccountId,
 ) {
-  require dossier.works == other.works and dossier.performances == other.performances
-  require dossier.claims.filter(filed => not is_for_lyrics(filed.role))
-    == other.claims.filter(filed => not is_for_lyrics(filed.role))
+  require differ_only_in_lyrics(dossier, other)
   require not is_for_lyrics(id.1)
   require distribute(dossier, society) returns made and identical(made, first)
   require distribute(other, society) returns made and identical(made, second)
@@ -285,9 +282,7 @@ proof fn deposits_by_performance(id: AccountId, distributions: [Distribution]) {
 proof fn settled_alike_for(id: AccountId, first: Distribution, second: Distribution) {
   require not is_for_lyrics(id.1)
   require first.performance == second.performance and first.shares() == second.shares()
-  require every at, settled in first.settlements {
-    if not is_for_lyrics(settled.share.role) { second.settlements.get(at) == settled }
-  }
+  require first.settles_other_roles_like(second)
 
   claim identical(own_deposits(id, first), own_deposits(id, second))
 
@@ -308,7 +303,7 @@ proof fn filtered_alike(id: AccountId, first: [Deposit], second: [Deposit]) {
   }
 }
 
-spec fn differ_only_in_lyrics(
+spec fn have_same_accounts_for_other_roles(
   statement: Statement,
   other_statement: Statement,
   record: [Entry],
@@ -319,6 +314,36 @@ spec fn differ_only_in_lyrics(
       deposits_to(id, statement) == deposits_to(id, other_statement)
         and entries_of(id, record) == entries_of(id, other_record)
     }
+  }
+}
+
+proof fn accounts_ignore_lyrics(
+  dossier: Dossier,
+  other: Dossier,
+  society: Table,
+  statement: Statement,
+  other_statement: Statement,
+  record: [Entry],
+  other_record: [Entry],
+) {
+  require differ_only_in_lyrics(dossier, other)
+  require entries_without_lyrics(record) == entries_without_lyrics(other_record)
+  require distribute(dossier, society) returns made and identical(made, statement)
+  require distribute(other, society) returns made and identical(made, other_statement)
+
+  claim have_same_accounts_for_other_roles(statement, other_statement, record, other_record)
+
+  prove every id: AccountId {
+    is_for_lyrics(id.1) or deposits_to(id, statement) == deposits_to(id, other_statement)
+  } by {
+    deposits_ignore_lyrics(dossier, other, society, statement, other_statement, id)
+  }
+
+  prove every id: AccountId {
+    is_for_lyrics(id.1) or entries_of(id, record) == entries_of(id, other_record)
+  } by {
+    entries_ignore_lyrics(record, id)
+    entries_ignore_lyrics(other_record, id)  // The records are alike once lyrics are left out.
   }
 }
 
@@ -334,7 +359,7 @@ proof fn same_account_same_balances(
 ) {
   require follows_from(run, statement, record, minimum)
     and follows_from(other_run, other_statement, other_record, minimum)
-  require differ_only_in_lyrics(statement, other_statement, record, other_record)
+  require have_same_accounts_for_other_roles(statement, other_statement, record, other_record)
   require not is_for_lyrics(id.1)
 
   claim is_permutation(balances_of(id, run.balances), balances_of(id, other_run.balances))
