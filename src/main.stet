@@ -5,11 +5,11 @@ import io
 import json { Json }
 import system
 import ./amounts { Money }
-import ./payment_run { plan_payments }
+import ./payment_run { PaymentRun, plan_payments }
 import ./problems { Problem }
 import ./record { Entry, cents_in }
 import ./report
-import ./royalties { Dossier, distribute }
+import ./royalties { Dossier, Statement, distribute }
 import ./sharing { Row, Table }
 
 // Divides performance royalties, and names the claims that collide.
@@ -70,20 +70,29 @@ fn read_json<T: Json + Owned>(file: cli.File) -> T {
 fn output_for(options: Options) -> Text {
   society = Table.new(read_json<List<Row>>(options.sharing_table))
   dossier = read_json<Dossier>(options.dossier)
-  if options.record is some(file) {
-    run = plan_payments(dossier, society, read_json<List<Entry>>(file), options.minimum else 0)
-    if options.sent is some(sent) {
-      // The run is worked out afresh, so it may not be the one that was paid.
-      total = run.transfers.sum(transfer => transfer.amount)
-      if total != sent { fail NotWhatWasSent { sent, total } }
-      return report.record_as_json(run.new_record)
-    }
-
-    return if options.wants_json { report.run_as_json(run) } else { report.run_as_text(run) }
+  file =
+    options.record else return statement_output(distribute(dossier, society), options.wants_json)
+  run = plan_payments(dossier, society, read_json<List<Entry>>(file), options.minimum else 0)
+  if options.wants_new_record {
+    new_record_output(run, options.sent else never)
+  } else {
+    run_output(run, options.wants_json)
   }
+}
 
-  statement = distribute(dossier, society)
-  if options.wants_json { report.as_json(statement) } else { report.as_text(statement) }
+fn statement_output(take statement: Statement, wants_json: Bool) -> Text {
+  if wants_json { report.statement_as_json(statement) } else { report.statement_as_text(statement) }
+}
+
+fn run_output(take run: PaymentRun, wants_json: Bool) -> Text {
+  if wants_json { report.run_as_json(run) } else { report.run_as_text(run) }
+}
+
+// The run was worked out afresh, so it may not be the one that was paid.
+fn new_record_output(run: PaymentRun, sent: Money) -> Text {
+  total = run.transfers.sum(transfer => transfer.amount)
+  if total != sent { fail NotWhatWasSent { sent, total } }
+  report.record_as_json(run.new_record)
 }
 
 fn complain(exit_code: u8, message: Str) -> u8 {

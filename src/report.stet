@@ -16,11 +16,11 @@ import ./summary { Dispute, Payout, Summary, Unclaimed, summarize }
 
 data Document is Json { summary: Summary, statement: Statement }
 
-pub fn as_json(take statement: Statement) -> Text {
+pub fn statement_as_json(take statement: Statement) -> Text {
   json.pretty(json.encode(Document { summary: summarize(statement), statement })) + "\n"
 }
 
-pub fn as_text(statement: Statement) -> Text {
+pub fn statement_as_text(statement: Statement) -> Text {
   Summary { payouts, disputes, unclaimed } = summarize(statement)
   var sections: List<Text> = [totals_section(statement)]
   for dispute in disputes { sections.push(dispute_section(dispute)) }

@@ -9,7 +9,7 @@ import ./settlement { Settlement, Share }
 import ./sharing { Table }
 
 test "an empty statement has only its totals" {
-  expect as_text(statement_for([], []))
+  expect statement_as_text(statement_for([], []))
     == "Royalties    0.00\n  paid       0.00\n  frozen     0.00\n  unclaimed  0.00\n"
 }
 
@@ -25,11 +25,12 @@ test "a dispute shows each claim's terms" {
       Ana  Ana    66.67%  outside ES, JP  from 2000-01-01
       Bea  Bea  33.3333%  worldwide       from 2000-01-01 through 2026-12-31
     """
-  expect as_text(statement_for(rivals, [milonga(10_000, [played("Farol")])])).contains(expected)
+  expect statement_as_text(statement_for(rivals, [milonga(10_000, [played("Farol")])]))
+    .contains(expected)
 }
 
 test "a share that's half claimed isn't said to have no claim" {
-  text = as_text(statement_for([claim_by("Ana", :composer, 50)], [night()]))
+  text = statement_as_text(statement_for([claim_by("Ana", :composer, 50)], [night()]))
   expect text.contains("Farol  composer  50%  Ana  25.00")
   expect text.contains("Farol  composer   not fully claimed  25.00")
 }
@@ -42,7 +43,7 @@ test "a name can't forge a line or drive the terminal" {
     claim_by("{forged}2", :composer, 100),
   ]
 
-  text = as_text(statement_for(claims, [Performance { ..night(), id: forged }]))
+  text = statement_as_text(statement_for(claims, [Performance { ..night(), id: forged }]))
   expect not text.contains("\nPaid in full") and not text.contains("\u{1b}")
 }
 
@@ -53,7 +54,7 @@ fn some_statement(seed: u64) -> Statement {
 
 test "the JSON reads back as the statement and its summary" (seed: u64) {
   statement = some_statement(seed)
-  expect json.decode_strict<Document>(as_json(statement))
+  expect json.decode_strict<Document>(statement_as_json(statement))
     == Document { summary: summarize(statement), statement }
 }
 
@@ -110,7 +111,7 @@ fn expected_terms(filed: Claim) -> Text {
 
 test "the text has each entry of the summary, in order, and nothing else" (seed: u64) {
   statement = some_statement(seed)
-  text = as_text(statement).replace(",", "")
+  text = statement_as_text(statement).replace(",", "")
   lines =
     text.lines().filter(line => not line.is_blank()).map(line => line.words().list().join(" "))
   expect lines == expected_lines(statement)
@@ -127,7 +128,7 @@ fn is_true_of(line: Str, settled: Settlement) -> Bool {
 test "each reason for unclaimed money is true of every share that left some" (seed: u64) {
   statement = some_statement(seed)
   entries = summarize(statement).unclaimed
-  text = as_text(statement)
+  text = statement_as_text(statement)
   settlements = statement.distributions.flat_map(part => part.settlements)
   for at, line in text.lines().last_items(entries.size) {
     left = entries[at]
