@@ -36,7 +36,7 @@ pub fn Account.overdrawn(self) -> Money {
   excess(@entries_total(), @shares_total())
 }
 
-// The frozen money at each performance that has a dispute, even if it's over 0.00.
+// The frozen money at each performance that has a dispute, even where that's 0.00.
 fn Account.frozen(self) -> Map<Text, Money> {
   claim result.keys() == @disputed_performances()
   claim every performance: Text { result.has(performance) == @is_frozen_at(performance) }

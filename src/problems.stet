@@ -79,11 +79,10 @@ pub Problem is Shown {
       :no_such_role(id, work, role) =>
         "claim '{id}' is on '{work}', which has no {role.in_words} of its own"
       :unknown_paid_performance(entry) =>
-        "the record's entry for {names_text(entry)} names a performance that isn't listed"
-      :unknown_paid_work(entry) =>
-        "the record's entry for {names_text(entry)} names a work that isn't listed"
+        "{Mention.in_entry(entry)} names a performance that isn't listed"
+      :unknown_paid_work(entry) => "{Mention.in_entry(entry)} names a work that isn't listed"
       :no_such_paid_role(entry) =>
-        "the record's entry for {names_text(entry)} names a role that the work doesn't have"
+        "{Mention.in_entry(entry)} names a role that the work doesn't have"
       :repeated_entry(entry) => "the record has two entries for {names_text(entry)}"
       :record_too_large => "the record's entries add up to more cents than 64 bits can hold"
       :two_spellings(claimant, first, second) =>

@@ -1,4 +1,4 @@
-// The library's entry point, which turns set lists, works, claims and a table into a statement.
+// Turns set lists, works, claims and a table into a statement.
 
 part harms, proofs/harms
 
