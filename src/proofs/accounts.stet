@@ -102,11 +102,6 @@ proof fn raised_wherever(
       + booked.sum(entry => cents_if(entry, is_chosen))
 
   spec both = earlier + booked
-  prove every slot: Slot {
-    later.sum(entry => if slot_of(entry) == slot { cents_if(entry, is_chosen) } else { 0 })
-      == both.sum(entry => if slot_of(entry) == slot { cents_if(entry, is_chosen) } else { 0 })
-  }
-
   sums_agree_by_key(
     later,
     slot_of,
@@ -303,6 +298,8 @@ proof fn bookings_are_never_contested(
   } by {
     one_entry_is_contested(before, slot)
     one_entry_is_contested(after, slot)
+
+    // Only a frozen slot is contested, and only one that isn't frozen is booked.
     nothing_is_asked_unless_frozen(before, slot)
     prove asked_in(after.deposits, slot) == asked_in(before.deposits, slot)
     prove before.is_frozen_at(slot.performance) or sent_in(booked, slot) >= 0
