@@ -40,7 +40,6 @@ Of a payment run:
 ## Other rules
 The owner has settled these:
 - The fees are the royalties, in one currency, without commission or tax.
-- Each performance is rounded alone, so that adding one never changes another's cents.
 - An `except` list of all 250 territories is accepted, though it applies nowhere.
 - An account can use the unclaimed money of an expired right to pay what someone earned at a
   performance where the right was protected.

@@ -1,18 +1,29 @@
 # Conflicting Claims on a Tango
 
-A library, and a small command, that divide performance royalties among composers, lyricists,
-arrangers and publishers. Each fee is divided by playing time, followed through medleys and
-arrangements to their sources, and split by the society's table into *shares*: what one role earns
-from one work. A share is paid to the claims in force on it, unless they add up to more than 100%.
-Then that share alone is frozen, and the colliding claims are named. Given a record of what you've
-already sent, it also says [what to pay now](#payment-runs).
+This program divides performance royalties among composers, lyricists, arrangers and publishers.
+It's for someone who has fees to pass on, and finds that the claims on a piece add up to more than
+the whole. It says who is paid, which money has to wait, and exactly which claims collide. Given a
+record of what you've already sent, it also says [what to pay now](#payment-runs). You can run it as
+a command, or [use it as a library](#using-the-library).
+
+Each fee is divided by playing time, followed through medleys and arrangements to their sources, and
+split by the collecting society's table into *shares*. A share is what one role earns from one work.
+It's paid to the claims in force on it, unless they add up to more than 100%. Then that share alone
+is frozen. The program's main promises [are proved](#whats-proved-and-whats-tested).
 
 ## Running it
+The command reads two JSON files, and prints a *statement* of what became of the fees.
+- The *table* is the society's. It says what percentage of a work's earnings goes to each role.
+- The *dossier* is yours. It lists the works, the claims on them, and the performances with their
+  fees and set lists.
+
+This folder has an invented [table](example/table.json) and [dossier](example/orchestra.json). Build
+the command, and run it on them:
 
     stet build
     tmp/main example/table.json example/orchestra.json
 
-The example's people, works and table are invented. Its [statement](example/statement.txt) begins:
+The [statement](example/statement.txt) begins with the totals and the one dispute:
 
     Royalties    1,500.00
       paid       1,026.34
@@ -24,10 +35,19 @@ The example's people, works and table are invented. Its [statement](example/stat
       c2  Ana Quiroga         100%  worldwide  from 1988-04-01
       c3  Herederos de Muñoz   50%  in AR, UY  from 2026-01-01
 
+It goes on to list who is paid, and what nobody has claimed.
+
 Add `--json` for JSON, which also has every share of every performance. The exit code is 0 for a
 statement or a payment run, with or without disputes, 1 for input that's refused, and 2 for a wrong
 command line, a file that can't be read or output that can't be written. Giving `--paid`,
 `--minimum` or `--sent` more than once is a wrong command line, even if the values agree.
+
+### Rounding
+Money is divided in whole cents. Each performance is rounded alone, so adding one never changes
+another's cents. But **spare cents can favor the same people at every performance,** which matters
+if fees are small. Say that Ana and Muñoz each claim half of a song's lyrics, and that it's sung at
+1,000 performances for 1.00 each. By the example table, the one whose claim is listed first is paid
+190.00, and the other 180.00.
 
 ## The input
 Both files are JSON, and a field that isn't listed here is refused.
@@ -138,6 +158,10 @@ Later earnings will wear Ana's overpayment down. **When money is returned, lower
 remove the entry if it all came back.** If Ana returns 112.50, lower hers to 262.50, and the next
 run pays Muñoz the rest.
 
+**Keep old performances in the dossier while anything from them is owed or carried.** Each run works
+out what's owed afresh. If you drop a performance, a record that has entries for it is refused. If
+you drop those entries too, what was still owed from it is forgotten, with no warning.
+
 ### Carrying small amounts forward
 Add `--minimum AMOUNT`, written like a fee, to make no transfer to anyone who's owed less. It needs
 `--paid`, and the default is 0. In [this example](example/runs/small.json) the fee is only 20.00:
@@ -159,7 +183,7 @@ owed. Give the same minimum with `--new-record`, so that the run is the one that
 - What a claimant is owed is added up over their accounts, and exactly the minimum is enough. An
   overpayment in one account isn't taken off what another owes.
 - **Lyrics don't count toward the minimum for any other role,** so that a dispute over them can't
-  hold back music.
+  hold back a composer's, an arranger's or any other publisher's money.
 - A claimant's debts as `lyricist` or `lyrics_publisher` are paid if those debts together reach the
   minimum, or if their other debts together do. So with a minimum of 5.00, someone who's owed 3.00
   as composer and 3.00 as lyricist is sent nothing yet. If it's 7.50 and 0.75, they're sent 8.25,
@@ -225,6 +249,22 @@ pub fn colliding_ids(dossier: Dossier, rows: [Row]) -> List<List<Text>> {
 ```
 
 ## What's proved, and what's tested
+The main promises are **proved** for every input that the library accepts:
+- Paid, frozen and unclaimed amounts equal the royalties to the cent.
+- A share is frozen only if the claims in force on it exceed 100%. It then pays nobody, and lists
+  exactly those claims.
+- A lyricist's or a lyrics publisher's claim never moves a cent of any other role's money, in a
+  statement or in a payment run. So a dispute between them never freezes the music.
+- No claim earns anything outside its dates or territory, or from a right that has expired.
+- A payment run pays nobody more than they've earned in an account and not yet received, and never
+  spends frozen money.
+- Nothing is paid twice. With the same dossier, table and minimum, a run on the new record has no
+  transfers.
+
+Reading the files and printing the answers are **only tested**. So are that sound input is accepted,
+who gets each spare cent, and the order of each list. The sections below give the details.
+
+### Proved of a statement
 These are **proved** of every statement that `distribute` returns (src/royalties.stet and
 src/harms.stet):
 - Paid, frozen and unclaimed amounts equal the fees to the cent, for each performance and over all,
@@ -257,6 +297,7 @@ These are **proved** of that statement's summary (src/summary.stet and src/summa
   performances at which it collided. At each of those, its claims are exactly the ones in force.
 - What's unclaimed is listed under its own work and role, and as expired or not.
 
+### Proved of a payment run
 These are **proved** of every payment run that `plan_payments` returns, and each account that has a
 share or an entry (src/payment_run.stet and src/run_harms.stet):
 - Each claimant who has earned or been sent anything in an account has one balance there, whose
@@ -292,9 +333,9 @@ This is **proved** of the command (src/main.stet):
 - It makes the JSON of a new record only if that record's total is exactly `--sent` above that of
   the one that it read. The JSON itself is only tested.
 
-The proofs stop there:
-- They say nothing of input that's refused or causes a panic, and they take the claims of Stet's own
-  libraries as given.
+### Where the proofs stop
+- The proofs say nothing of input that's refused or causes a panic, and they take the claims of
+  Stet's own libraries as given.
 - "Lyrics" means the roles `lyricist` and `lyrics_publisher`. A dispute among `publisher` claims
   freezes that whole share, even if it's over the lyrics. It can also leave a claimant below the
   minimum, so that their other money is carried.
@@ -302,26 +343,28 @@ The proofs stop there:
 - "Within a cent" is for each division at each performance. So rounding can add up along a chain of
   sources, over repeats in a set list, and over many performances in one payout.
 
-These are **only tested**:
-- That sound input is accepted, who gets each spare cent, the order of each list, which entries of
-  0.00 the summary has, and that a dispute names a performance only once. Beside worked examples,
-  the whole statement and summary are compared with a separate plain model, on random dossiers and
-  tables. That leaves out only which of two unrelated works a performance lists first.
-- Of a payment run: that a sound record is accepted, that the next run accepts the new record, who
-  gets each spare cent, which performances a payment is booked to first, the order of each list, and
-  the list of overdrawn accounts. Beside worked examples, the whole run is compared with a separate
-  plain model.
-- That publishing a song separately changes nothing of what reaches it, or any other work.
-- The list of territories: its size, its spelling and a few codes that it must or mustn't have.
-- Reading the files and the command line, handing them to the library, refusing bad input or a
-  repeated option, and what each refusal says. That the right `--sent` is accepted.
-- Calling the library from another project, through tango.stet (test/caller.py).
-- Printing the text and the JSON, which are compared with random summaries and payment runs.
-- Large input: test/large.py runs the built program on 20,000 works (across 2,000 set lists, with
-  one publisher and with two, as one chain of arrangements and as one medley), and on a dispute
-  among 20,000 claims. It makes payment runs for 20,000 accounts, and for one account with 20,000
-  performances, 40,000 claimants or 20,000 contested entries, and one with a minimum for 40,000
-  accounts.
+### Only tested
+- Worked examples and a separate plain model test that sound input is accepted, who gets each spare
+  cent, the order of each list, which entries of 0.00 the summary has, and that a dispute names a
+  performance only once. The whole statement and summary are compared with the model, on random
+  dossiers and tables. That leaves out only which of two unrelated works a performance lists first.
+- Payment runs have worked examples and a plain model too. These test that a sound record is
+  accepted, that the next run accepts the new record, who gets each spare cent, which performances a
+  payment is booked to first, the order of each list, and the list of overdrawn accounts.
+- Random dossiers test that publishing a song separately changes nothing of what reaches it, or any
+  other work.
+- The list of territories is tested for its size, its spelling and a few codes that it must or
+  mustn't have.
+- The command's tests (src/main.tests and src/command/) cover reading the files and the command
+  line, handing them to the library, refusing bad input or a repeated option, what each refusal
+  says, and accepting the right `--sent`.
+- test/caller.py calls the library from another project, through tango.stet.
+- The printed text and JSON are compared with random summaries and payment runs.
+- test/large.py runs the built program on 20,000 works (across 2,000 set lists, with one publisher
+  and with two, as one chain of arrangements and as one medley), and on a dispute among 20,000
+  claims. It makes payment runs for 20,000 accounts, and for one account with 20,000 performances,
+  40,000 claimants or 20,000 contested entries, and one with a minimum for 40,000 accounts.
 
-These are **checked at run time**: the limits on each value, such as that a percentage is at most
-100 and that a row adds up to 100, and any index or sum that the compiler couldn't prove safe.
+### Checked at run time
+The program checks the limits on each value as it runs, such as that a percentage is at most 100 and
+that a row adds up to 100. It also checks any index or sum that the compiler couldn't prove safe.
