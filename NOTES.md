@@ -4,14 +4,9 @@
 None.
 
 ## Rules that must always hold
-Of a statement and a payment run alike:
-
 1. A dispute over the lyrics never freezes an uncontested music share. No claim or entry for a
    lyricist or a lyrics publisher moves a cent of what's paid, frozen or unclaimed for any other
    role.
-
-Of a statement:
-
 2. Paid, frozen and unclaimed amounts equal the royalties to the cent.
 3. No claim earns anything outside its dates or territory.
 4. Only an overclaimed share is frozen. Nobody is paid from one, and I'm told exactly which claims
@@ -23,9 +18,6 @@ Of a statement:
 8. A song's two publishers' shares add up, to the cent, to the one that it would otherwise have, and
    no other share changes size.
 9. No statement is made from a dossier that names an unknown territory.
-
-Of a payment run:
-
 10. No transfer takes a claimant beyond what they've earned or an account beyond what it holds, or
     spends frozen money.
 11. No cent is lost: what each account owes a claimant is exactly what's paid, waiting and carried.

@@ -254,7 +254,7 @@ The main promises are **proved** for every input that the library accepts:
 - A share is frozen only if the claims in force on it exceed 100%. It then pays nobody, and lists
   exactly those claims.
 - A lyricist's or a lyrics publisher's claim never moves a cent of any other role's money, in a
-  statement or in a payment run. So a dispute between them never freezes the music.
+  statement or in a payment run. So a dispute among such claims never freezes the music.
 - No claim earns anything outside its dates or territory, or from a right that has expired.
 - A payment run pays nobody more than they've earned in an account and not yet received, and never
   spends frozen money.
